@@ -1,0 +1,89 @@
+// Who is whose parent. This file keeps the rule that nobody is their own ancestor.
+import json { Json }
+import ./ancestry { Id, generations_above, is_above }
+
+pub type Impossible = own_ancestor | third_parent
+
+pub type Pedigree { pub readonly parents: List<List<Id>>, levels: List<Int> }
+  claim @levels.size == @parents.size
+  // Every parent has a higher level than their child, so no line of parents can come back round.
+  claim every child in 0..@parents.size {
+    every parent in @parents[child] { parent < @parents.size and @levels[parent] > @levels[child] }
+  }
+  claim every child in 0..@parents.size { @parents[child].size <= 2 }
+
+Pedigree is Json
+
+pub fn Pedigree.new() -> Pedigree { Pedigree { parents: [], levels: [] } }
+
+pub fn Pedigree.add_person(edit self) {
+  @parents.push([])
+  @levels.push(0)
+}
+
+pub fn Pedigree.add_parent(edit self, child: Id, parent: Id) {
+  require child < @parents.size and parent < @parents.size
+  spec is_loop = any steps: Int { is_above(old @parents, child, parent, steps) }
+  spec is_third = (old @parents)[child].size == 2 and not (old @parents)[child].has(parent)
+  claim fails == (is_loop or is_third)
+  claim if fails { identical(self, old self) } else { @parents[child].has(parent) }
+  claim @parents.size == old @parents.size
+
+  if @descends_from(parent, child) { fail Impossible.own_ancestor }
+  if @parents[child].has(parent) { return }
+  if @parents[child].size == 2 { fail Impossible.third_parent }
+  @raise(parent, @levels[child] + 1)
+  @parents[child].push(parent)
+}
+
+// Whether `ancestor` is `person`, or is any number of generations above them.
+pub fn Pedigree.descends_from(self, person: Id, ancestor: Id) -> Bool {
+  require ancestor < @parents.size
+  claim result == any steps: Int { is_above(@parents, ancestor, person, steps) }
+
+  generations_above(@parents, person)[ancestor] is not none
+}
+
+// Brings someone up to a level, and moves all their ancestors up by as much.
+fn Pedigree.raise(edit self, person: Id, level: Int) {
+  require person < @parents.size
+  claim identical(@parents, old @parents)
+  claim @levels[person] == max(level, (old @levels)[person])
+  claim every id in 0..@parents.size {
+    @levels[id] == (old @levels)[id] or any steps: Int { is_above(@parents, id, person, steps) }
+  }
+
+  rise = max(level - @levels[person], 0)
+  above = generations_above(@parents, person)
+  prove every child in 0..@parents.size {
+    every parent in @parents[child] {
+      if above[child] is some(steps) {
+        is_above(@parents, parent, person, steps + 1) and above[parent] is not none
+      }
+    }
+  }
+
+  @levels = List.filled_by(@levels.size, id => if above[id] is none {
+    @levels[id]
+  } else {
+    @levels[id] + rise
+  })
+}
+
+pub proof fn nobody_is_their_own_ancestor(pedigree: Pedigree, person: Id, steps: Int) {
+  claim if steps > 0 { not is_above(pedigree.parents, person, person, steps) }
+
+  ancestors_are_higher(pedigree, person, steps)
+}
+
+proof fn ancestors_are_higher(pedigree: Pedigree, person: Id, steps: Int) {
+  claim every id in 0..pedigree.parents.size {
+    if steps > 0
+        and person < pedigree.parents.size
+        and is_above(pedigree.parents, id, person, steps) {
+      pedigree.levels[id] > pedigree.levels[person]
+    }
+  }
+
+  if steps > 1 { ancestors_are_higher(pedigree, person, steps - 1) }
+}
