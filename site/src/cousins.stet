@@ -1,0 +1,93 @@
+// The nearest ancestor that two people share, and the degree and removal that follow from it.
+import ./ancestry { Id, generations_above, is_above }
+
+// The way from one person to another: so many generations up to an ancestor, and so many down.
+pub data Span { up: Size, down: Size }
+
+pub fn Span.reversed(self) -> Span { Span { up: @down, down: @up } }
+
+pub data Cousins { degree: Int, removal: Int }
+
+// It's none for closer kin: a direct line, siblings, and aunts and nieces of any generation.
+pub fn Span.cousins(self) -> Cousins? {
+  claim (result is none) == (@up < 2 or @down < 2)
+
+  // One of two nth cousins is n + 1 generations down, and the other is `removal` further.
+  claim if result is some(cousins) {
+    cousins.degree >= 1
+      and cousins.removal >= 0
+      and ((@up == cousins.degree + 1 and @down == @up + cousins.removal)
+        or (@down == cousins.degree + 1 and @up == @down + cousins.removal))
+  }
+
+  degree = min(@up, @down) - 1
+  if degree < 1 { return none }
+  Cousins { degree, removal: (@up - @down).abs() }
+}
+
+pub data Nearest { ancestor: Id, span: Span }
+
+// The shared ancestor who is fewest generations from the two people, counting both sides. In a
+// direct line that's the elder of the two. A tie goes to the lowest id, whichever of them asks.
+pub fn nearest_ancestor(parents: [List<Id>], from: Id, to: Id) -> Nearest? {
+  claim if result is some(nearest) {
+    is_above(parents, nearest.ancestor, from, nearest.span.up)
+      and is_above(parents, nearest.ancestor, to, nearest.span.down)
+  }
+
+  claim every id in 0..parents.size {
+    every up: Int {
+      every down: Int {
+        if is_above(parents, id, from, up) and is_above(parents, id, to, down) {
+          result is some(nearest) and nearest.span.up + nearest.span.down <= up + down
+        }
+      }
+    }
+  }
+
+  nearest_in(generations_above(parents, from), generations_above(parents, to))
+}
+
+fn nearest_in(ups: [Size?], downs: [Size?]) -> Nearest? {
+  require ups.size == downs.size
+  claim is_nearest(result, ups, downs, ups.size)
+
+  var best: Nearest? = none
+  for id in 0..ups.size {
+    invariant is_nearest(best, ups, downs, id)
+
+    up = ups[id] else continue
+    down = downs[id] else continue
+    if best is some(nearest) and nearest.span.up + nearest.span.down <= up + down { continue }
+    best = Nearest { ancestor: id, span: Span { up, down } }
+  }
+
+  best
+}
+
+// Whether `best` is the nearest shared ancestor among the first `count` people.
+spec fn is_nearest(best: Nearest?, ups: [Size?], downs: [Size?], count: Int) -> Bool {
+  require 0 <= count <= ups.size and ups.size == downs.size
+
+  nearest = best else return every id in 0..count { ups[id] is none or downs[id] is none }
+  least = nearest.span.up + nearest.span.down
+  nearest.ancestor < count
+    and ups[nearest.ancestor] == nearest.span.up
+    and downs[nearest.ancestor] == nearest.span.down
+    and every id in 0..count {
+      if ups[id] is some(up) and downs[id] is some(down) {
+        least < up + down or (least == up + down and nearest.ancestor <= id)
+      }
+    }
+}
+
+pub proof fn both_people_agree(parents: [List<Id>], one: Id, other: Id) {
+  spec there = nearest_ancestor(parents, one, other)
+  spec back = nearest_ancestor(parents, other, one)
+  claim (there is none) == (back is none)
+  claim if there is some(mine) and back is some(theirs) {
+    mine.ancestor == theirs.ancestor
+      and mine.span == theirs.span.reversed()
+      and mine.span.cousins() == theirs.span.cousins()
+  }
+}
