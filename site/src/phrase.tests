@@ -1,0 +1,14 @@
+import ./words { spoken }
+
+expect spoken(read("My grandmother's brother’s stepdaughter"))
+  == "grandmother’s brother’s stepdaughter"
+
+expect spoken(read("  moms step dad's SON IN LAW? ")) == "mother’s stepfather’s son-in-law"
+expect read("cousin") == [Word { kin: :cousin, sex: :unstated }]
+expect read(each("", "  ", "my")).is_empty()
+expect read("my mother's dentist's son") fails UnknownWord { text: "dentist's" }
+expect read("my half") fails UnknownWord { text: "half" }
+
+test "whatever the page writes, it can read" (chain: List<Word>) {
+  expect spoken(read("my {spoken(chain)}")) == spoken(chain)
+}
