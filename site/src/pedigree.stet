@@ -2,7 +2,7 @@
 import json { Json }
 import ./ancestry { Id, generations_above, is_above }
 
-pub type Impossible = own_ancestor | third_parent
+pub type Impossible = own_ancestor | third_parent | contradiction
 
 pub type Pedigree { pub readonly parents: List<List<Id>>, levels: List<Int> }
   claim @levels.size == @parents.size
@@ -12,7 +12,7 @@ pub type Pedigree { pub readonly parents: List<List<Id>>, levels: List<Int> }
   }
   claim every child in 0..@parents.size { @parents[child].size <= 2 }
 
-Pedigree is Json
+pub Pedigree is Json
 
 pub fn Pedigree.new() -> Pedigree { Pedigree { parents: [], levels: [] } }
 
@@ -34,6 +34,26 @@ pub fn Pedigree.add_parent(edit self, child: Id, parent: Id) {
   if @parents[child].size == 2 { fail Impossible.third_parent }
   @raise(parent, @levels[child] + 1)
   @parents[child].push(parent)
+}
+
+// Gives the parents and children of `gone` to `kept`.
+pub fn Pedigree.merge(edit self, kept: Id, gone: Id) {
+  require kept < @parents.size and gone < @parents.size
+  claim @parents.size == old @parents.size
+
+  if @descends_from(kept, gone) or @descends_from(gone, kept) { fail Impossible.own_ancestor }
+  for parent in copy @parents[gone] { @add_parent(kept, parent) }
+  @parents[gone].clear()
+  for child in 0..@parents.size {
+    if not @parents[child].has(gone) { continue }
+    @parents[child].retain(parent => parent != gone)
+    @add_parent(child, kept)
+  }
+}
+
+// Everyone, in an order that has each parent before their children.
+pub fn Pedigree.eldest_first(self) -> List<Id> {
+  List.filled_by(@levels.size, id => Id(id)).sorted_by(id => -@levels[id])
 }
 
 // Whether `ancestor` is `person`, or is any number of generations above them.

@@ -1,0 +1,193 @@
+// The people who have come up so far, and all that's been said about them.
+import json { Json }
+import ./ancestry { Id }
+import ./pedigree { Impossible, Pedigree }
+import ./words { Kin, Sex }
+
+pub const you: Id = 0
+
+// How someone first came up, as the `kin` of an earlier person.
+pub data Origin { of: Id, kin: Kin }
+Origin is Json
+
+pub data Person {
+  name: Text = "",
+  sex: Sex = :unstated,
+  origin: Origin? = none,
+  // Whether they're only here as the parent of two siblings. Their sex is then just a guess.
+  is_implied: Bool = false,
+}
+
+Person is Json
+
+// Only `not_parent` has a direction: `one` isn't a parent of `other`.
+pub type Tie = married | never_married | different_people | not_parent
+Tie is Json
+
+pub data Fact { tie: Tie, one: Id, other: Id }
+Fact is Json
+
+pub fn Fact.new(tie: Tie, one: Id, other: Id) -> Fact {
+  if tie == :not_parent { return Fact { tie, one, other } }
+  Fact { tie, one: min(one, other), other: max(one, other) }
+}
+
+// Two people who turned out to be one. The earlier id is kept, so nobody replaces `you`.
+pub data Merge { kept: Id, gone: Id } where kept < gone
+Merge is Json
+
+pub fn Merge.new(one: Id, other: Id) -> Merge {
+  Merge { kept: min(one, other), gone: max(one, other) }
+}
+
+pub type Family {
+  pub readonly people: List<Person>,
+  pub readonly pedigree: Pedigree,
+  pub readonly facts: List<Fact>,
+  pub readonly merges: List<Merge>,
+}
+  claim @people.size == @pedigree.parents.size and @people.size > 0
+
+pub Family is Json
+
+pub fn Family.new() -> Family {
+  var pedigree = Pedigree()
+  pedigree.add_person()
+  Family { people: [Person {}], pedigree, facts: [], merges: [] }
+}
+
+// Someone stays in the family until they're merged into someone else.
+pub fn Family.has(self, id: Id) -> Bool {
+  id < @people.size and not @merges.any(merge => merge.gone == id)
+}
+
+pub fn Family.everyone(self) -> List<Id> {
+  List.filled_by(@people.size, id => Id(id)).filter(id => @has(id))
+}
+
+pub fn Family.parents(self, id: Id) -> [Id] { @pedigree.parents[id] }
+
+pub fn Family.children(self, id: Id) -> List<Id> {
+  List.filled_by(@people.size, child => Id(child)).filter(child => @parents(child).has(id))
+}
+
+pub fn Family.shared_parents(self, one: Id, other: Id) -> List<Id> {
+  @parents(one).filter(parent => @parents(other).has(parent))
+}
+
+pub fn Family.marriages(self) -> List<Fact> { @facts.filter(fact => fact.tie == :married) }
+
+pub fn Family.spouses(self, id: Id) -> List<Id> {
+  @facts
+    .filter(fact => fact.tie == :married and (fact.one == id or fact.other == id))
+    .map(fact => if fact.one == id { fact.other } else { fact.one })
+}
+
+// Spouses, and then anyone else with whom they've had a child.
+pub fn Family.partners(self, id: Id) -> List<Id> {
+  var found = @spouses(id)
+  for couple in @pedigree.parents {
+    if not couple.has(id) { continue }
+    for parent in couple {
+      if parent != id and not found.has(parent) { found.push(parent) }
+    }
+  }
+
+  found
+}
+
+pub fn Family.knows(self, tie: Tie, one: Id, other: Id) -> Bool {
+  @facts.has(Fact(tie, one, other))
+}
+
+pub fn Family.record(edit self, tie: Tie, one: Id, other: Id) {
+  if not @knows(tie, one, other) { @facts.push(Fact(tie, one, other)) }
+}
+
+pub fn Family.add(edit self, take person: Person) -> Id {
+  @people.push(person)
+  @pedigree.add_person()
+  @people.size - 1
+}
+
+pub fn Family.add_parent(edit self, child: Id, parent: Id) {
+  if @knows(:not_parent, parent, child) { fail Impossible.contradiction }
+  @pedigree.add_parent(child, parent)
+}
+
+pub fn Family.set_details(edit self, id: Id, name: Str, sex: Sex) {
+  @people[id] = Person { name, sex, origin: @people[id].origin }
+}
+
+// Notes that the chain has reached someone, by a word that may give their sex.
+pub fn Family.mention(edit self, id: Id, sex: Sex) {
+  @people[id] = combined(@people[id], Person { sex })
+}
+
+pub fn Family.merge(edit self, merge: Merge) {
+  claim if fails { identical(self, old self) } else { @merges == old @merges + [merge] }
+  claim @people.size == old @people.size
+
+  if @are_known_apart(merge.kept, merge.gone) { fail Impossible.contradiction }
+  var pedigree = copy @pedigree
+  pedigree.merge(merge.kept, merge.gone)
+  facts = renamed_facts(@facts, merge)
+  if facts.any(fact => is_contradicted(fact, facts, pedigree)) { fail Impossible.contradiction }
+
+  self = Family {
+    people: merged_people(@people, merge),
+    pedigree,
+    facts,
+    merges: @merges + [merge],
+  }
+}
+
+pub fn Merge.rename(self, id: Id) -> Id {
+  if id == @gone { @kept } else { id }
+}
+
+fn Family.are_known_apart(self, one: Id, other: Id) -> Bool {
+  (first, second) = (@people[one], @people[other])
+  not (first.sex.fits(second.sex) or first.is_implied or second.is_implied)
+    or @knows(:different_people, one, other)
+    or @partners(one).has(other)
+}
+
+fn renamed_facts(facts: [Fact], merge: Merge) -> List<Fact> {
+  var renamed = List<Fact>()
+  for fact in facts {
+    updated = Fact(fact.tie, merge.rename(fact.one), merge.rename(fact.other))
+    if updated == fact or not facts.has(updated) { renamed.push(updated) }
+  }
+
+  renamed
+}
+
+fn is_contradicted(fact: Fact, facts: [Fact], pedigree: Pedigree) -> Bool {
+  match fact.tie {
+    :not_parent => pedigree.parents[fact.other].has(fact.one)
+    :never_married => facts.has(Fact { ..fact, tie: :married })
+    :married | :different_people => fact.one == fact.other
+  }
+}
+
+fn merged_people(people: [Person], merge: Merge) -> List<Person> {
+  var merged = people.map(person => Person {
+    ..person,
+    origin: person.origin.map(origin => Origin { ..origin, of: merge.rename(origin.of) }),
+  })
+
+  merged[merge.kept] = combined(merged[merge.kept], merged[merge.gone])
+  merged
+}
+
+// What's known of one person from two mentions. A sex that was stated wins over a guess.
+fn combined(first: Person, second: Person) -> Person {
+  knows_better = first.sex == :unstated or (first.is_implied and second.sex != :unstated)
+  Person {
+    name: if first.name.is_empty() { second.name } else { first.name },
+    sex: if knows_better { second.sex } else { first.sex },
+    origin: first.origin,
+    is_implied: first.is_implied and second.is_implied,
+  }
+}

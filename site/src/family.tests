@@ -1,0 +1,39 @@
+import ./kin_builder { child_of, parent_of, spouse_of }
+
+test "a merge hands over the parents, children, spouse, name and sex" {
+  var family = Family()
+  father = parent_of(edit family, you, :male)
+  son = child_of(edit family, [father], :male)
+  mother = parent_of(edit family, son, :female)
+  wife = spouse_of(edit family, son, :female)
+  baby = child_of(edit family, [son, wife], :female)
+  family.set_details(son, "Sam", :male)
+
+  family.merge(Merge(son, you))
+  expect family.everyone() == [you, father, mother, wife, baby]
+  expect family.parents(you) == [father, mother] and family.children(you) == [baby]
+  expect family.spouses(you) == [wife] and family.children(father) == [you]
+  expect family.people[you] == Person { name: "Sam", sex: :male }
+}
+
+test "nobody can be merged with their own grandparent" {
+  var family = Family()
+  father = parent_of(edit family, you, :male)
+  grandfather = parent_of(edit family, father, :male)
+  expect family.merge(Merge(you, grandfather)) fails Impossible.own_ancestor
+}
+
+test "a merge can't go against what's been said" {
+  var family = Family()
+  spouse = spouse_of(edit family, you, :unstated)
+  daughter = child_of(edit family, [you, spouse], :female)
+  twin = child_of(edit family, [you, spouse], :female)
+  son = child_of(edit family, [you, spouse], :male)
+  stepson = child_of(edit family, [spouse], :male)
+  family.record(:different_people, twin, daughter)
+  family.record(:not_parent, you, stepson)
+
+  for (one, other) in [(you, spouse), (daughter, twin), (daughter, son), (son, stepson)] {
+    expect family.merge(Merge(one, other)) fails Impossible.contradiction
+  }
+}
