@@ -1,0 +1,60 @@
+import ./family { you }
+import ./kin_builder { child_of, parent_of, spouse_of }
+
+fn said(family: Family, from: Id, to: Id) -> Text {
+  between(family, from, to).map(kinship => kinship.term.text(family.people[to].sex)).join(" and ")
+}
+
+fn both_ways(family: Family, from: Id, to: Id) -> Text {
+  "{said(family, from, to)} / {said(family, to, from)}"
+}
+
+test "a father's second marriage" {
+  var family = Family()
+  mother = parent_of(edit family, you, :female)
+  father = parent_of(edit family, you, :male)
+  family.record(:married, mother, father)
+  wife = spouse_of(edit family, father, :female)
+  their_son = child_of(edit family, [father, wife], :male)
+  her_son = child_of(edit family, [wife], :male)
+  her_granddaughter = child_of(edit family, [her_son], :female)
+  her_father = parent_of(edit family, wife, :male)
+
+  expect both_ways(family, you, mother) == "mother / child"
+  expect both_ways(family, you, wife) == "stepmother / stepchild"
+  expect both_ways(family, you, their_son) == "half-brother / half-sibling"
+  expect both_ways(family, you, her_son) == "stepbrother / stepsibling"
+  expect both_ways(family, you, her_granddaughter) == "step-niece / step-aunt or uncle"
+  expect both_ways(family, you, her_father) == "step-grandfather / step-grandchild"
+  expect both_ways(family, mother, wife) == " / "
+}
+
+test "a wife's family" {
+  var family = Family()
+  father = parent_of(edit family, you, :male)
+  wife = spouse_of(edit family, you, :female)
+  her_mother = parent_of(edit family, wife, :female)
+  her_father = parent_of(edit family, wife, :male)
+  her_sister = child_of(edit family, [her_mother, her_father], :female)
+  sisters_husband = spouse_of(edit family, her_sister, :male)
+  her_nephew = child_of(edit family, [her_sister, sisters_husband], :male)
+
+  expect both_ways(family, you, wife) == "wife / spouse"
+  expect both_ways(family, you, her_mother) == "mother-in-law / child-in-law"
+  expect both_ways(family, you, her_sister) == "sister-in-law / sibling-in-law"
+  expect both_ways(family, you, sisters_husband) == "brother-in-law / sibling-in-law"
+  expect both_ways(family, you, her_nephew) == "nephew by marriage / aunt or uncle by marriage"
+  expect both_ways(family, father, her_mother) == "co-mother-in-law / co-father-in-law"
+  expect both_ways(family, father, her_sister) == " / "
+}
+
+test "cousins who marry are related twice" {
+  var family = Family()
+  mother = parent_of(edit family, you, :female)
+  grandparents = [parent_of(edit family, mother, :female), parent_of(edit family, mother, :male)]
+  uncle = child_of(edit family, grandparents, :male)
+  cousin = child_of(edit family, [uncle], :female)
+  family.record(:married, you, cousin)
+  expect said(family, you, cousin) == "wife and first cousin"
+  expect said(family, you, uncle) == "uncle and father-in-law"
+}
