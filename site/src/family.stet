@@ -83,17 +83,22 @@ pub fn Family.spouses(self, id: Id) -> List<Id> {
     .map(fact => if fact.one == id { fact.other } else { fact.one })
 }
 
-// Spouses, and then anyone else with whom they've had a child.
-pub fn Family.partners(self, id: Id) -> List<Id> {
-  var found = @spouses(id)
-  for couple in @pedigree.parents {
-    if not couple.has(id) { continue }
-    for parent in couple {
-      if parent != id and not found.has(parent) { found.push(parent) }
-    }
+// Each pair who have married or had a child together.
+pub fn Family.couples(self) -> List<(Id, Id)> {
+  var found = @marriages().map(fact => (fact.one, fact.other))
+  for parents in @pedigree.parents {
+    [one, other] = parents else continue
+    couple = (min(one, other), max(one, other))
+    if not found.has(couple) { found.push(couple) }
   }
 
   found
+}
+
+pub fn Family.partners(self, id: Id) -> List<Id> {
+  @couples()
+    .filter(((one, other)) => one == id or other == id)
+    .map(((one, other)) => if one == id { other } else { one })
 }
 
 pub fn Family.knows(self, tie: Tie, one: Id, other: Id) -> Bool {
@@ -113,6 +118,7 @@ pub fn Family.add(edit self, take person: Person) -> Id {
 pub fn Family.add_parent(edit self, child: Id, parent: Id) {
   if @knows(:not_parent, parent, child) { fail Impossible.contradiction }
   @pedigree.add_parent(child, parent)
+  if @parents(child) is [one, other] { @record(:different_people, one, other) }
 }
 
 pub fn Family.set_details(edit self, id: Id, name: Str, sex: Sex) {
@@ -150,7 +156,6 @@ fn Family.are_known_apart(self, one: Id, other: Id) -> Bool {
   (first, second) = (@people[one], @people[other])
   not (first.sex.fits(second.sex) or first.is_implied or second.is_implied)
     or @knows(:different_people, one, other)
-    or @partners(one).has(other)
 }
 
 fn renamed_facts(facts: [Fact], merge: Merge) -> List<Fact> {

@@ -1,0 +1,114 @@
+// What a family leaves open that could change someone's term, and so has to be asked.
+import ./ancestry { Id }
+import ./cousins { nearest_ancestor }
+import ./family { Family, Merge, you }
+import ./generations
+import ./kinship
+import ./merging
+
+// Someone that a person might be, and every merge that saying so would make.
+pub data Match { other: Id, merges: List<Merge> }
+
+pub type Doubt =
+  | same_person(person: Id, matches: List<Match>)
+  // The child's one known parent has partners, any of whom may be the other parent.
+  | other_parent(child: Id, partners: List<Id>)
+  // The two have one parent in common, and no other parent is known for either.
+  | half_or_full(one: Id, other: Id)
+  | married(one: Id, other: Id)
+
+// Who is who comes first, since the other doubts take it that two cards are two people.
+pub fn first(family: Family) -> Doubt? {
+  if same_person(family) is some(doubt) { return doubt }
+  if other_parent(family) is some(doubt) { return doubt }
+  half_or_full(family)
+}
+
+fn same_person(family: Family) -> Doubt? {
+  rows = generations.rows(family)
+  partners = List.filled_by(family.people.size, id => family.partners(id))
+  everyone = family.everyone()
+  for at, person in reverse everyone {
+    matches = everyone[..at]
+      .filter(other => {
+        shares_partner = partners[person].any(partner => partners[other].has(partner))
+        (shares_partner or rows[person] == rows[other])
+          and are_alike(family, person, other, shares_partner)
+      })
+      .filter_map(other => likely_match(family, person, other))
+    if not matches.is_empty() { return :same_person(person, matches) }
+  }
+
+  none
+}
+
+// Nothing has been said about an implied parent, so only their partner can suggest who they are.
+fn are_alike(family: Family, one: Id, other: Id, shares_partner: Bool) -> Bool {
+  (earlier, later) = (family.people[other], family.people[one])
+  if earlier.is_implied or later.is_implied { shares_partner } else { earlier.sex.fits(later.sex) }
+}
+
+// Almost any two people could be one in some family. To keep the interview short, it doesn't
+// suggest a merge that would make a couple of blood relatives, or give someone a second mother or
+// father. The user can still make such a merge by hand.
+fn likely_match(family: Family, person: Id, other: Id) -> Match? {
+  plan = try merging.plan(family, person, other)
+  if has_parents_alike(plan.outcome, other)
+      and not has_parents_alike(family, person)
+      and not has_parents_alike(family, other) {
+    return none
+  }
+
+  if related_couples(plan.outcome) > related_couples(family) { return none }
+  Match { other, merges: plan.merges }
+}
+
+// Whether someone has two mothers or two fathers who haven't been said to be married.
+fn has_parents_alike(family: Family, child: Id) -> Bool {
+  [one, other] = family.parents(child) else return false
+  sex = family.people[one].sex
+  sex != :unstated and sex == family.people[other].sex and not family.knows(:married, one, other)
+}
+
+fn related_couples(family: Family) -> Int {
+  family.couples()
+    .count(((one, other)) => nearest_ancestor(family.pedigree.parents, one, other) is not none)
+}
+
+fn other_parent(family: Family) -> Doubt? {
+  for child in family.everyone().reversed() {
+    [parent] = family.parents(child) else continue
+    partners = family.partners(parent).filter(partner => could_be_parent(family, partner, child))
+    if not partners.is_empty() { return :other_parent(child, partners) }
+  }
+
+  none
+}
+
+fn could_be_parent(family: Family, parent: Id, child: Id) -> Bool {
+  not family.knows(:not_parent, parent, child)
+    and not family.pedigree.descends_from(parent, child)
+    and not family.partners(child).has(parent)
+}
+
+fn half_or_full(family: Family) -> Doubt? {
+  for parent in family.everyone() {
+    children = family.children(parent).filter(child => family.parents(child).size == 1)
+    if children is [one, other, ..] { return :half_or_full(one, other) }
+  }
+
+  none
+}
+
+// Two parents aren't taken to be married. That's asked only if it would give `person` a term.
+pub fn marriage(family: Family, person: Id) -> Doubt? {
+  if not kinship.between(family, you, person).is_empty() { return none }
+  for (one, other) in family.couples() {
+    if family.knows(:married, one, other) or family.knows(:never_married, one, other) { continue }
+    var supposed = copy family
+    supposed.record(:married, one, other)
+    if not kinship.between(supposed, you, person).is_empty() { return :married(one, other) }
+  }
+
+  none
+}
