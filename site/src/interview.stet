@@ -1,0 +1,188 @@
+// Follows a chain one link at a time, and stops wherever it has to ask something.
+import json { Json }
+import ./ancestry { Id }
+import ./doubts { Doubt }
+import ./family { Fact, Family, Merge, Origin, Person, you }
+import ./links { add_relative, fitting_parents, imply_parent, unmentioned_parent }
+import ./words { Kin, Link, Sex, Word }
+
+// A word of the chain, and the person that it led to.
+pub data Mention { kin: Kin, person: Id }
+Mention is Json
+
+pub type Question =
+  | meaning(word: Word)
+  | which_parent(link: Link)
+  | shared_parents(link: Link)
+  | doubt(doubt: Doubt)
+
+pub type Answer =
+  | meaning(links: List<Link>)
+  | known_parent(parent: Id)
+  | new_parent
+  | shared_parents(parents: List<Id>)
+  | same_person(merges: List<Merge>)
+  | other_parent(child: Id, parent: Id)
+  | siblings(one: Id, other: Id, share_both: Bool)
+  | facts(facts: List<Fact>)
+  | stop
+
+// The merges to which the user agrees by giving this answer.
+pub fn Answer.merges(self) -> List<Merge> {
+  if self is :same_person(merges) { merges } else { [] }
+}
+
+pub type Interview {
+  pub readonly family: Family,
+  pub readonly chain: List<Mention> = [],
+  // The words that are still to be followed, and what's left of the first one.
+  pub readonly words: List<Word> = [],
+  pub readonly links: List<Link> = [],
+  // The person that word started from, and those it has passed since.
+  trail: List<Id> = [you],
+}
+  // Nobody is merged or lost except by an answer. This covers any method that's added later.
+  claim every method except [answer, merge] {
+    @family.merges == old @family.merges and @family.people.size >= old @family.people.size
+  }
+
+pub Interview is Json
+
+pub fn Interview.new() -> Interview { Interview { family: Family() } }
+
+// The person whom the chain has reached.
+pub fn Interview.current(self) -> Id { @trail[@trail.size - 1] }
+
+pub fn Interview.question(self) -> Question? {
+  if doubts.first(@family) is some(doubt) { return :doubt(doubt) }
+  if @links.first() is some(link) { return @question_about(link) }
+  if @words.first() is some(word) {
+    return if word.readings().size > 1 { :meaning(word) } else { none }
+  }
+
+  :doubt(try doubts.marriage(@family, @current()))
+}
+
+fn Interview.question_about(self, link: Link) -> Question? {
+  person = @current()
+  match link.step {
+    :sibling | :half_sibling if @family.parents(person).size == 2 => :shared_parents(link)
+    :parent if unmentioned_parent(@family, person, link.sex) is not none => none
+    :parent if @family.parents(person).size == 2 => :which_parent(link)
+    :parent if not fitting_parents(@family, person, link.sex).is_empty() => :which_parent(link)
+    else => none
+  }
+}
+
+pub fn Interview.say(edit self, chain: [Word]) {
+  @words.extend(chain)
+  @advance()
+}
+
+pub fn Interview.answer(edit self, answer: Answer) {
+  claim if succeeds { @family.merges == old @family.merges + answer.merges() }
+
+  // Nobody disappears from the family unless the answer says who they really are.
+  claim every id: Id {
+    if succeeds and (old @family).has(id) and not @family.has(id) {
+      answer is :same_person(agreed) and any merge in agreed { merge.gone == id }
+    }
+  }
+
+  match answer {
+    :meaning(reading) => @links = reading
+    :known_parent(parent) => @arrive(parent)
+    :new_parent => @add_next([])
+    :shared_parents(parents) => @add_next(parents)
+    :same_person(merges) => @merge(merges)
+    :other_parent(child, parent) => @family.add_parent(child, parent)
+    :siblings(one, other, share_both) => @settle_siblings(one, other, share_both)
+    :facts(facts) => for fact in facts { @family.record(fact.tie, fact.one, fact.other) }
+    :stop => @stand_at(@trail[0])
+  }
+
+  @advance()
+}
+
+// Starts the chain again from someone, by the words that first led to them.
+pub fn Interview.go_to(edit self, person: Id) {
+  @stand_at(person)
+  @chain.clear()
+  var at = person
+  while @family.people[at].origin is some(origin) {
+    @chain.insert(0, Mention { kin: origin.kin, person: at })
+    at = origin.of
+  }
+}
+
+pub fn Interview.set_details(edit self, person: Id, name: Str, sex: Sex) {
+  @family.set_details(person, name, sex)
+  @advance()
+}
+
+fn Interview.stand_at(edit self, person: Id) {
+  @words.clear()
+  @links.clear()
+  @trail = [person]
+}
+
+fn Interview.advance(edit self) {
+  while not @words.is_empty() and @question() is none {
+    if @links.is_empty() { @links = @words[0].readings()[0] } else { @follow_link() }
+  }
+}
+
+fn Interview.follow_link(edit self) {
+  (link, person) = (@links[0], @current())
+  if link.step is :sibling | :half_sibling {
+    // Once both parents are there, the interview asks which of them are shared.
+    _ = imply_parent(edit @family, person)
+  } else if link.step == :parent and unmentioned_parent(@family, person, link.sex) is some(parent) {
+    @arrive(parent)
+  } else {
+    @add_next([])
+  }
+}
+
+fn Interview.add_next(edit self, shared_parents: [Id]) {
+  link = @links[0]
+  origin = if @links.size == 1 {
+    Origin { of: @trail[0], kin: @words[0].kin }
+  } else {
+    Origin { of: @current(), kin: link.step.kin }
+  }
+
+  person = Person { sex: link.sex, origin }
+  added = add_relative(edit @family, @trail, link.step, person, shared_parents)
+  @arrive(added)
+}
+
+fn Interview.arrive(edit self, person: Id) {
+  link = @links.remove(0)
+  @family.mention(person, link.sex)
+  @trail.push(person)
+  if @links.is_empty() {
+    @chain.push(Mention { kin: @words.remove(0).kin, person })
+    @trail = [person]
+  }
+}
+
+fn Interview.merge(edit self, merges: [Merge]) {
+  claim if succeeds { @family.merges == old @family.merges + merges }
+  claim @family.people.size == old @family.people.size
+
+  for merge in merges {
+    @family.merge(merge)
+    for edit id in @trail { id = merge.rename(id) }
+    for edit mention in @chain { mention.person = merge.rename(mention.person) }
+  }
+}
+
+fn Interview.settle_siblings(edit self, one: Id, other: Id, share_both: Bool) {
+  parent = imply_parent(edit @family, one)
+  if share_both {
+    @family.add_parent(other, parent)
+  } else {
+    @family.record(:not_parent, parent, other)
+  }
+}
