@@ -1,0 +1,57 @@
+// Stand-ins for the user, who answer from a script or at random.
+import random
+import ./family { you }
+import ./interview { Interview }
+import ./merging
+import ./phrase
+import ./prompts
+import ./words { Kin, Sex, Word }
+
+// Starts a new chain, and picks each of the answers by its label.
+pub fn tell(edit interview: Interview, chain: Str, labels: [Str]) {
+  interview.go_to(you)
+  interview.say(phrase.read(chain))
+  for label in labels {
+    prompt = prompts.next(interview) else panic("nothing was asked before {label}")
+    choice = prompt.choices.first_where(choice => choice.label == label)
+      else panic("{prompt.title} doesn't offer {label}")
+    interview.answer(choice.answer)
+  }
+}
+
+pub fn told(chain: Str, labels: [Str]) -> Interview {
+  var interview = Interview()
+  tell(edit interview, chain, labels)
+  interview
+}
+
+// Does one of the things that the page allows. Merges by hand make the strangest families.
+pub fn act_at_random(edit interview: Interview, edit rng: random.Rng) {
+  if prompts.next(interview) is some(prompt) {
+    interview.answer(prompt.choices[rng.below(prompt.choices.size)].answer)
+    return
+  }
+
+  everyone = interview.family.everyone()
+  someone = everyone[rng.below(everyone.size)]
+  sex = Sex.all[rng.below(3)]
+  match rng.below(10) {
+    0 | 1 => interview.go_to(someone)
+    2 => interview.set_details(someone, "", sex)
+    3 | 4 => {
+      plan = merging.plan(interview.family, someone, interview.current()) else return
+      interview.answer(:same_person(plan.merges))
+    }
+    5 | 6 => interview.say([Word { kin: Kin.all[rng.below(Kin.all.size)], sex }])
+    else => interview.say([Word { kin: Kin.all[rng.below(4)], sex }])
+  }
+}
+
+// A random interview that has no question left open.
+pub fn finished(seed: u64, actions: Int) -> Interview {
+  var rng = random.new(seed)
+  var interview = Interview()
+  for _ in 0..actions { act_at_random(edit interview, edit rng) }
+  while interview.question() is not none { act_at_random(edit interview, edit rng) }
+  interview
+}

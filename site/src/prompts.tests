@@ -1,0 +1,64 @@
+import ./interviewee { tell, told }
+import ./route
+
+// The open question, or else the term that the interview has reached.
+fn outcome(interview: Interview) -> Text {
+  if next(interview) is some(prompt) { return prompt.title }
+  route.text(interview.family, route.between(interview.family, you, interview.current()))
+}
+
+fn after(chain: Str, labels: [Str]) -> Text { outcome(told(chain, labels)) }
+
+const no = "No, someone else"
+
+expect after("father's son", []) == "Is your father’s son the same person as you?"
+expect after("father's son", [no, "Both parents"]) == "brother"
+expect after("father's son", [no, "Only your father"]) == "half-brother"
+expect after("father's wife", ["Your father’s wife"]) == "mother"
+expect after("father's wife", ["Someone else"]) == "stepmother"
+expect after("father's wife's son", ["Someone else", "Your father"]) == "half-brother"
+expect after("father's wife's son", ["Someone else", "Someone else"]) == "stepbrother"
+expect after("stepbrother", ["Your father’s spouse’s son"]) == "stepbrother"
+expect after("wife's daughter", ["You"]) == "daughter"
+expect after("son's mother", ["Someone else", "Yes"]) == "wife"
+expect after("son's mother", ["Someone else", "No"]) == "son’s mother"
+expect after("half-sister", []) == "Which parent do you and your half-sister share?"
+expect after("half-sister's father", ["Only your mother", "Yes"]) == "stepfather"
+expect after("brother's mother", ["Both parents"]) == "mother"
+expect after("aunt", ["Your father’s sibling’s wife", "Both parents"]) == "aunt by marriage"
+expect after("mother's sister's son", ["Only your mother’s father"]) == "half-first cousin"
+
+expect after("second cousin's son", ["I’m not sure", "Both parents"])
+  == "second cousin once removed"
+
+test "a guessed father gives way to a second mother" {
+  interview = told("brother's mother's wife", ["Both parents", "Yes, that’s your other parent"])
+  expect outcome(interview) == "mother" and interview.family.everyone().size == 4
+}
+
+test "a cousin on both sides is a double cousin" {
+  var interview = told("mother's sister's son", ["Both parents"])
+  tell(edit interview, "father's brother's son", [
+    "Both parents",
+    "Yes, that’s your mother’s sister’s son",
+  ])
+  expect outcome(interview) == "double first cousin"
+}
+
+test "a second brother is told from the first by a number" {
+  var interview = told("brother", ["Both parents"])
+  tell(edit interview, "brother", ["Both parents"])
+  expect outcome(interview) == "Is your brother (no. 2) the same person as your brother?"
+}
+
+test "a merge that takes others with it says so" {
+  var interview = told("mother's brother", ["Both parents"])
+  tell(edit interview, "father's sister's husband's sister", ["Both parents", no, "Both parents"])
+  yes = (next(interview) else panic("she may be your mother")).choices[0]
+  expect yes.label == "Yes, that’s your mother" and yes.answer.merges().size == 3
+  for parent in ["mother", "father"] {
+    expect yes.detail.contains(
+      "your mother’s {parent} and your father’s sister’s husband’s {parent} are one person too"
+    )
+  }
+}
