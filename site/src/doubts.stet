@@ -86,9 +86,7 @@ fn other_parent(family: Family) -> Doubt? {
 }
 
 fn could_be_parent(family: Family, parent: Id, child: Id) -> Bool {
-  not family.knows(:not_parent, parent, child)
-    and not family.pedigree.descends_from(parent, child)
-    and not family.partners(child).has(parent)
+  not family.knows(:not_parent, parent, child) and not family.pedigree.descends_from(parent, child)
 }
 
 fn half_or_full(family: Family) -> Doubt? {

@@ -1,3 +1,7 @@
+import ./cousins { Span }
+import ./interviewee { finished }
+import ./kinship
+import ./prompts
 import ./phrase
 import ./route
 
@@ -39,4 +43,70 @@ test "after a merge, the chain goes on from the person who's kept" {
   interview.answer(:same_person(matches[0].merges))
   expect term(interview) == "wife"
   expect interview.chain.map(mention => mention.person) == [1, you, 3]
+}
+
+test "each word, taken the usual way, leads to someone who is called that" {
+  word = Word { kin: each(Kin.all), sex: each(Sex.all) }
+  var interview = Interview()
+  interview.say([word])
+  while prompts.next(interview) is some(prompt) { interview.answer(prompt.choices[0].answer) }
+  expect term(interview) == if word.kin == :cousin { "first cousin" } else { word.text() }
+}
+
+// A plain model: every ancestor, once for each line that leads to them, with that line's length.
+fn lines_up(family: Family, id: Id) -> List<(Id, Int)> {
+  var lines: List<(Id, Int)> = [(id, 0)]
+  for parent in family.parents(id) {
+    for (ancestor, length) in lines_up(family, parent) { lines.push((ancestor, length + 1)) }
+  }
+
+  lines
+}
+
+fn shortest_spans(family: Family, one: Id, other: Id) -> List<Span> {
+  var spans = List<Span>()
+  for (mine, up) in lines_up(family, one) {
+    for (theirs, down) in lines_up(family, other) {
+      if mine == theirs { spans.push(Span { up, down }) }
+    }
+  }
+
+  spans.filter(span => spans.all(rival => span.up + span.down <= rival.up + rival.down))
+}
+
+test "in any interview, terms match the model and agree from both sides" (seed: u64) {
+  set_time_limit(120s)
+  family = finished(seed, 20).family
+  everyone = family.everyone()
+  for at, one in everyone {
+    for other in everyone[..at] {
+      terms = kinship.between(family, one, other).map(found => found.term)
+      expect terms == kinship.between(family, other, one).map(found => found.term.reversed())
+      spans = shortest_spans(family, one, other)
+      expect terms.any(found => found is :blood(_, _)) == not spans.is_empty()
+      for found in terms {
+        if found is :blood(span, _) { expect spans.has(span) }
+      }
+    }
+
+    expect one == you or route.between(family, you, one).last()?.to == one
+  }
+}
+
+test "nobody is called a half-sibling for want of asking" (seed: u64) {
+  set_time_limit(120s)
+  family = finished(seed, 30).family
+  for one in family.everyone() {
+    for other in family.everyone() {
+      if one == other or family.shared_parents(one, other).size != 1 { continue }
+      if family.parents(one).size == 2 { continue }
+
+      // The other's second parent was ruled out by the user, or can't be a parent of their own
+      // ancestor.
+      expect family.parents(other).any(
+        parent => family.knows(:not_parent, parent, one)
+          or family.pedigree.descends_from(parent, one)
+      )
+    }
+  }
 }
