@@ -6,6 +6,9 @@ pub data Span { up: Size, down: Size }
 
 pub fn Span.reversed(self) -> Span { Span { up: @down, down: @up } }
 
+// Whether one of the two descends from the other.
+pub fn Span.is_direct(self) -> Bool { @up == 0 or @down == 0 }
+
 pub data Cousins { degree: Int, removal: Int }
 
 // It's none for closer kin: a direct line, siblings, and aunts and nieces of any generation.

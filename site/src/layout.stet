@@ -44,19 +44,23 @@ fn settle(family: Family, rows: [List<Id>]) -> List<Int> {
     id => family.parents(id) + family.children(id) + family.spouses(id),
   )
   var xs = List.filled(family.people.size, 0)
-  for _ in 0..30 {
-    for row in rows {
-      wishes = row.map(id => if kin[id].is_empty() {
-        0
-      } else {
-        kin[id].sum(other => xs[other]) / kin[id].size
-      })
+  for _ in 0..30 { sweep(edit xs, rows, kin) }
 
-      for seat, x in spaced(wishes) { xs[row[seat]] = x }
-    }
-  }
-
+  // The last sweep hangs children straight below their parents, where there's room.
+  sweep(edit xs, rows, family.pedigree.parents)
   xs
+}
+
+fn sweep(edit xs: List<Int>, rows: [List<Id>], anchors: [List<Id>]) {
+  for row in rows {
+    wishes = row.map(id => if anchors[id].is_empty() {
+      xs[id]
+    } else {
+      anchors[id].sum(other => xs[other]) / anchors[id].size
+    })
+
+    for seat, x in spaced(wishes) { xs[row[seat]] = x }
+  }
 }
 
 // Cards that are pushed up against each other. `pull` adds up where each wants the first to be.
