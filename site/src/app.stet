@@ -1,13 +1,81 @@
-import ./drawing
+import icons { Icon }
+import widgets/toasts
 import ./family { you }
+import ./link_picker { LinkPicker }
+import ./phrase
+import ./question_card { QuestionCard }
 import ./sample
-import ./tree { Tree }
+import ./session
+import ./stage { Stage }
+import ./words { Word }
+
+const suggestions: List<Text> = [
+  sample.chain,
+  "my father’s wife’s son",
+  "my mother’s cousin’s granddaughter",
+]
 
 view Page() {
-  live example = sample.finished()
+  <div class="page">
+    <header class="masthead">
+      <h1><Icon name={icons.tree_deciduous}/>"How Are We Related"</h1>
+    </header>
+    <main>
+      <div class="interview">
+        if session.is_fresh { <Welcome/> } else { <Chain/> }
+        if session.prompt is some(prompt) {
+          <QuestionCard prompt={prompt}/>
+        } else {
+          <LinkPicker/>
+        }
+        if session.is_fresh { <Suggestions/> }
+      </div>
+      <Stage/>
+    </main>
+    <toasts.ToastList/>
+  </div>
+}
 
-  <main>
-    <h1>"How Are We Related"</h1>
-    <Tree drawing={drawing.of(@example.family, you, @example.current())}/>
-  </main>
+view Welcome() {
+  <section class="welcome">
+    <h2 id={session.heading_id} tabindex="-1">"So what does that make her?"</h2>
+    <p>
+      "Describe a relative the long way round, one link at a time. I’ll draw the family, ask about anything unclear, and give you the word."
+    </p>
+  </section>
+}
+
+view Suggestions() {
+  <section class="suggestions">
+    <h3>"Or try one of these"</h3>
+    for chain in suggestions {
+      <button class="link" on.click={session.say(phrase.read(chain))}>{chain}</button>
+    }
+  </section>
+}
+
+// The words so far, and then those that are waiting on a question.
+view Chain() {
+  state = session.state
+  followed = state.chain.map(mention => Word {
+    kin: mention.kin,
+    sex: state.family.people[mention.person].sex,
+  })
+
+  whole = followed + state.words
+
+  <div class="chain">
+    <p>
+      if whole.is_empty() { "Me" } else { "My" }
+      for at, word in whole key at {
+        " "
+        <span class.waiting={at >= followed.size}>
+          {word.text()} if at + 1 < whole.size { "’s" }
+        </span>
+      }
+    </p>
+    if session.prompt is none and not whole.is_empty() {
+      <button class="small" on.click={session.go_to(you)}>"New chain"</button>
+    }
+  </div>
 }

@@ -1,4 +1,5 @@
 import test_tabs { css, open_tab }
+import ./visitor { cards, choose, follow, opened_with, pick_card, question, text_of }
 
 with test_tabs
 
@@ -6,4 +7,67 @@ test "the first screen draws a sample family" {
   tab = open_tab("/")
   expect tab.texts(css(".person.route-end button")) == ["You", "step-first cousin once removed"]
   expect tab.texts(css(".person.ancestor button")) == ["great-grandmother", "great-grandfather"]
+}
+
+test "the family grows one link at a time" {
+  tab = open_tab("/")
+  tab.click(css("summary"))
+  tab.click("grandmother")
+  expect question(tab) == "Who do you mean by your grandmother?"
+  choose(tab, "Your father’s mother")
+  expect cards(tab) == "father | grandmother"
+
+  tab.click("brother")
+  expect question(tab) == "Do your grandmother and her brother share one parent or both?"
+  choose(tab, "Only your grandmother’s father")
+  expect text_of(tab, ".chain p") == "My grandmother’s brother"
+  expect cards(tab)
+    == "father | grandmother | great-grandmother | great-grandfather | half-great-uncle"
+  expect text_of(tab, ".ancestor .term") == "great-grandfather"
+  expect text_of(tab, ".ribbon") == "shared ancestor"
+  expect tab.count(css(".branch")) == 5 and tab.count(css(".branch.on-route")) == 4
+}
+
+test "a question's letters are on the cards that its choices mean" {
+  tab = opened_with("mother's sister's son", [])
+  expect text_of(tab, ".choice:has(.letter) .choice-label")
+    == "Only your mother’s mother | Only your mother’s father"
+  expect text_of(tab, ".marked .term") == "mother | grandmother | grandfather"
+  expect text_of(tab, ".mark") == "? | A | B"
+  expect text_of(tab, ".waiting") == "sister’s | son"
+}
+
+test "two people stay apart until the visitor says that they're one" {
+  tab = opened_with("my brother's father's son", ["Both parents"])
+  expect question(tab) == "Is your father’s son the same person as one of these?"
+  expect cards(tab) == "mother | father | brother | your father’s son"
+  choose(tab, "Yes, that’s your brother")
+  expect cards(tab) == "mother | father | brother"
+}
+
+test "a word that isn't known is pointed out, and nothing is added" {
+  tab = opened_with("my mother's dentist", [])
+  expect tab.has_text(css(".phrase [role=alert]"), "I don’t know “dentist”.")
+  expect tab.value("Or type several links") == "my mother's dentist"
+  follow(tab, " ", [])
+  expect tab.has_text(css(".phrase [role=alert]"), "Type at least one relative")
+  follow(tab, "my mother's dad", [])
+  expect cards(tab) == "mother | grandfather" and tab.count(css(".phrase [role=alert]")) == 0
+}
+
+test "a chain can go on from any card, but not while a question is open" {
+  tab = opened_with("wife's mother", [])
+  pick_card(tab, "wife")
+  expect text_of(tab, ".chain p") == "My wife"
+  tab.click("sister")
+  pick_card(tab, "mother-in-law")
+  expect tab.is_visible("Answer the open question first.")
+  choose(tab, "Both parents")
+  expect text_of(tab, ".route-end .term") == "sister-in-law"
+}
+
+test "a double click answers just one question" {
+  tab = opened_with("my aunt", [])
+  tab.double_click(css(".choice-label", text: "Your mother’s sister"))
+  expect question(tab) == "Do your mother and her sister share one parent or both?"
 }

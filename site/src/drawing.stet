@@ -2,8 +2,10 @@
 import ./ancestry { Id }
 import ./blood { Birth }
 import ./family { Fact, Family, you }
+import ./interview { Interview }
 import ./layout { Point, card_height, card_width }
 import ./route { Leg }
+import ./wording { describe }
 import ./words { Sex }
 
 pub data Card {
@@ -32,8 +34,9 @@ pub data Drawing {
   is_by_blood: Bool,
 }
 
-// Gives everyone the term that `viewer` would use, and marks the route from there to `target`.
-pub fn of(family: Family, viewer: Id, target: Id) -> Drawing {
+// Gives everyone the term that `viewer` would use, and marks the route to the end of the chain.
+pub fn of(interview: Interview, viewer: Id) -> Drawing {
+  (family, target) = (interview.family, interview.current())
   placed = layout.of(family)
   legs = route.between(family, viewer, target)
   births = legs.flat_map(leg => leg.kinship.stretches.flat_map(stretch => stretch.blood.births))
@@ -46,7 +49,7 @@ pub fn of(family: Family, viewer: Id, target: Id) -> Drawing {
     id,
     center: placed.centers[id],
     name: if id == you { "You" } else { family.people[id].name },
-    term: term_for(family, viewer, id),
+    term: term_for(interview, viewer, id),
     sex: family.people[id].sex,
     is_end: id == viewer or id == target,
     is_on_route: on_route.has(id),
@@ -63,15 +66,24 @@ pub fn of(family: Family, viewer: Id, target: Id) -> Drawing {
   }
 }
 
-fn term_for(family: Family, viewer: Id, id: Id) -> Text {
-  if id == viewer and id != you { return "seen from here" }
+fn term_for(interview: Interview, viewer: Id, id: Id) -> Text {
+  family = interview.family
+  if id == viewer {
+    return if id == you { "" } else { "seen from here" }
+  }
+
+  // Until the doubts about a newcomer are settled, any term for them would be a guess.
+  if id == interview.current() and interview.question() is some(:doubt(_)) {
+    return describe(family, id)
+  }
+
   route.text(family, route.between(family, viewer, id))
 }
 
 // Those that the two people share, or if they share none, those at which the route turns downward.
 fn shared_ancestors(family: Family, viewer: Id, target: Id, legs: [Leg]) -> List<Id> {
-  if viewer != target and blood.between(family.pedigree.parents, viewer, target) is some(found) {
-    return found.ancestors
+  if blood.between(family.pedigree.parents, viewer, target) is some(found) {
+    return if found.span.is_direct() { [] } else { found.ancestors }
   }
 
   legs

@@ -2,9 +2,7 @@ import ./interview { Interview }
 import ./interviewee { told }
 
 fn terms_where(interview: Interview, is_wanted: fn(Card) -> Bool) -> List<Text> {
-  of(interview.family, you, interview.current()).cards
-    .filter(is_wanted)
-    .map(card => card.name + card.term)
+  of(interview, you).cards.filter(is_wanted).map(card => card.name + card.term)
 }
 
 test "a half-cousin's route passes through one grandparent" {
