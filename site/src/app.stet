@@ -7,6 +7,7 @@ import ./question_card { QuestionCard }
 import ./sample
 import ./session
 import ./stage { Stage }
+import ./verdict_card { VerdictCard }
 import ./words { Word }
 
 const suggestions: List<Text> = [
@@ -26,6 +27,7 @@ view Page() {
         if session.prompt is some(prompt) {
           <QuestionCard prompt={prompt}/>
         } else {
+          if not session.is_fresh { <VerdictCard/> }
           <LinkPicker/>
         }
         if session.is_fresh { <Suggestions/> }

@@ -1,10 +1,10 @@
 // The words that a chain is made of, and the steps through a family that each can stand for.
 import json { Json }
 
-pub table Sex | subject: Str | object: Str | possessive: Str {
-  female      | "she"        | "her"       | "her"
-  male        | "he"         | "him"       | "his"
-  unstated    | "they"       | "them"      | "their"
+pub table Sex | object: Str | possessive: Str {
+  female      | "her"       | "her"
+  male        | "him"       | "his"
+  unstated    | "them"      | "their"
 }
 
 Sex is Json

@@ -1,0 +1,52 @@
+import test_tabs { css }
+import ./visitor { choose, follow, opened_with, text_of }
+
+with test_tabs
+
+test "a grandmother's brother's stepdaughter" {
+  tab = opened_with("my grandmother's brother's stepdaughter", ["I’m not sure", "Both parents"])
+  expect tab.count(css(".verdict")) == 0
+  choose(tab, "Your grandmother’s brother’s wife’s daughter")
+  expect text_of(tab, ".verdict h2") == "She is your step-first cousin once removed"
+  expect tab.is_focused(css(".verdict h2"))
+  expect text_of(tab, ".in-return") == "You are her step-first cousin once removed."
+  expect text_of(tab, ".reasons").starts_with(
+    "No blood tie has come up. The link is the marriage of your grandmother’s brother and your grandmother’s brother’s wife."
+  )
+  expect text_of(tab, ".ribbon") == "linking ancestor | linking ancestor"
+  expect tab.count(css(".marriage.on-route")) == 1
+}
+
+test "the arithmetic for a mother's second cousin's great-grandson" {
+  tab = opened_with("mother's second cousin's great-grandson", [
+    "I’m not sure", "Both parents", "I’m not sure",
+  ])
+  expect text_of(tab, ".verdict h2") == "He is your third cousin twice removed"
+  expect text_of(tab, "dt")
+    == "Up from you | Down to him | Fewer, less one: 4 − 1 | Difference: 6 − 4"
+  expect text_of(tab, "dd") == "4 generations | 6 generations | third cousins | twice removed"
+  expect text_of(tab, ".ancestor .term") == "great-great-grandmother | great-great-grandfather"
+}
+
+test "a half-aunt shares one ancestor, and has no cousin arithmetic" {
+  tab = opened_with("father's half-sister", ["Only your father’s mother"])
+  expect text_of(tab, ".verdict h2") == "She is your half-aunt" and text_of(tab, "dd") == ""
+  expect text_of(tab, ".in-return") == "You are her half-niece or nephew."
+  expect text_of(tab, ".reasons")
+    .starts_with("The nearest shared ancestor is your father’s mother. It’s “half”")
+}
+
+test "where English has no word, the page says so" {
+  tab = opened_with("brother's wife's mother", ["Both parents"])
+  expect text_of(tab, ".verdict h2") == "She is your sister-in-law’s mother"
+  expect text_of(tab, ".reasons")
+    == "English has no everyday word for this. No blood tie has come up."
+}
+
+test "a chain can lead back to you" {
+  tab = opened_with("my father's daughter", ["Yes, that’s you"])
+  expect text_of(tab, ".verdict h2") == "That’s you"
+  follow(tab, "son", [])
+  expect text_of(tab, ".in-return") == "You are his mother."
+  expect text_of(tab, ".reasons") == "It’s a direct line of 1 generation."
+}
