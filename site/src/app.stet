@@ -1,7 +1,8 @@
-import icons { Icon }
+import widgets/dialog
 import widgets/toasts
 import ./family { you }
 import ./link_picker { LinkPicker }
+import ./masthead { Masthead }
 import ./phrase
 import ./question_card { QuestionCard }
 import ./sample
@@ -18,9 +19,7 @@ const suggestions: List<Text> = [
 
 view Page() {
   <div class="page">
-    <header class="masthead">
-      <h1><Icon name={icons.tree_deciduous}/>"How Are We Related"</h1>
-    </header>
+    <Masthead/>
     <main>
       <div class="interview">
         if session.is_fresh { <Welcome/> } else { <Chain/> }
@@ -34,6 +33,7 @@ view Page() {
       </div>
       <Stage/>
     </main>
+    <dialog.ConfirmDialog/>
     <toasts.ToastList/>
   </div>
 }

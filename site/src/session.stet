@@ -1,11 +1,17 @@
 // The page's state, and the changes that its controls make.
+import storage
+import extra/undo { History }
 import ./ancestry { Id }
 import ./interview { Answer, Interview }
 import ./prompts
 import ./words { Word }
 
-pub var state = Interview()
+pub var history = History<Interview>.new()
 
+// Undo would erase another tab's work, so its history ends when one saves.
+live saved = storage.slot("interview", Interview(), on.outside_change: @history.clear())
+
+pub live state = @saved.value
 pub live prompt = prompts.next(@state)
 pub live is_fresh = @state.family.people.size == 1 and @prompt is none
 
@@ -18,10 +24,26 @@ pub fn answer(chosen: Answer) { change((edit next) => next.answer(chosen)) }
 
 pub fn go_to(person: Id) { change((edit next) => next.go_to(person)) }
 
+pub fn start_over() { change((edit next) => next = Interview()) }
+
+pub fn undo() {
+  var next = copy @state
+  if @history.undo(edit next) { @saved.set(next) }
+}
+
+pub fn redo() {
+  var next = copy @state
+  if @history.redo(edit next) { @saved.set(next) }
+}
+
 // The change is made to a copy, so one that fails leaves nothing half done.
 fn change<E>(make: fn(edit Interview) fails E) {
   var next = copy @state
   make(edit next)
-  @state = next
+  if next != @state {
+    @history.record(@state)
+    @saved.set(next)
+  }
+
   Window.focus(heading_id)
 }

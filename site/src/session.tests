@@ -1,0 +1,53 @@
+import test_tabs { css, open_tab }
+import ./visitor { cards, choose, opened_with, question, text_of }
+
+with test_tabs
+
+test "undo takes back a merge, and redo makes it again" {
+  tab = opened_with("father's son", ["Yes, that’s you"])
+  expect cards(tab) == "father"
+  tab.click("Undo")
+  expect question(tab) == "Is your father’s son the same person as you?"
+  tab.click("Redo")
+  expect cards(tab) == "father"
+  tab.click("Undo")
+  choose(tab, "No, someone else")
+  expect tab.is_disabled("Redo")
+}
+
+test "a reload in the middle of a chain loses nothing" {
+  tab = opened_with("aunt's son", ["Your father’s sister"])
+  tab.reload()
+  choose(tab, "Both parents")
+  expect text_of(tab, ".verdict h2") == "He is your first cousin"
+}
+
+test "starting over asks first, and can be undone" {
+  tab = opened_with("mother", [])
+  tab.click("Start over")
+  tab.press("escape")
+  expect cards(tab) == "mother"
+  tab.click("Start over")
+  tab.click("Clear it")
+  expect tab.is_visible("So what does that make her?")
+  tab.click("Undo")
+  expect cards(tab) == "mother"
+}
+
+test "two tabs build one family, and neither can undo the other's link" {
+  first = opened_with("mother", [])
+  second = open_tab("/")
+  second.click("father")
+  expect cards(first) == "mother | grandfather" and first.is_disabled("Undo")
+  first.click(css(".words button", text: "mother"))
+  expect cards(second) == "mother | grandfather | great-grandmother" and second.is_disabled("Undo")
+}
+
+test "a saved family in which someone is their own ancestor isn't loaded" {
+  tab = opened_with("mother", [])
+  text = tab.stored(:local, "interview") else ""
+  expect text.contains("[[1],[]]")
+  tab.store(:local, "interview", text.replace("[[1],[]]", "[[1],[0]]"))
+  tab.reload()
+  expect tab.is_visible("So what does that make her?")
+}
