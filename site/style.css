@@ -111,6 +111,10 @@
   text-align: center;
 }
 
+/* The dialog about one person */
+
+.merge-form { margin-top: 1.25rem; padding-top: 1.25rem; border-top: 1px solid var(--border); }
+
 /* On a phone, the drawing stays in sight above the interview. */
 @media (max-width: 52rem) and (orientation: portrait) {
   .page > main { grid-template: 46% minmax(0, 1fr) / minmax(0, 1fr); }

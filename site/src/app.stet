@@ -3,6 +3,7 @@ import widgets/toasts
 import ./family { you }
 import ./link_picker { LinkPicker }
 import ./masthead { Masthead }
+import ./person_editor { PersonEditor }
 import ./phrase
 import ./question_card { QuestionCard }
 import ./sample
@@ -33,6 +34,9 @@ view Page() {
       </div>
       <Stage/>
     </main>
+    if session.is_editing {
+      <PersonEditor family={session.state.family} person={session.state.current()}/>
+    }
     <dialog.ConfirmDialog/>
     <toasts.ToastList/>
   </div>

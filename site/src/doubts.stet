@@ -52,7 +52,7 @@ fn are_alike(family: Family, one: Id, other: Id, shares_partner: Bool) -> Bool {
 // suggest a merge that would make a couple of blood relatives, or give someone a second mother or
 // father. The user can still make such a merge by hand.
 fn likely_match(family: Family, person: Id, other: Id) -> Match? {
-  plan = try merging.plan(family, person, other)
+  plan = merging.plan(family, person, other) catch _ { return none }
   if has_parents_alike(plan.outcome, other)
       and not has_parents_alike(family, person)
       and not has_parents_alike(family, other) {

@@ -7,10 +7,10 @@ import ./pedigree { Impossible }
 // The merges in the order to make them, which ends with the two people themselves.
 pub data Plan { merges: List<Merge>, outcome: Family }
 
-// It's none if they can't be the same person. The family itself isn't changed.
-pub fn plan(family: Family, one: Id, other: Id) -> Plan? {
+// Fails if they can't be the same person. The family itself isn't changed.
+pub fn plan(family: Family, one: Id, other: Id) -> Plan {
   var outcome = copy family
-  merge_with_parents(edit outcome, one, other) catch _ { return none }
+  merge_with_parents(edit outcome, one, other)
   Plan { merges: outcome.merges[family.merges.size..], outcome }
 }
 

@@ -9,12 +9,12 @@ test "when both people have two parents, mother is paired with mother" {
   other_father = parent_of(edit family, double, :male)
   other_mother = parent_of(edit family, double, :female)
 
-  merges = plan(family, double, you)?.merges else []
+  merges = plan(family, double, you).merges
   expect merges.size == 3 and merges.last() == Merge(you, double)
   expect merges.has(Merge(mother, other_mother)) and merges.has(Merge(father, other_father))
 
   family.record(:different_people, mother, other_mother)
-  expect plan(family, double, you) is none
+  expect plan(family, double, you) fails Impossible.contradiction
 }
 
 test "parents who can both stay are left apart" {
@@ -22,5 +22,5 @@ test "parents who can both stay are left apart" {
   _ = parent_of(edit family, you, :female)
   double = family.add(Person {})
   _ = parent_of(edit family, double, :female)
-  expect (plan(family, you, double)?.merges else []) == [Merge(you, double)]
+  expect plan(family, you, double).merges == [Merge(you, double)]
 }

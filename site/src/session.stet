@@ -4,12 +4,12 @@ import extra/undo { History }
 import ./ancestry { Id }
 import ./interview { Answer, Interview }
 import ./prompts
-import ./words { Word }
+import ./words { Sex, Word }
 
 pub var history = History<Interview>.new()
+pub var is_editing = false
 
-// Undo would erase another tab's work, so its history ends when one saves.
-live saved = storage.slot("interview", Interview(), on.outside_change: @history.clear())
+live saved = storage.slot("interview", Interview(), on.outside_change: follow_other_tab())
 
 pub live state = @saved.value
 pub live prompt = prompts.next(@state)
@@ -25,6 +25,20 @@ pub fn answer(chosen: Answer) { change((edit next) => next.answer(chosen)) }
 pub fn go_to(person: Id) { change((edit next) => next.go_to(person)) }
 
 pub fn start_over() { change((edit next) => next = Interview()) }
+
+pub fn open_editor() { @is_editing = true }
+
+pub fn close_editor() { @is_editing = false }
+
+pub fn set_details(person: Id, name: Str, sex: Sex) {
+  change((edit next) => next.set_details(person, name, sex))
+}
+
+// Undo would erase the other tab's work, and the editor may now be about someone else.
+fn follow_other_tab() {
+  @history.clear()
+  close_editor()
+}
 
 pub fn undo() {
   var next = copy @state

@@ -1,4 +1,5 @@
 // Shows the term for the person at the end of the chain.
+import icons { Icon }
 import ./family { you }
 import ./session
 import ./verdict { Verdict }
@@ -7,6 +8,9 @@ pub view VerdictCard() {
   target = session.state.current()
 
   <section class="verdict" aria-label="Relationship">
+    <button class="ghost small" on.click={session.open_editor()}>
+      <Icon name={icons.pencil}/>"Edit"
+    </button>
     if target == you {
       <h2 id={session.heading_id} tabindex="-1"><strong>"That’s you"</strong></h2>
       <p>"Everyone so far stays in the drawing, so a new chain can meet up with them."</p>

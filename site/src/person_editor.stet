@@ -1,0 +1,89 @@
+// A dialog in which to name someone, or to say that they're in the drawing twice.
+import unicode
+import widgets/dialog
+import ./ancestry { Id }
+import ./family { Family, Merge, you }
+import ./merging
+import ./pedigree { Impossible }
+import ./prompts
+import ./session
+import ./wording { capitalized, describe }
+import ./words { Sex }
+
+pub view PersonEditor(family: Family, person: Id) {
+  <dialog.Dialog aria-label="Edit this person" on.close={session.close_editor()}>
+    <h2>{capitalized(describe(family, person))}</h2>
+    <DetailsForm family={family} person={person}/>
+    <MergeForm family={family} person={person}/>
+  </dialog.Dialog>
+}
+
+view DetailsForm(family: Family, person: Id) {
+  var name = family.people[person].name
+  var sex = family.people[person].sex
+
+  fn save() {
+    session.set_details(person, unicode.trim(@name), @sex)
+    session.close_editor()
+  }
+
+  <form on.submit={save()}>
+    if person != you {
+      <label>"Name" <input value={edit @name} maxlength="40" autocomplete="off"/></label>
+    }
+    <label>
+      "Words to use"
+      <select value={edit @sex}>
+        for choice in Sex.all {
+          <option value={choice.name}>
+            {choice.pick("she, sister, aunt", "he, brother, uncle", "they, sibling, parent")}
+          </option>
+        }
+      </select>
+    </label>
+    <footer>
+      <button type="button" on.click={session.close_editor()}>"Cancel"</button>
+      <button class="primary">"Save"</button>
+    </footer>
+  </form>
+}
+
+view MergeForm(family: Family, person: Id) {
+  var other: Id? = none
+  live offer = offer_for(family, person, @other)
+
+  fn merge() {
+    if @offer.merges.is_empty() { return }
+    session.answer(:same_person(@offer.merges))
+    session.close_editor()
+  }
+
+  <form class="merge-form" on.submit={merge()}>
+    <label>
+      "The same person as"
+      <select value={edit @other}>
+        <option value="">"nobody else in the drawing"</option>
+        for id in family.everyone() if id != person {
+          <option value="{id}">{describe(family, id)}</option>
+        }
+      </select>
+    </label>
+    <p role="status" class.danger={@offer.merges.is_empty()}>{@offer.note}</p>
+    <footer><button disabled={@offer.merges.is_empty()}>"Make them one person"</button></footer>
+  </form>
+}
+
+// The merges that the form would make, if any, and what the user should know first.
+data Offer { merges: List<Merge> = [], note: Text = "" }
+
+fn offer_for(family: Family, person: Id, chosen: Id?) -> Offer {
+  other = chosen else return Offer {}
+  plan = merging.plan(family, person, other) catch reason { return Offer { note: refusal(reason) } }
+  Offer { merges: plan.merges, note: prompts.consequences(family, plan.merges) }
+}
+
+table refusal(reason: Impossible) -> Str {
+  :own_ancestor  => "That would make someone their own ancestor."
+  :third_parent  => "That would give someone three parents."
+  :contradiction => "That goes against something you’ve already said."
+}

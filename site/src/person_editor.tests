@@ -1,0 +1,62 @@
+import test_tabs { BrowserTab, css, open_tab }
+import ./visitor { cards, follow, opened_with, question, text_of }
+
+with test_tabs
+
+fn propose_merge(tab: BrowserTab, other: Str) -> Text {
+  tab.click("Edit")
+  tab.type("The same person as", other)
+  text_of(tab, ".merge-form [role=status]")
+}
+
+test "a name shows on the card, in the answer and in later questions" {
+  tab = opened_with("parent", [])
+  tab.click("Edit")
+  tab.type("Name", " Ines ")
+  tab.type("Words to use", "she, sister, aunt")
+  tab.click("Save")
+  expect text_of(tab, ".verdict h2") == "Ines is your mother"
+  expect text_of(tab, ".person strong") == "You | Ines"
+  tab.click("brother")
+  expect question(tab) == "Do Ines and her brother share one parent or both?"
+}
+
+test "canceling keeps neither a name nor a merge" {
+  tab = opened_with("wife's sister", ["Both parents"])
+  expect propose_merge(tab, "you") == "" and not tab.is_disabled("Make them one person")
+  tab.type("Name", "Bea")
+  tab.click("Cancel")
+  expect text_of(tab, ".verdict h2") == "She is your sister-in-law"
+  tab.click("Edit")
+  expect tab.value("Name") == "" and tab.is_disabled("Make them one person")
+}
+
+test "you can't be your own grandfather" {
+  tab = opened_with("father's father", [])
+  expect propose_merge(tab, "you") == "That would make someone their own ancestor."
+  expect tab.is_disabled("Make them one person")
+}
+
+test "you can't be your own brother" {
+  tab = opened_with("brother", ["Both parents"])
+  expect propose_merge(tab, "you") == "That goes against something you’ve already said."
+}
+
+test "a wife can turn out to be a second cousin" {
+  tab = opened_with("wife", [])
+  tab.click("New chain")
+  follow(tab, "second cousin", ["I’m not sure", "Both parents"])
+  expect propose_merge(tab, "your wife") == ""
+  tab.click("Make them one person")
+  expect text_of(tab, ".verdict h2") == "She is your wife"
+  expect tab.has_text(css(".reasons"), "A second tie gives the term “second cousin” as well.")
+  expect text_of(tab, ".ancestor .term") == "great-grandmother | great-grandfather"
+}
+
+test "the dialog closes when another tab moves on to someone else" {
+  tab = opened_with("mother", [])
+  tab.click("Edit")
+  expect tab.is_visible("Save")
+  open_tab("/").click("father")
+  expect cards(tab) == "mother | grandfather" and not tab.is_visible("Save")
+}
