@@ -52,9 +52,12 @@
   align-items: center;
   justify-content: space-between;
   gap: 0.5rem 1rem;
+  min-height: 3rem;
   padding: 0.75rem 1.25rem 0.25rem;
   color: var(--muted-foreground);
 }
+.viewer { display: flex; align-items: center; gap: 0.5rem; white-space: nowrap; }
+.viewer select { width: 13rem; text-overflow: ellipsis; }
 .canvas .zoomable-frame { border: 0; border-radius: 0; background: none; }
 
 /* The first screen */

@@ -2,12 +2,16 @@
 import storage
 import extra/undo { History }
 import ./ancestry { Id }
+import ./family { you }
 import ./interview { Answer, Interview }
 import ./prompts
 import ./words { Sex, Word }
 
 pub var history = History<Interview>.new()
 pub var is_editing = false
+
+// Whose terms the page shows. It goes back to you whenever the family changes.
+pub var viewer: Id = you
 
 live saved = storage.slot("interview", Interview(), on.outside_change: follow_other_tab())
 
@@ -26,6 +30,8 @@ pub fn go_to(person: Id) { change((edit next) => next.go_to(person)) }
 
 pub fn start_over() { change((edit next) => next = Interview()) }
 
+pub fn see_from(person: Id) { @viewer = person }
+
 pub fn open_editor() { @is_editing = true }
 
 pub fn close_editor() { @is_editing = false }
@@ -38,16 +44,17 @@ pub fn set_details(person: Id, name: Str, sex: Sex) {
 fn follow_other_tab() {
   @history.clear()
   close_editor()
+  see_from(you)
 }
 
 pub fn undo() {
   var next = copy @state
-  if @history.undo(edit next) { @saved.set(next) }
+  if @history.undo(edit next) { save(next) }
 }
 
 pub fn redo() {
   var next = copy @state
-  if @history.redo(edit next) { @saved.set(next) }
+  if @history.redo(edit next) { save(next) }
 }
 
 // The change is made to a copy, so one that fails leaves nothing half done.
@@ -56,8 +63,13 @@ fn change<E>(make: fn(edit Interview) fails E) {
   make(edit next)
   if next != @state {
     @history.record(@state)
-    @saved.set(next)
+    save(next)
   }
 
   Window.focus(heading_id)
+}
+
+fn save(next: Interview) {
+  if next.family != @state.family or not next.words.is_empty() { see_from(you) }
+  @saved.set(next)
 }

@@ -8,6 +8,7 @@ import ./question_card
 import ./sample
 import ./session
 import ./tree { Tree }
+import ./wording { describe }
 
 pub view Stage() {
   <section class="stage" aria-label="Drawing">
@@ -25,15 +26,35 @@ view SampleFamily() {
 }
 
 view OwnFamily() {
-  live picture = drawing.of(session.state, you)
+  live picture = drawing.of(session.state, session.viewer)
   live marks = session.prompt.map(prompt => question_card.marks(prompt)) else []
 
-  <header><p>"Pick anyone to see their term, or to go on from them."</p></header>
+  <header>
+    if session.prompt is none {
+      <p class="wide-only">"Pick anyone to see their term, or to go on from them."</p>
+      <ViewerPicker/>
+    } else {
+      <p>"The question is about the marked people."</p>
+    }
+  </header>
   <div class="canvas">
     <Zoomable label="Family tree" fills={true}>
       <Tree drawing={@picture} marks={@marks} on.pick={pick(value)}/>
     </Zoomable>
   </div>
+}
+
+view ViewerPicker() {
+  known = session.state.family
+
+  <label class="viewer">
+    "Seen from"
+    <select value={session.viewer} on.change={session.see_from(value)}>
+      for id in known.everyone() {
+        <option value="{id}">{describe(known, id)}</option>
+      }
+    </select>
+  </label>
 }
 
 fn pick(person: Id) {

@@ -1,8 +1,8 @@
 // Shows the term for the person at the end of the chain.
 import icons { Icon }
-import ./family { you }
 import ./session
 import ./verdict { Verdict }
+import ./wording { describe }
 
 pub view VerdictCard() {
   target = session.state.current()
@@ -11,11 +11,13 @@ pub view VerdictCard() {
     <button class="ghost small" on.click={session.open_editor()}>
       <Icon name={icons.pencil}/>"Edit"
     </button>
-    if target == you {
-      <h2 id={session.heading_id} tabindex="-1"><strong>"That’s you"</strong></h2>
-      <p>"Everyone so far stays in the drawing, so a new chain can meet up with them."</p>
+    if target == session.viewer {
+      <h2 id={session.heading_id} tabindex="-1">
+        <small>"That’s"</small> " " <strong>{describe(session.state.family, target)}</strong>
+      </h2>
+      <p>"Add a link below, or pick someone else in the drawing."</p>
     } else {
-      <Explained found={verdict.of(session.state.family, you, target)}/>
+      <Explained found={verdict.of(session.state.family, session.viewer, target)}/>
     }
   </section>
 }

@@ -1,5 +1,5 @@
 import test_tabs { css }
-import ./visitor { choose, follow, opened_with, text_of }
+import ./visitor { cards, choose, follow, opened_with, text_of }
 
 with test_tabs
 
@@ -49,4 +49,23 @@ test "a chain can lead back to you" {
   follow(tab, "son", [])
   expect text_of(tab, ".in-return") == "You are his mother."
   expect text_of(tab, ".reasons") == "It’s a direct line of 1 generation."
+}
+
+test "a cousin counts the same degree and removal from her side" {
+  tab = opened_with("mother's mother's brother's daughter", ["Both parents"])
+  expect text_of(tab, "dd") == "3 generations | 2 generations | first cousins | once removed"
+  tab.type("Seen from", "your mother’s mother’s brother’s daughter")
+  tab.click(css(".person strong", text: "You"))
+  expect text_of(tab, "dd") == "2 generations | 3 generations | first cousins | once removed"
+  expect cards(tab)
+    == "first cousin once removed | first cousin | aunt | grandmother | grandfather | father | seen from here"
+}
+
+test "undoing the person that the family is seen from goes back to you" {
+  tab = opened_with("mother", [])
+  tab.click("father")
+  tab.type("Seen from", "your mother’s father")
+  expect cards(tab) == "grandchild | daughter | seen from here"
+  tab.click("Undo")
+  expect text_of(tab, ".verdict h2") == "She is your mother"
 }
