@@ -1,6 +1,5 @@
 import widgets/dialog
 import widgets/toasts
-import ./family { you }
 import ./link_picker { LinkPicker }
 import ./masthead { Masthead }
 import ./person_editor { PersonEditor }
@@ -81,7 +80,7 @@ view Chain() {
       }
     </p>
     if session.prompt is none and not whole.is_empty() {
-      <button class="small" on.click={session.go_to(you)}>"New chain"</button>
+      <button class="small" on.click={session.start_chain([])}>"New chain"</button>
     }
   </div>
 }

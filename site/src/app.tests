@@ -71,3 +71,10 @@ test "a double click answers just one question" {
   tab.double_click(css(".choice-label", text: "Your mother’s sister"))
   expect question(tab) == "Do your mother and her sister share one parent or both?"
 }
+
+test "typed words carry on the chain, unless they begin with 'my'" {
+  tab = opened_with("my wife", [])
+  follow(tab, "father", [])
+  follow(tab, "My mother", [])
+  expect cards(tab) == "wife | father-in-law | mother" and text_of(tab, ".chain p") == "My mother"
+}

@@ -66,8 +66,8 @@ view PhraseForm(example: Str) {
       return
     }
 
+    if phrase.starts_from_me(@typed) { session.start_chain(chain) } else { session.say(chain) }
     @typed = ""
-    session.say(chain)
   }
 
   <form class="phrase" on.submit={follow()}>

@@ -7,6 +7,11 @@ pub data UnknownWord { text: Text }
 // "Great aunt or uncle" is the longest word, in pieces between spaces.
 const most_pieces = 4
 
+// A chain that begins with "my" starts from the user, wherever the last one had got to.
+pub fn starts_from_me(phrase: Str) -> Bool {
+  unicode.lower(unicode.trim(phrase)).words().list().first() == "my"
+}
+
 pub fn read(phrase: Str) -> List<Word> {
   plain = unicode.lower(unicode.trim(phrase))
     .replace("’", "'")

@@ -24,6 +24,14 @@ pub const heading_id: Literal = "heading"
 
 pub fn say(chain: [Word]) { change((edit next) => next.say(chain)) }
 
+pub fn start_chain(chain: [Word]) {
+  see_from(you)
+  change((edit next) => {
+    next.go_to(you)
+    next.say(chain)
+  })
+}
+
 pub fn answer(chosen: Answer) { change((edit next) => next.answer(chosen)) }
 
 pub fn go_to(person: Id) { change((edit next) => next.go_to(person)) }
