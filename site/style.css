@@ -56,6 +56,7 @@
   padding: 0.75rem 1.25rem 0.25rem;
   color: var(--muted-foreground);
 }
+.stage > header p { margin: 0; }
 .viewer { display: flex; align-items: center; gap: 0.5rem; white-space: nowrap; }
 .viewer select { width: 13rem; text-overflow: ellipsis; }
 .canvas .zoomable-frame { border: 0; border-radius: 0; background: none; }
@@ -70,7 +71,7 @@
 /* The chain, and its next link */
 
 .chain { display: flex; align-items: start; gap: 0.75rem; }
-.chain p { flex: 1; font: italic 1.25rem/1.4 var(--font-heading); }
+.chain p { flex: 1; margin: 0; font: italic 1.25rem/1.4 var(--font-heading); }
 .chain .waiting { color: var(--muted-foreground); text-decoration: underline dotted; text-underline-offset: 0.25em; }
 
 .picker, .question { --gap: 0.6rem; }
@@ -120,11 +121,11 @@
 
 /* On a phone, the drawing stays in sight above the interview. */
 @media (max-width: 52rem) and (orientation: portrait) {
-  .page > main { grid-template: 46% minmax(0, 1fr) / minmax(0, 1fr); }
+  .page > main { grid-template: 50% minmax(0, 1fr) / minmax(0, 1fr); }
   .masthead { padding-inline: 1rem 0.5rem; }
   .masthead h1 { font-size: 1.1rem; }
   .interview { padding: 1rem; border-top: 1px solid var(--border); border-right: 0; }
   .welcome h2 { margin-top: 0; font-size: 1.75rem; }
   .stage { order: -1; }
-  .stage > header { padding: 0.4rem 1rem 0; font-size: 0.8rem; }
+  .stage > header { min-height: 2.4rem; padding: 0.4rem 1rem 0; font-size: 0.8rem; }
 }

@@ -1,4 +1,4 @@
-import test_tabs { css, open_tab }
+import test_tabs { css, open_blank_tab, open_tab, wait }
 import ./visitor { cards, choose, follow, opened_with, pick_card, question, text_of }
 
 with test_tabs
@@ -77,4 +77,23 @@ test "typed words carry on the chain, unless they begin with 'my'" {
   follow(tab, "father", [])
   follow(tab, "My mother", [])
   expect cards(tab) == "wife | father-in-law | mother" and text_of(tab, ".chain p") == "My mother"
+}
+
+test "on a phone, the page fits and a card can be tapped" {
+  tab = open_blank_tab()
+  tab.add_touch_screen()
+  tab.resize(360, 740)
+  tab.visit("/")
+  follow(tab, "mother's sister's son", ["Both parents"])
+  wait(1s)
+  expect not tab.overflows_horizontally(css("html"))
+  expect not tab.overflows_horizontally(css(".interview"))
+  tab.tap(css(".person .term", text: "aunt"))
+  expect text_of(tab, ".verdict h2") == "She is your aunt"
+}
+
+test "clicking and typing at random never breaks the page" {
+  set_time_limit(120s)
+  tab = opened_with(each("my cousin's stepbrother", "my brother's mother's son"), [])
+  tab.run_random_steps(150)
 }

@@ -7,7 +7,7 @@ import ./seating
 pub const card_width = 156
 pub const card_height = 72
 const column_pitch = 192
-const row_pitch = 148
+const row_pitch = 140
 const margin = 36
 
 // A small family sits in the middle of this much room, so that its cards aren't blown up to fill

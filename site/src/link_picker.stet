@@ -18,7 +18,7 @@ pub view LinkPicker() {
       words={[Sex.female, :male].flat_map(sex => everyday.map(kin => Word { kin, sex }))}
     />
     <details key={person}>
-      <summary>"Grand, half, step and in-law"</summary>
+      <summary>"Grandparents, cousins, half, step and in-laws"</summary>
       <WordButtons words={less_common_words()}/>
     </details>
     <PhraseForm

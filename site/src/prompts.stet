@@ -4,7 +4,7 @@ import ./doubts { Match }
 import ./family { Fact, Family, Merge, you }
 import ./interview { Answer, Interview }
 import ./words { Link, Word, spoken_links }
-import ./wording { both, capitalized, describe, whose }
+import ./wording { both, capitalized, describe, pronoun, whose }
 
 // `person` is whoever the choice points to in the drawing.
 pub data Choice { label: Text, detail: Text = "", person: Id? = none, answer: Answer }
@@ -102,10 +102,6 @@ fn shared_parents(family: Family, person: Id, link: Link) -> Prompt {
     about: [person],
     choices: [full] + halves,
   }
-}
-
-fn pronoun(family: Family, id: Id) -> Text {
-  if id == you { "your" } else { family.people[id].sex.possessive }
 }
 
 fn same_person(family: Family, person: Id, matches: [Match]) -> Prompt {

@@ -11,7 +11,7 @@ test "a grandmother's brother's stepdaughter" {
   expect tab.is_focused(css(".verdict h2"))
   expect text_of(tab, ".in-return") == "You are her step-first cousin once removed."
   expect text_of(tab, ".reasons").starts_with(
-    "No blood tie has come up. The link is the marriage of your grandmother’s brother and your grandmother’s brother’s wife."
+    "No blood tie has come up. The link is the marriage of your grandmother’s brother and his wife."
   )
   expect text_of(tab, ".ribbon") == "linking ancestor | linking ancestor"
   expect tab.count(css(".marriage.on-route")) == 1

@@ -9,13 +9,17 @@ pub fn describe(family: Family, id: Id) -> Text {
   origin = person.origin else return "you"
   if not person.name.is_empty() { return person.name }
 
-  start = "{whose(family, origin.of)} {role(family, id)}"
-  earlier = family.everyone().count(
-    other => other < id
-      and family.people[other].origin == origin
-      and role(family, other) == role(family, id)
-  )
-  if earlier == 0 { start } else { "{start} (no. {earlier + 1})" }
+  "{whose(family, origin.of)} {numbered_role(family, id)}"
+}
+
+// A second brother gets a number, so that no two people are described alike.
+fn numbered_role(family: Family, id: Id) -> Text {
+  (origin, word) = (family.people[id].origin, role(family, id))
+  earlier = family.everyone().count(other => {
+    other < id and family.people[other].origin == origin and role(family, other) == word
+  })
+
+  if earlier == 0 { word } else { "{word} (no. {earlier + 1})" }
 }
 
 fn role(family: Family, id: Id) -> Text {
@@ -27,7 +31,16 @@ pub fn whose(family: Family, id: Id) -> Text {
   if id == you { "your" } else { "{describe(family, id)}’s" }
 }
 
+pub fn pronoun(family: Family, id: Id) -> Text {
+  if id == you { "your" } else { family.people[id].sex.possessive }
+}
+
+// It says "your uncle and his wife", and not "your uncle and your uncle's wife".
 pub fn both(family: Family, one: Id, other: Id) -> Text {
+  if family.people[other].name.is_empty() and family.people[other].origin?.of == one {
+    return "{describe(family, one)} and {pronoun(family, one)} {numbered_role(family, other)}"
+  }
+
   "{describe(family, one)} and {describe(family, other)}"
 }
 
