@@ -84,6 +84,7 @@ test "in any interview, terms match the model and agree from both sides" (seed: 
       expect terms == kinship.between(family, other, one).map(found => found.term.reversed())
       spans = shortest_spans(family, one, other)
       expect terms.any(found => found is :blood(_, _)) == not spans.is_empty()
+      expect family.pedigree.blood_relatives(one)[other] == not spans.is_empty()
       for found in terms {
         if found is :blood(span, _) { expect spans.has(span) }
       }

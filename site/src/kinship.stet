@@ -37,12 +37,16 @@ fn stretch(family: Family, from: Id, to: Id) -> Stretch? {
 }
 
 fn by_marriage(family: Family, from: Id, to: Id) -> Kinship? {
+  (mine, theirs) = (family.pedigree.blood_relatives(from), family.pedigree.blood_relatives(to))
   var found = List<Kinship>()
   for marriage in family.marriages() {
     // The two ways across are tried in mirrored orders, so that both people break a tie alike.
     var ways = [(marriage.one, marriage.other), (marriage.other, marriage.one)]
     if from > to { ways.reverse() }
-    found.append(ways.filter_map(((near, far)) => across(family, from, near, far, to)))
+    for (near, far) in ways {
+      if not (mine[near] and theirs[far]) { continue }
+      if across(family, from, near, far, to) is some(kinship) { found.push(kinship) }
+    }
   }
 
   if found.is_empty() { return married_to_siblings(family, from, to) }

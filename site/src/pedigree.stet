@@ -56,6 +56,16 @@ pub fn Pedigree.eldest_first(self) -> List<Id> {
   List.filled_by(@levels.size, id => Id(id)).sorted_by(id => -@levels[id])
 }
 
+// For each person, whether they and `person` have an ancestor in common, counting themselves.
+pub fn Pedigree.blood_relatives(self, person: Id) -> List<Bool> {
+  var is_related = generations_above(@parents, person).map(steps => steps is not none)
+  for id in @eldest_first() {
+    if @parents[id].any(parent => is_related[parent]) { is_related[id] = true }
+  }
+
+  is_related
+}
+
 // Whether `ancestor` is `person`, or is any number of generations above them.
 pub fn Pedigree.descends_from(self, person: Id, ancestor: Id) -> Bool {
   require ancestor < @parents.size
