@@ -75,6 +75,8 @@ fn Interview.question_about(self, link: Link) -> Question? {
 }
 
 pub fn Interview.say(edit self, chain: [Word]) {
+  // The chain may be going on from an implied parent whose card was picked.
+  @family.mention(@current(), :unstated)
   @words.extend(chain)
   @advance()
 }

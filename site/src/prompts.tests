@@ -62,3 +62,10 @@ test "a merge that takes others with it says so" {
     )
   }
 }
+
+test "going on from an implied parent counts as mentioning her" {
+  var interview = told("brother", ["Both parents"])
+  interview.go_to(interview.family.parents(you)[0])
+  interview.say([Word { kin: :parent, sex: :male }, Word { kin: :child, sex: :female }])
+  expect outcome(interview) == "Is your mother’s father’s daughter the same person as your mother?"
+}
