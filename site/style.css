@@ -117,6 +117,8 @@
 
 /* The dialog about one person */
 
+dialog form footer { margin: 0; padding-top: 0; border: 0; }
+.merge-form p { margin: 0; }
 .merge-form { margin-top: 1.25rem; padding-top: 1.25rem; border-top: 1px solid var(--border); }
 
 /* On a phone, the drawing stays in sight above the interview. */
