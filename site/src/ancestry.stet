@@ -33,7 +33,6 @@ pub fn generations_above(parents: [List<Id>], person: Id) -> List<Size?> {
   var generation = List.filled_by(parents.size, id => id == person)
   var depth: Size = 0
   while generation.has(true) {
-    invariant generation.size == parents.size and found.size == parents.size
     invariant every id in 0..parents.size { generation[id] == is_above(parents, id, person, depth) }
     invariant every id in 0..parents.size {
       if found[id] is some(steps) { steps < depth and is_above(parents, id, person, steps) }

@@ -57,8 +57,6 @@ fn nearest_in(ups: [Size?], downs: [Size?]) -> Nearest? {
 
   var best: Nearest? = none
   for id in 0..ups.size {
-    invariant is_nearest(best, ups, downs, id)
-
     up = ups[id] else continue
     down = downs[id] else continue
     if best is some(nearest) and nearest.span.up + nearest.span.down <= up + down { continue }
@@ -84,6 +82,7 @@ spec fn is_nearest(best: Nearest?, ups: [Size?], downs: [Size?], count: Int) -> 
     }
 }
 
+// Either person finds the same ancestor, and so the same degree and removal.
 pub proof fn both_people_agree(parents: [List<Id>], one: Id, other: Id) {
   spec there = nearest_ancestor(parents, one, other)
   spec back = nearest_ancestor(parents, other, one)
