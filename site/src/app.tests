@@ -97,3 +97,15 @@ test "clicking and typing at random never breaks the page" {
   tab = opened_with(each("my cousin's stepbrother", "my brother's mother's son"), [])
   tab.run_random_steps(150)
 }
+
+test "lines join the cards of the people that they're about" {
+  // The drawing is 600 by 520. You're centered at (204, 190), your wife at (396, 190) and her son
+  // at (396, 330), on cards that are 156 by 72.
+  tab = opened_with("stepson", ["Your wife’s son"])
+  expect tab.attribute(css(".person.female"), "transform") == "translate(318 154)"
+  expect tab.attribute(css(".person.male"), "transform") == "translate(318 294)"
+  branch = tab.attribute(css(".branch"), "d") else ""
+  expect branch.starts_with("M 396 226 ") and branch.ends_with(" 396 294")
+  marriage = tab.attribute(css(".marriage path"), "d") else ""
+  expect marriage.starts_with("M 282 190 ") and marriage.ends_with(" 318 190")
+}
