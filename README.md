@@ -28,7 +28,7 @@ The proofs are about calls that return. That nothing panics or hangs is only tes
 
 **Two people are never merged without your say** (`interview.stet`, `links.stet`).
 - Proved: an answer makes exactly the merges that it lists, and nothing else in an interview merges or removes anyone. A relative who's added is a new person. The parent whom a word may reach without a question is marked as implied, which is how a sibling's unmentioned parents start out.
-- Only tested: that each button gives the answer that it says, that an answer spells out any parents that it merges too, that a mention ends being implied, and that a merge hands over all of a person's ties.
+- Only tested: that each button gives the answer that it says, that an answer spells out any parents that it merges too, that a parent who has been mentioned is no longer marked as implied, and that a merge hands over all of a person's ties.
 
 Which questions are asked, reading typed words, the layout, saving and undo are only tested.
 

@@ -60,3 +60,17 @@ test "the dialog closes when another tab moves on to someone else" {
   open_tab("/").click("father")
   expect cards(tab) == "mother | grandfather" and not tab.is_visible("Save")
 }
+
+test "a merge by hand says which parents it merges too" {
+  tab = opened_with("mother's brother's wife's sister", ["Both parents", "Both parents"])
+  note = propose_merge(tab, "your mother")
+  for parent in ["mother", "father"] {
+    expect note.contains(
+      "Then your mother’s {parent} and your mother’s brother’s wife’s {parent} are one person too."
+    )
+  }
+
+  expect tab.count(css(".person")) == 9
+  tab.click("Make them one person")
+  expect tab.count(css(".person")) == 6
+}

@@ -69,3 +69,18 @@ test "undoing the person that the family is seen from goes back to you" {
   tab.click("Undo")
   expect text_of(tab, ".verdict h2") == "She is your mother"
 }
+
+test "double cousins share four grandparents, and no marriage is on their route" {
+  tab = opened_with("mother's sister's son's wife", ["Both parents"])
+  follow(tab, "my father's brother's son", [
+    "Both parents",
+    "Yes, that’s your mother’s sister’s son",
+  ])
+  expect text_of(tab, ".verdict h2") == "He is your double first cousin"
+  expect text_of(tab, ".reasons")
+    == "The nearest shared ancestors are your mother’s mother, "
+      + "your mother’s father, your father’s mother and your father’s father. "
+      + "The tie runs through 2 pairs of siblings."
+  expect tab.count(css(".ancestor")) == 4
+  expect tab.count(css(".marriage")) == 1 and tab.count(css(".marriage.on-route")) == 0
+}
