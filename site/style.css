@@ -8,6 +8,7 @@
   --radius: 10px;
 
   --paper: light-dark(#f6f1e5, #191b17);
+  --inset: light-dark(#f6f1e5, #272620);
   --twig: light-dark(#b3a890, #62604f);
   --leaf: light-dark(#2f6b4f, #86c7a2);
   --on-leaf: light-dark(#ffffff, #10231a);

@@ -21,7 +21,7 @@ dl {
   gap: 0.4rem 1rem;
   padding: 0.6rem 0.8rem;
   border-radius: var(--radius);
-  background: light-dark(var(--paper), var(--muted));
+  background: var(--inset);
   line-height: 1.3;
 }
 dl div { display: block; }
