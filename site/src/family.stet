@@ -1,7 +1,7 @@
 // The people who have come up so far, and all that's been said about them.
 import json { Json }
 import ./ancestry { Id }
-import ./pedigree { Impossible, Pedigree }
+import ./pedigree { Impossible, Pedigree, are_handed_over }
 import ./words { Kin, Sex }
 
 pub const you: Id = 0
@@ -47,6 +47,12 @@ pub type Family {
   pub readonly merges: List<Merge>,
 }
   claim @people.size == @pedigree.parents.size and @people.size > 0
+  // Nothing else changes who anyone's parents are. This covers any method that's added later.
+  claim every method except [add_parent, merge] {
+    @people.size >= old @people.size and every id in 0..@people.size {
+      @parents(id) == if id < old @people.size { (old self).parents(id) } else { [] }
+    }
+  }
 
 pub Family is Json
 
@@ -116,6 +122,15 @@ pub fn Family.add(edit self, take person: Person) -> Id {
 }
 
 pub fn Family.add_parent(edit self, child: Id, parent: Id) {
+  claim @people.size == old @people.size
+  claim if fails { identical(self, old self) }
+  claim every id in 0..@people.size {
+    every other in 0..@people.size {
+      @parents(id).has(other)
+        == ((old self).parents(id).has(other) or (succeeds and id == child and other == parent))
+    }
+  }
+
   if @knows(:not_parent, parent, child) { fail Impossible.contradiction }
   @pedigree.add_parent(child, parent)
   if @parents(child) is [one, other] { @record(:different_people, one, other) }
@@ -133,6 +148,13 @@ pub fn Family.mention(edit self, id: Id, sex: Sex) {
 pub fn Family.merge(edit self, merge: Merge) {
   claim if fails { identical(self, old self) } else { @merges == old @merges + [merge] }
   claim @people.size == old @people.size
+
+  // Every tie is handed over, by birth or by what's been said, and none is made up.
+  claim if succeeds {
+    are_handed_over(old @pedigree.parents, @pedigree.parents, merge.kept, merge.gone)
+  }
+
+  claim if succeeds { are_renamed(old @facts, @facts, merge) }
 
   if @are_known_apart(merge.kept, merge.gone) { fail Impossible.contradiction }
   var pedigree = copy @pedigree
@@ -158,9 +180,38 @@ fn Family.are_known_apart(self, one: Id, other: Id) -> Bool {
     or @knows(:different_people, one, other)
 }
 
+// Whether `now` has just the facts of `was`, with one of the merged people in place of the other.
+spec fn are_renamed(was: [Fact], now: [Fact], merge: Merge) -> Bool {
+  (every fact in was {
+    any updated in now { becomes(fact, updated, merge) }
+  })
+    and (every updated in now {
+      any fact in was { becomes(fact, updated, merge) }
+    })
+}
+
+spec fn becomes(fact: Fact, updated: Fact, merge: Merge) -> Bool {
+  one = if fact.one == merge.gone { merge.kept } else { fact.one }
+  other = if fact.other == merge.gone { merge.kept } else { fact.other }
+  updated.tie == fact.tie
+    and ((updated.one == one and updated.other == other)
+      or (fact.tie != :not_parent and updated.one == other and updated.other == one))
+}
+
 fn renamed_facts(facts: [Fact], merge: Merge) -> List<Fact> {
+  claim are_renamed(facts, result, merge)
+
   var renamed = List<Fact>()
-  for fact in facts {
+  for at, fact in facts {
+    invariant every kept in renamed {
+      any source in facts { becomes(source, kept, merge) }
+    }
+
+    invariant every done in facts[..at] {
+      wanted = Fact(done.tie, merge.rename(done.one), merge.rename(done.other))
+      renamed.has(wanted) or (wanted != done and facts.has(wanted))
+    }
+
     updated = Fact(fact.tie, merge.rename(fact.one), merge.rename(fact.other))
     if updated == fact or not facts.has(updated) { renamed.push(updated) }
   }

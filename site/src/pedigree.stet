@@ -17,6 +17,8 @@ pub Pedigree is Json
 pub fn Pedigree.new() -> Pedigree { Pedigree { parents: [], levels: [] } }
 
 pub fn Pedigree.add_person(edit self) {
+  claim @parents == old @parents + [[]]
+
   @parents.push([])
   @levels.push(0)
 }
@@ -24,10 +26,15 @@ pub fn Pedigree.add_person(edit self) {
 pub fn Pedigree.add_parent(edit self, child: Id, parent: Id) {
   require child < @parents.size and parent < @parents.size
   spec is_loop = any steps: Int { is_above(old @parents, child, parent, steps) }
-  spec is_third = (old @parents)[child].size == 2 and not (old @parents)[child].has(parent)
+  spec had = (old @parents)[child]
+  spec is_third = had.size == 2 and not had.has(parent)
   claim fails == (is_loop or is_third)
   claim if fails { identical(self, old self) } else { @parents[child].has(parent) }
   claim @parents.size == old @parents.size
+
+  // That's the only tie that's added, and none is dropped.
+  claim every id in 0..@parents.size { id == child or @parents[id] == (old @parents)[id] }
+  claim @parents[child] == had or (not had.has(parent) and @parents[child] == had + [parent])
 
   if @descends_from(parent, child) { fail Impossible.own_ancestor }
   if @parents[child].has(parent) { return }
@@ -40,14 +47,50 @@ pub fn Pedigree.add_parent(edit self, child: Id, parent: Id) {
 pub fn Pedigree.merge(edit self, kept: Id, gone: Id) {
   require kept < @parents.size and gone < @parents.size
   claim @parents.size == old @parents.size
+  claim if succeeds { are_handed_over(old @parents, @parents, kept, gone) }
 
   if @descends_from(kept, gone) or @descends_from(gone, kept) { fail Impossible.own_ancestor }
-  for parent in copy @parents[gone] { @add_parent(kept, parent) }
+  inherited = copy @parents[gone]
+  for at, parent in inherited {
+    invariant every id in 0..@parents.size { id == kept or @parents[id] == (old @parents)[id] }
+    invariant every id in 0..@parents.size {
+      @parents[kept].has(id) == ((old @parents)[kept].has(id) or inherited[..at].has(id))
+    }
+
+    @add_parent(kept, parent)
+  }
+
   @parents[gone].clear()
+  spec halfway = @parents
   for child in 0..@parents.size {
+    invariant every id in child..@parents.size { @parents[id] == halfway[id] }
+    invariant every id in 0..child {
+      every parent in 0..@parents.size {
+        @parents[id].has(parent)
+          == (parent != gone
+            and (halfway[id].has(parent) or (parent == kept and halfway[id].has(gone))))
+      }
+    }
+
     if not @parents[child].has(gone) { continue }
     @parents[child].retain(parent => parent != gone)
     @add_parent(child, kept)
+  }
+}
+
+// Whether `now` has just the ties of `was`, with `kept` in the place of `gone`.
+pub spec fn are_handed_over(was: [List<Id>], now: [List<Id>], kept: Id, gone: Id) -> Bool {
+  require was.size == now.size and gone < was.size
+
+  every child in 0..now.size {
+    every parent in 0..now.size {
+      now[child].has(parent)
+        == (child != gone
+          and parent != gone
+          and (was[child].has(parent)
+            or (child == kept and was[gone].has(parent))
+            or (parent == kept and was[child].has(gone))))
+    }
   }
 }
 
