@@ -47,6 +47,23 @@ pub type Family {
   pub readonly merges: List<Merge>,
 }
   claim @people.size == @pedigree.parents.size and @people.size > 0
+  // Every tie and every origin is about people who are still in the family. A saved family is
+  // tested against these as it's read.
+  claim every merge in @merges { merge.gone < @people.size }
+  // allow(slow-guard): each merge takes a click, so there are few.
+  claim every fact in @facts {
+    remains(fact.one, @people.size, @merges) and remains(fact.other, @people.size, @merges)
+  }
+  // allow(slow-guard): as above.
+  claim every child in 0..@people.size {
+    every parent in @pedigree.parents[child] {
+      remains(child, @people.size, @merges) and remains(parent, @people.size, @merges)
+    }
+  }
+  // allow(slow-guard): as above.
+  claim every id, person in @people {
+    if person.origin is some(origin) { remains(origin.of, id, @merges) }
+  }
   // Nothing else changes who anyone's parents are. This covers any method that's added later.
   claim every method except [add_parent, merge] {
     @people.size >= old @people.size and every id in 0..@people.size {
@@ -63,8 +80,11 @@ pub fn Family.new() -> Family {
 }
 
 // Someone stays in the family until they're merged into someone else.
-pub fn Family.has(self, id: Id) -> Bool {
-  id < @people.size and not @merges.any(merge => merge.gone == id)
+pub fn Family.has(self, id: Id) -> Bool { remains(id, @people.size, @merges) }
+
+// Whether someone is among the first `count` people, and hasn't been merged away.
+fn remains(id: Id, count: Int, merges: [Merge]) -> Bool {
+  id < count and not merges.any(merge => merge.gone == id)
 }
 
 pub fn Family.everyone(self) -> List<Id> {
@@ -112,16 +132,21 @@ pub fn Family.knows(self, tie: Tie, one: Id, other: Id) -> Bool {
 }
 
 pub fn Family.record(edit self, tie: Tie, one: Id, other: Id) {
+  require @has(one) and @has(other)
+
   if not @knows(tie, one, other) { @facts.push(Fact(tie, one, other)) }
 }
 
 pub fn Family.add(edit self, take person: Person) -> Id {
+  require @has(person.origin?.of else you)
+
   @people.push(person)
   @pedigree.add_person()
   @people.size - 1
 }
 
 pub fn Family.add_parent(edit self, child: Id, parent: Id) {
+  require @has(child) and @has(parent)
   claim @people.size == old @people.size
   claim if fails { identical(self, old self) }
   claim every id in 0..@people.size {
@@ -146,6 +171,7 @@ pub fn Family.mention(edit self, id: Id, sex: Sex) {
 }
 
 pub fn Family.merge(edit self, merge: Merge) {
+  require @has(merge.kept) and @has(merge.gone)
   claim if fails { identical(self, old self) } else { @merges == old @merges + [merge] }
   claim @people.size == old @people.size
 
@@ -161,6 +187,14 @@ pub fn Family.merge(edit self, merge: Merge) {
   pedigree.merge(merge.kept, merge.gone)
   facts = renamed_facts(@facts, merge)
   if facts.any(fact => is_contradicted(fact, facts, pedigree)) { fail Impossible.contradiction }
+
+  prove every child in 0..@people.size {
+    every parent in 0..@people.size {
+      if pedigree.parents[child].has(parent) {
+        @has(child) and @has(parent) and child != merge.gone and parent != merge.gone
+      }
+    }
+  }
 
   self = Family {
     people: merged_people(@people, merge),

@@ -41,6 +41,10 @@ pub type Interview {
   // The person that word started from, and those it has passed since.
   trail: List<Id> = [you],
 }
+  // The chain only names people who are in the family. A saved interview is tested against these as
+  // it's read.
+  claim @trail.size > 0 and every id in @trail { @family.has(id) }
+  claim every mention in @chain { @family.has(mention.person) }
   // Nobody is merged or lost except by an answer. This covers any method that's added later.
   claim every method except [answer, merge] {
     @family.merges == old @family.merges and @family.people.size >= old @family.people.size
@@ -123,6 +127,8 @@ pub fn Interview.set_details(edit self, person: Id, name: Str, sex: Sex) {
 }
 
 fn Interview.stand_at(edit self, person: Id) {
+  require @family.has(person)
+
   @words.clear()
   @links.clear()
   @trail = [person]
@@ -160,6 +166,8 @@ fn Interview.add_next(edit self, shared_parents: [Id]) {
 }
 
 fn Interview.arrive(edit self, person: Id) {
+  require @family.has(person)
+
   link = @links.remove(0)
   @family.mention(person, link.sex)
   @trail.push(person)

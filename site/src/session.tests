@@ -51,3 +51,17 @@ test "a saved family in which someone is their own ancestor isn't loaded" {
   tab.reload()
   expect tab.is_visible("So what does that make her?")
 }
+
+test "a saved interview that names someone who isn't in the family isn't loaded" {
+  // The son, who is 2, has been merged into you.
+  tab = opened_with("father's son's wife", ["Yes, that’s you"])
+  text = tab.stored(:local, "interview") else ""
+  stranger = each(2, 7)
+  (field, id) = each((`"trail":[`, 3), (`"person":`, 1), (`"other":`, 3), (`"of":`, 0))
+  expect text.contains("{field}{id}")
+  tab.store(:local, "interview", text.replace("{field}{id}", "{field}{stranger}"))
+  tab.reload()
+  expect tab.is_visible("So what does that make her?")
+  tab.click(css(".words button", text: "mother"))
+  expect cards(tab) == "mother"
+}
