@@ -5,7 +5,8 @@ import ./family { Family, you }
 // For each id, a row that counts down from 0 for the eldest generation. A child is always below
 // their parents, and spouses are level wherever that allows.
 pub fn rows(family: Family) -> List<Int> {
-  var found = offsets(family)
+  // Only those who've been merged away can't be reached, and they're never drawn.
+  var found = offsets(family).map(offset => offset else 0)
   for child in family.pedigree.eldest_first() {
     for parent in family.parents(child) { found[child] = max(found[child], found[parent] + 1) }
   }
@@ -14,8 +15,8 @@ pub fn rows(family: Family) -> List<Int> {
   found.map(row => row - top)
 }
 
-// How many generations below you each person is, by the shortest way to them.
-fn offsets(family: Family) -> List<Int> {
+// How many generations below you each person is, by the shortest way to them, if there's a way.
+pub fn offsets(family: Family) -> List<Int?> {
   var found = List<Int?>.filled(family.people.size, none)
   var waiting = Deque<(Id, Int)>()
   waiting.push_back((you, 0))
@@ -27,6 +28,5 @@ fn offsets(family: Family) -> List<Int> {
     for spouse in family.spouses(id) { waiting.push_back((spouse, offset)) }
   }
 
-  // Only those who've been merged away can't be reached, and they're never drawn.
-  found.map(offset => offset else 0)
+  found
 }

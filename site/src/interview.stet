@@ -45,6 +45,10 @@ pub type Interview {
   // it's read.
   claim @trail.size > 0 and every id in @trail { @family.has(id) }
   claim every mention in @chain { @family.has(mention.person) }
+  // The links are part of a word, and one that looks a step back has someone there.
+  claim if @links.size > 0 {
+    @words.size > 0 and (@trail.size > 1 or not @links[0].step.looks_back())
+  }
   // Nobody is merged or lost except by an answer. This covers any method that's added later.
   claim every method except [answer, merge] {
     @family.merges == old @family.merges and @family.people.size >= old @family.people.size
@@ -96,7 +100,7 @@ pub fn Interview.answer(edit self, answer: Answer) {
   }
 
   match answer {
-    :meaning(reading) => @links = reading
+    :meaning(reading) => @begin_word(reading)
     :known_parent(parent) => @arrive(parent)
     :new_parent => @add_next([])
     :shared_parents(parents) => @add_next(parents)
@@ -136,8 +140,14 @@ fn Interview.stand_at(edit self, person: Id) {
 
 fn Interview.advance(edit self) {
   while not @words.is_empty() and @question() is none {
-    if @links.is_empty() { @links = @words[0].readings()[0] } else { @follow_link() }
+    if @links.is_empty() { @begin_word(@words[0].readings()[0]) } else { @follow_link() }
   }
+}
+
+fn Interview.begin_word(edit self, reading: [Link]) {
+  require @words.size > 0 and not reading[0].step.looks_back()
+
+  @links = reading
 }
 
 fn Interview.follow_link(edit self) {

@@ -11,6 +11,10 @@ pub type Pedigree { pub readonly parents: List<List<Id>>, levels: List<Int> }
     every parent in @parents[child] { parent < @parents.size and @levels[parent] > @levels[child] }
   }
   claim every child in 0..@parents.size { @parents[child].size <= 2 }
+  // A parent who was listed twice would count as both.
+  claim every child in 0..@parents.size {
+    if @parents[child].size == 2 { @parents[child][0] != @parents[child][1] }
+  }
 
 pub Pedigree is Json
 
@@ -93,6 +97,9 @@ pub spec fn are_handed_over(was: [List<Id>], now: [List<Id>], kept: Id, gone: Id
     }
   }
 }
+
+// A save that was edited by hand could have levels that overflow when they're moved.
+pub fn Pedigree.has_room(self) -> Bool { @levels.all(level => Size.of(level) is not none) }
 
 // Everyone, in an order that has each parent before their children.
 pub fn Pedigree.eldest_first(self) -> List<Id> {

@@ -5,6 +5,7 @@ import ./ancestry { Id }
 import ./family { you }
 import ./interview { Answer, Interview }
 import ./prompts
+import ./saving
 import ./words { Sex, Word }
 
 pub var history = History<Interview>.new()
@@ -13,7 +14,12 @@ pub var is_editing = false
 // Whose terms the page shows. It goes back to you whenever the family changes.
 pub var viewer: Id = you
 
-live saved = storage.slot("interview", Interview(), on.outside_change: follow_other_tab())
+live saved = storage.slot(
+  "interview",
+  Interview(),
+  from_text: saving.read,
+  on.outside_change: follow_other_tab(),
+)
 
 pub live state = @saved.value
 pub live prompt = prompts.next(@state)

@@ -65,3 +65,11 @@ test "a saved interview that names someone who isn't in the family isn't loaded"
   tab.click(css(".words button", text: "mother"))
   expect cards(tab) == "mother"
 }
+
+test "a saved family in which someone isn't linked to you isn't loaded" {
+  tab = opened_with("mother", [])
+  text = tab.stored(:local, "interview") else ""
+  tab.store(:local, "interview", text.replace("[[1],[]]", "[[],[]]"))
+  tab.reload()
+  expect tab.is_visible("So what does that make her?")
+}

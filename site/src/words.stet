@@ -68,6 +68,8 @@ pub table Step | kin: Kin {
 
 Step is Json
 
+pub fn Step.looks_back(self) -> Bool { self is :other_spouse | :other_child }
+
 pub data Link { step: Step, sex: Sex }
 Link is Json
 

@@ -1,0 +1,83 @@
+// Whatever is done to a saved interview, it's either refused or fit to carry on with.
+import random
+import ./drawing
+import ./family { you }
+import ./interviewee { act_at_random, told }
+import ./prompts
+import ./verdict
+
+// Between them these have a merge, a marriage, implied parents and a word that's half followed.
+fn samples() -> List<Interview> {
+  [
+    told("father's son's wife's daughter", ["Yes, that’s you", "You"]),
+    told("wife's cousin", ["I’m not sure"]),
+    told("mother's son's stepbrother", ["No, someone else", "Both parents", "I’m not sure"]),
+  ]
+}
+
+fn with_a_number_changed(text: Str) -> List<Text> {
+  var found = List<Text>()
+  for at in 0..text.size {
+    if not text[at].is_digit() { continue }
+    for number in [-1, 0, 1, 2, 3, 4, 5, 7, Int.max_value(), Int.min_value()] {
+      found.push("{text[..at]}{number}{text[at + 1..]}")
+    }
+  }
+
+  found
+}
+
+// Each run of list items or fields is left out, and is given twice.
+fn with_a_part_changed(text: Str) -> List<Text> {
+  var found = List<Text>()
+  for from in 1..text.size {
+    if text[from - 1] is not '[' | '{' | ',' { continue }
+    for to in from..text.size {
+      if text[to] is not ']' | '}' | ',' { continue }
+      (start, part, rest) = (text[..from], text[from..to], text[to..])
+      found.push((start.strip_suffix(",") else start) + rest)
+      found.push(start + rest[1..])
+      found.push("{start}{part},{part}{rest}")
+    }
+  }
+
+  found
+}
+
+// Works out all that the page would show, and gives each of the answers that it would offer.
+fn carry_on(interview: Interview) {
+  for viewer in interview.family.everyone() {
+    picture = drawing.of(interview, viewer)
+    if viewer != interview.current() {
+      _ = verdict.of(interview.family, viewer, interview.current())
+    }
+
+    // The view needs each line to have a key of its own.
+    expect Set.of(picture.branches.map(branch => branch.birth)).size == picture.branches.size
+    expect Set.of(picture.marriages.map(line => line.fact)).size == picture.marriages.size
+  }
+
+  for choice in prompts.next(interview)?.choices else [] {
+    var answered = copy interview
+    answered.answer(choice.answer)
+    _ = drawing.of(answered, you)
+  }
+}
+
+test "a damaged save is refused, or else can be shown and answered" {
+  set_time_limit(120s)
+  text = json.encode(samples()[each(0..3)])
+  damaged = with_a_number_changed(text) + with_a_part_changed(text)
+  loaded = damaged.filter_map(version => read(version))
+  expect loaded.size > 20
+  for interview in loaded { carry_on(interview) }
+}
+
+test "any interview is read back as it was saved" (seed: u64) {
+  var rng = random.new(seed)
+  var interview = Interview()
+  for _ in 0..25 {
+    act_at_random(edit interview, edit rng)
+    expect read(json.encode(interview)) == interview
+  }
+}
