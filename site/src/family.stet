@@ -70,6 +70,7 @@ pub type Family {
       @parents(id) == if id < old @people.size { (old self).parents(id) } else { [] }
     }
   }
+  claim every method { @keeps_mentions(old self) }
 
 pub Family is Json
 
@@ -85,6 +86,19 @@ pub fn Family.has(self, id: Id) -> Bool { remains(id, @people.size, @merges) }
 // Whether someone is among the first `count` people, and hasn't been merged away.
 fn remains(id: Id, count: Int, merges: [Merge]) -> Bool {
   id < count and not merges.any(merge => merge.gone == id)
+}
+
+// Whether the user has spoken of someone. That's false of an implied parent, and of an id that's
+// still to be given out.
+pub spec fn Family.is_mentioned(self, id: Id) -> Bool {
+  id < @people.size and not @people[id].is_implied
+}
+
+// Whether everyone who had been mentioned in `was` still counts as mentioned.
+pub spec fn Family.keeps_mentions(self, was: Family) -> Bool {
+  every id: Id {
+    if was.is_mentioned(id) { @is_mentioned(id) }
+  }
 }
 
 pub fn Family.everyone(self) -> List<Id> {
@@ -162,11 +176,15 @@ pub fn Family.add_parent(edit self, child: Id, parent: Id) {
 }
 
 pub fn Family.set_details(edit self, id: Id, name: Str, sex: Sex) {
+  claim @is_mentioned(id)
+
   @people[id] = Person { name, sex, origin: @people[id].origin }
 }
 
 // Notes that the chain has reached someone, by a word that may give their sex.
 pub fn Family.mention(edit self, id: Id, sex: Sex) {
+  claim @is_mentioned(id)
+
   @people[id] = combined(@people[id], Person { sex })
 }
 
@@ -174,6 +192,7 @@ pub fn Family.merge(edit self, merge: Merge) {
   require @has(merge.kept) and @has(merge.gone)
   claim if fails { identical(self, old self) } else { @merges == old @merges + [merge] }
   claim @people.size == old @people.size
+  claim if succeeds and (old self).is_mentioned(merge.gone) { @is_mentioned(merge.kept) }
 
   // Every tie is handed over, by birth or by what's been said, and none is made up.
   claim if succeeds {

@@ -53,8 +53,31 @@ pub type Interview {
   claim every method except [answer, merge] {
     @family.merges == old @family.merges and @family.people.size >= old @family.people.size
   }
+  // A word that led to someone who'd been mentioned would be a merge too. Of the exceptions,
+  // `go_to` follows no word, `answer` has its own claim, and the rest move to whoever their caller
+  // names.
+  claim every method except [answer, go_to, arrive, stand_at, merge] {
+    reaches_only_newcomers(old self, self)
+  }
 
 pub Interview is Json
+
+// Whether each word since `was` has led to a different person, whom it was the first to mention.
+spec fn reaches_only_newcomers(was: Interview, now: Interview) -> Bool {
+  was.chain.is_prefix_of(now.chain)
+    and (every at in was.chain.size..now.chain.size { is_first_mention(was, now, at) })
+    and (every id in now.trail { was.trail.has(id) or not was.family.is_mentioned(id) })
+    and now.family.keeps_mentions(was.family)
+}
+
+spec fn is_first_mention(was: Interview, now: Interview, at: Int) -> Bool {
+  require 0 <= at < now.chain.size
+
+  person = now.chain[at].person
+  not was.family.is_mentioned(person)
+    and now.family.is_mentioned(person)
+    and every earlier in was.chain.size..at { now.chain[earlier].person != person }
+}
 
 pub fn Interview.new() -> Interview { Interview { family: Family() } }
 
@@ -83,6 +106,8 @@ fn Interview.question_about(self, link: Link) -> Question? {
 }
 
 pub fn Interview.say(edit self, chain: [Word]) {
+  claim @family.is_mentioned((old self).current())
+
   // The chain may be going on from an implied parent whose card was picked.
   @family.mention(@current(), :unstated)
   @words.extend(chain)
@@ -98,6 +123,15 @@ pub fn Interview.answer(edit self, answer: Answer) {
       answer is :same_person(agreed) and any merge in agreed { merge.gone == id }
     }
   }
+
+  // A word leads to someone who'd been mentioned only if this is the answer that picks them.
+  claim every at in old @chain.size..@chain.size {
+    is_first_mention(old self, self, at)
+      or (at == old @chain.size and answer == :known_parent(@chain[at].person))
+  }
+
+  claim if answer is :known_parent(parent) { @family.is_mentioned(parent) }
+  claim @family.keeps_mentions(old @family)
 
   match answer {
     :meaning(reading) => @begin_word(reading)
@@ -151,6 +185,13 @@ fn Interview.begin_word(edit self, reading: [Link]) {
 }
 
 fn Interview.follow_link(edit self) {
+  require @links.size > 0
+
+  // This covers the links inside a word, such as the mother on the way to a grandmother.
+  claim if @links != old @links {
+    @links == (old @links)[1..] and not (old @family).is_mentioned(@current())
+  }
+
   (link, person) = (@links[0], @current())
   if link.step is :sibling | :half_sibling {
     // Once both parents are there, the interview asks which of them are shared.
@@ -177,6 +218,7 @@ fn Interview.add_next(edit self, shared_parents: [Id]) {
 
 fn Interview.arrive(edit self, person: Id) {
   require @family.has(person)
+  claim @current() == person and @family.is_mentioned(person)
 
   link = @links.remove(0)
   @family.mention(person, link.sex)
@@ -190,6 +232,8 @@ fn Interview.arrive(edit self, person: Id) {
 fn Interview.merge(edit self, merges: [Merge]) {
   claim if succeeds { @family.merges == old @family.merges + merges }
   claim @family.people.size == old @family.people.size
+  claim @chain.size == old @chain.size
+  claim @family.keeps_mentions(old @family)
 
   for merge in merges {
     @family.merge(merge)

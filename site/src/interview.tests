@@ -36,6 +36,21 @@ test "a second mention of a mother waits for the user" {
   expect interview.question() is none and interview.family.everyone().size == 2
 }
 
+test "an implied mother is reached once without a question, even inside a word" {
+  var interview = started("brother")
+  interview.answer(:shared_parents(interview.family.parents(you)))
+  (brother, mother) = (interview.current(), interview.family.parents(you)[0])
+  interview.say(phrase.read("grandfather"))
+  interview.answer(:meaning([
+    Link { step: :parent, sex: :female },
+    Link { step: :parent, sex: :male },
+  ]))
+  expect interview.question() is none and interview.family.parents(mother) == [interview.current()]
+  interview.go_to(each(you, brother))
+  interview.say(phrase.read("mother"))
+  expect interview.question() is some(:which_parent(_))
+}
+
 test "after a merge, the chain goes on from the person who's kept" {
   var interview = started("father's son's wife")
   some(:doubt(:same_person(_, matches))) = interview.question() else panic("the son may be you")
