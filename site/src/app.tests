@@ -40,6 +40,9 @@ test "a question's letters are on the cards that its choices mean" {
 test "two people stay apart until the visitor says that they're one" {
   tab = opened_with("my brother's father's son", ["Both parents"])
   expect question(tab) == "Is your father’s son the same person as one of these?"
+  wait(1m)
+  tab.reload()
+  pick_card(tab, "brother")
   expect cards(tab) == "mother | father | brother | your father’s son"
   choose(tab, "Yes, that’s your brother")
   expect cards(tab) == "mother | father | brother"

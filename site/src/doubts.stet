@@ -4,7 +4,7 @@ import ./cousins { nearest_ancestor }
 import ./family { Family, Merge, you }
 import ./generations
 import ./kinship
-import ./merging
+import ./merging { ends_by_joining }
 
 // Someone that a person might be, and every merge that saying so would make.
 pub data Match { other: Id, merges: List<Merge> }
@@ -25,6 +25,10 @@ pub fn first(family: Family) -> Doubt? {
 }
 
 fn same_person(family: Family) -> Doubt? {
+  claim if result is some(:same_person(person, matches)) {
+    every found in matches { ends_by_joining(found.merges, person, found.other) }
+  }
+
   rows = generations.rows(family)
   partners = List.filled_by(family.people.size, id => family.partners(id))
   everyone = family.everyone()

@@ -9,12 +9,22 @@ pub data Plan { merges: List<Merge>, outcome: Family }
 
 // Fails if they can't be the same person. The family itself isn't changed.
 pub fn plan(family: Family, one: Id, other: Id) -> Plan {
+  claim if succeeds { ends_by_joining(result.merges, one, other) }
+
   var outcome = copy family
   merge_with_parents(edit outcome, one, other)
   Plan { merges: outcome.merges[family.merges.size..], outcome }
 }
 
+pub spec fn ends_by_joining(merges: [Merge], one: Id, other: Id) -> Bool {
+  merges.last() is some(last) and last.kept == min(one, other) and last.gone == max(one, other)
+}
+
 fn merge_with_parents(edit family: Family, one: Id, other: Id) fails Impossible {
+  claim if succeeds {
+    family.merges.size > old family.merges.size and ends_by_joining(family.merges, one, other)
+  }
+
   if family.pedigree.descends_from(one, other) or family.pedigree.descends_from(other, one) {
     fail Impossible.own_ancestor
   }

@@ -3,7 +3,7 @@ import unicode
 import widgets/dialog
 import ./ancestry { Id }
 import ./family { Family, Merge, you }
-import ./merging
+import ./merging { ends_by_joining }
 import ./pedigree { Impossible }
 import ./prompts
 import ./session
@@ -52,6 +52,8 @@ view MergeForm(family: Family, person: Id) {
   var other: Id? = none
   live offer = offer_for(family, person, @other)
 
+  claim before session.answer(given) { given == :same_person(@offer.merges) }
+
   fn merge() {
     if @offer.merges.is_empty() { return }
     session.answer(:same_person(@offer.merges))
@@ -77,6 +79,9 @@ view MergeForm(family: Family, person: Id) {
 data Offer { merges: List<Merge> = [], note: Text = "" }
 
 fn offer_for(family: Family, person: Id, chosen: Id?) -> Offer {
+  claim result.merges.is_empty()
+    or (chosen is some(other) and ends_by_joining(result.merges, person, other))
+
   other = chosen else return Offer {}
   plan = merging.plan(family, person, other) catch reason { return Offer { note: refusal(reason) } }
   Offer { merges: plan.merges, note: prompts.consequences(family, plan.merges) }

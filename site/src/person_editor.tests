@@ -1,4 +1,4 @@
-import test_tabs { BrowserTab, css, open_tab }
+import test_tabs { BrowserTab, css, open_tab, wait }
 import ./visitor { cards, follow, opened_with, question, text_of }
 
 with test_tabs
@@ -29,6 +29,15 @@ test "canceling keeps neither a name nor a merge" {
   expect text_of(tab, ".verdict h2") == "She is your sister-in-law"
   tab.click("Edit")
   expect tab.value("Name") == "" and tab.is_disabled("Make them one person")
+}
+
+test "picking someone and saving a name merges nobody" {
+  tab = opened_with("wife's sister", ["Both parents"])
+  expect propose_merge(tab, "you") == ""
+  wait(1m)
+  tab.type("Name", "Bea")
+  if each(true, false) { tab.click("Save") } else { tab.press_in("Name", "enter") }
+  expect text_of(tab, ".verdict h2") == "Bea is your sister-in-law"
 }
 
 test "you can't be your own grandfather" {

@@ -3,6 +3,7 @@ import ./ancestry { Id }
 import ./doubts { Match }
 import ./family { Fact, Family, Merge, you }
 import ./interview { Answer, Interview }
+import ./merging { ends_by_joining }
 import ./words { Link, Word, spoken_links }
 import ./wording { both, capitalized, describe, pronoun, whose }
 
@@ -11,6 +12,10 @@ pub data Choice { label: Text, detail: Text = "", person: Id? = none, answer: An
 pub data Prompt { title: Text, hint: Text, about: List<Id>, choices: List<Choice> }
 
 pub fn next(interview: Interview) -> Prompt? {
+  claim if result is some(prompt) {
+    every choice in prompt.choices { points_to_whom_it_picks(prompt, choice) }
+  }
+
   (family, person) = (interview.family, interview.current())
   match try interview.question() {
     :meaning(word) => meaning(family, person, word)
@@ -20,6 +25,19 @@ pub fn next(interview: Interview) -> Prompt? {
     :doubt(:other_parent(child, partners)) => other_parent(family, child, partners)
     :doubt(:half_or_full(one, other)) => half_or_full(family, one, other)
     :doubt(:married(one, other)) => married(family, one, other)
+  }
+}
+
+// A choice that merges says "Yes", and joins the person in question with the card that it marks.
+// One that leads to a known parent marks that parent.
+spec fn points_to_whom_it_picks(prompt: Prompt, choice: Choice) -> Bool {
+  match choice.answer {
+    :same_person(merges) => choice.label.starts_with("Yes, that’s ")
+      and prompt.about is [person]
+      and choice.person is some(other)
+      and ends_by_joining(merges, person, other)
+    :known_parent(parent) => choice.person == parent
+    else => true
   }
 }
 

@@ -1,4 +1,5 @@
-import ./interviewee { tell, told }
+import random
+import ./interviewee { act_at_random, tell, told }
 import ./route
 
 // The open question, or else the term that the interview has reached.
@@ -68,4 +69,24 @@ test "going on from an implied parent counts as mentioning her" {
   interview.go_to(interview.family.parents(you)[0])
   interview.say([Word { kin: :parent, sex: :male }, Word { kin: :child, sex: :female }])
   expect outcome(interview) == "Is your mother’s father’s daughter the same person as your mother?"
+}
+
+test "in any interview, a choice names everyone whose card it takes away" (seed: u64) {
+  set_time_limit(120s)
+  var rng = random.new(seed)
+  var interview = Interview()
+  for _ in 0..30 {
+    act_at_random(edit interview, edit rng)
+    prompt = next(interview) else continue
+    for choice in prompt.choices {
+      var answered = copy interview
+      answered.answer(choice.answer)
+      lost = interview.family.everyone().filter(id => not answered.family.has(id))
+      expect lost.is_empty() == not choice.label.starts_with("Yes, that’s")
+      for merge in answered.family.merges {
+        if not lost.has(merge.gone) or prompt.about == [merge.gone] { continue }
+        expect choice.detail.contains("{both(interview.family, merge.kept, merge.gone)} are one")
+      }
+    }
+  }
 }

@@ -4,6 +4,10 @@ import ./session
 import ./tree { Mark }
 
 pub view QuestionCard(prompt: Prompt) {
+  claim before session.answer(given) {
+    any choice in prompt.choices { choice.answer == given }
+  }
+
   <section class="question stack" aria-label="Question">
     <h2 id={session.heading_id} tabindex="-1" key={prompt.title}>{prompt.title}</h2>
     <p class="muted">{prompt.hint}</p>

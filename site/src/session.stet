@@ -38,7 +38,11 @@ pub fn start_chain(chain: [Word]) {
   })
 }
 
-pub fn answer(chosen: Answer) { change((edit next) => next.answer(chosen)) }
+pub fn answer(chosen: Answer) {
+  claim before Interview.answer(_, given) { given == chosen }
+
+  change((edit next) => next.answer(chosen))
+}
 
 pub fn go_to(person: Id) { change((edit next) => next.go_to(person)) }
 
