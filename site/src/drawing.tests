@@ -1,5 +1,7 @@
+import ./blood_model { expected_tie }
 import ./interview { Interview }
 import ./interviewee { told }
+import ./tangled { ending_at, tangled_family }
 
 fn terms_where(interview: Interview, is_wanted: fn(Card) -> Bool) -> List<Text> {
   of(interview, you).cards.filter(is_wanted).map(card => card.name + card.term)
@@ -16,4 +18,24 @@ test "a mother-in-law is nobody's shared ancestor" {
   interview = told("wife's mother", [])
   expect terms_where(interview, card => card.is_shared_ancestor).is_empty()
   expect terms_where(interview, card => card.is_on_route) == ["You", "wife", "mother-in-law"]
+}
+
+test "in any family, the gold cards and the terms by blood match the model" (seed: u64) {
+  set_time_limit(120s)
+  family = tangled_family(seed)
+  for (viewer, target) in [(you, 1), (1, you), (2, 3), (4, 5)] {
+    picture = of(ending_at(family, target), viewer)
+    tie = expected_tie(family, viewer, target)
+    expect picture.is_by_blood == (tie is not none)
+    gold = picture.cards.filter(card => card.is_shared_ancestor).map(card => card.id)
+    if tie is some(expected) { expect gold == expected.ancestors }
+
+    for card in picture.cards {
+      // The target's card has no term while a question is open, as one often is in these families.
+      if card.is_end or family.knows(:married, viewer, card.id) { continue }
+      if expected_tie(family, viewer, card.id) is some(expected) {
+        expect card.term == expected.term(family.people[card.id].sex)
+      }
+    }
+  }
 }

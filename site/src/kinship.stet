@@ -57,13 +57,14 @@ fn by_marriage(family: Family, from: Id, to: Id) -> Kinship? {
 fn across(family: Family, from: Id, near: Id, far: Id, to: Id) -> Kinship? {
   first = try stretch(family, from, near)
   second = try stretch(family, far, to)
+  term = try joined(first.blood, second.blood)
 
   // Your father's wife is no stepmother if she's your mother.
-  if family.pedigree.descends_from(from, far) or family.pedigree.descends_from(to, near) {
+  if term != :spouse
+      and (family.pedigree.descends_from(from, far) or family.pedigree.descends_from(to, near)) {
     return none
   }
 
-  term = try joined(first.blood, second.blood)
   Kinship { term, stretches: [first, second], marriages: [Fact(:married, near, far)] }
 }
 

@@ -58,3 +58,10 @@ test "cousins who marry are related twice" {
   expect said(family, you, cousin) == "wife and first cousin"
   expect said(family, you, uncle) == "uncle and father-in-law"
 }
+
+test "a marriage isn't left out because the couple are in a direct line" {
+  var family = Family()
+  jocasta = parent_of(edit family, you, :female)
+  family.record(:married, you, jocasta)
+  expect both_ways(family, you, jocasta) == "wife and mother / spouse and child"
+}

@@ -30,14 +30,15 @@ pub fn of(family: Family, viewer: Id, target: Id) -> Verdict {
     whose(family, target)
   }
 
+  // Under "uncle", the arithmetic of a second tie as step-cousins would seem to contradict it.
+  counted = found.first_where(tie => tie.term is :blood(_, _)) else found.first()
   back = route.text(family, route.between(family, target, viewer))
   Verdict {
     lead: "{subject(family, target)} {whose(family, viewer)}",
     term: route.text(family, route.between(family, viewer, target)),
     in_return: "{capitalized(describe(family, viewer))} {to_be(viewer)} {owner} {back}.",
     reasons: reasons(family, target, found),
-    figures: found.filter_map(each_term => figures(family, viewer, target, each_term.term)).first()
-      else [],
+    figures: counted.map(tie => figures(family, viewer, target, tie.term)) else [],
   }
 }
 
@@ -111,13 +112,13 @@ fn by_marriage(family: Family, found: Kinship) -> List<Text> {
   lines
 }
 
-fn figures(family: Family, viewer: Id, target: Id, term: Term) -> List<Figure>? {
+fn figures(family: Family, viewer: Id, target: Id, term: Term) -> List<Figure> {
   span: Span = match term {
     :blood(counted, _) | :step(counted) => counted
-    else => return none
+    else => return []
   }
 
-  cousins = try span.cousins()
+  cousins = span.cousins() else return []
   (fewer, more) = (min(span.up, span.down), max(span.up, span.down))
   [
     Figure { label: "Up from {describe(family, viewer)}", value: generations(span.up) },
