@@ -77,7 +77,7 @@ fn term_for(interview: Interview, viewer: Id, id: Id) -> Text {
     return describe(family, id)
   }
 
-  route.text(family, route.between(family, viewer, id))
+  route.term(family, viewer, id)
 }
 
 // Those that the two people share, or if they share none, those at which the route turns downward.

@@ -117,6 +117,11 @@ pub fn Family.shared_parents(self, one: Id, other: Id) -> List<Id> {
 
 pub fn Family.marriages(self) -> List<Fact> { @facts.filter(fact => fact.tie == :married) }
 
+pub spec fn Family.are_married(self, one: Id, other: Id) -> Bool {
+  @facts.has(Fact { tie: :married, one, other })
+    or @facts.has(Fact { tie: :married, one: other, other: one })
+}
+
 pub fn Family.spouses(self, id: Id) -> List<Id> {
   @facts
     .filter(fact => fact.tie == :married and (fact.one == id or fact.other == id))

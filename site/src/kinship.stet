@@ -14,6 +14,19 @@ pub data Kinship { term: Term, stretches: List<Stretch>, marriages: List<Fact> =
 // The nearest tie by blood and the nearest by marriage, if English has terms for them. Blood comes
 // first, except for a spouse.
 pub fn between(family: Family, from: Id, to: Id) -> List<Kinship> {
+  spec tie = blood.between(family.pedigree.parents, from, to)
+  claim every kinship in result {
+    if kinship.term is :blood(span, bond) { tie?.span == span and tie?.bond == bond }
+  }
+
+  claim if tie is not none {
+    any kinship in result { kinship.term is :blood(_, _) }
+  }
+
+  claim if tie is not none and not family.are_married(from, to) {
+    result.first()?.term is some(:blood(_, _))
+  }
+
   var found = List<Kinship>()
   if by_blood(family, from, to) is some(kinship) { found.push(kinship) }
   if from != to and by_marriage(family, from, to) is some(kinship) {
@@ -37,13 +50,19 @@ fn stretch(family: Family, from: Id, to: Id) -> Stretch? {
 }
 
 fn by_marriage(family: Family, from: Id, to: Id) -> Kinship? {
+  claim if result is some(kinship) { is_by_marriage(family, from, to, kinship.term) }
+
   (mine, theirs) = (family.pedigree.blood_relatives(from), family.pedigree.blood_relatives(to))
   var found = List<Kinship>()
   for marriage in family.marriages() {
+    invariant every kinship in found { is_by_marriage(family, from, to, kinship.term) }
+
     // The two ways across are tried in mirrored orders, so that both people break a tie alike.
     var ways = [(marriage.one, marriage.other), (marriage.other, marriage.one)]
     if from > to { ways.reverse() }
     for (near, far) in ways {
+      invariant every kinship in found { is_by_marriage(family, from, to, kinship.term) }
+
       if not (mine[near] and theirs[far]) { continue }
       if across(family, from, near, far, to) is some(kinship) { found.push(kinship) }
     }
@@ -53,8 +72,16 @@ fn by_marriage(family: Family, from: Id, to: Id) -> Kinship? {
   found.min_by(kinship => kinship.stretches.sum(part => part.blood.span.up + part.blood.span.down))
 }
 
+spec fn is_by_marriage(family: Family, from: Id, to: Id, term: Term) -> Bool {
+  term is not :blood(_, _) and (term != :spouse or family.are_married(from, to))
+}
+
 // The way that goes by blood to `near`, across a marriage to `far`, and on by blood.
 fn across(family: Family, from: Id, near: Id, far: Id, to: Id) -> Kinship? {
+  claim if result is some(kinship) {
+    kinship.term is not :blood(_, _) and (kinship.term != :spouse or (from == near and far == to))
+  }
+
   first = try stretch(family, from, near)
   second = try stretch(family, far, to)
   term = try joined(first.blood, second.blood)

@@ -20,7 +20,24 @@ pub fn Term.reversed(self) -> Term {
   }
 }
 
+// Whether a span makes two people cousins.
+pub spec fn are_cousins(span: Span) -> Bool { span.up >= 2 and span.down >= 2 }
+
+// The degree is the fewer generations less one, and the removal is the difference.
+pub spec fn degree_and_removal(span: Span) -> Str {
+  require are_cousins(span)
+
+  degree = "{ordinal(min(span.up, span.down) - 1)} cousin"
+  if span.up == span.down { degree } else { "{degree} {removed((span.up - span.down).abs())}" }
+}
+
 pub fn Term.text(self, sex: Sex) -> Text {
+  claim if self is :blood(span, bond) and are_cousins(span) {
+    result == "{multiple(bond.times)}{half(bond.is_half)}{degree_and_removal(span)}"
+  }
+
+  claim if self is :step(span) and are_cousins(span) { result == "step-{degree_and_removal(span)}" }
+
   match self {
     :blood(span, bond) => "{multiple(bond.times)}{half(bond.is_half)}{plain(span, sex)}"
     :spouse => noun(:spouse, sex)
@@ -87,6 +104,8 @@ const ordinals: List<Text> = [
 ]
 
 pub fn ordinal(number: Int) -> Text {
+  require number > 0
+
   if ordinals.get(number - 1) is some(word) { return word }
   if number % 100 is 11..=13 { return "{number}th" }
   match number % 10 {

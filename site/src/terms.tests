@@ -24,3 +24,12 @@ expect Term.step(Span { up: 2, down: 0 }).text(:female) == "step-grandmother"
 expect Term.in_law(Span { up: 1, down: 1 }, true).text(:female) == "half-sister-in-law"
 expect Term.in_law(Span { up: 2, down: 1 }, false).text(:male) == "uncle by marriage"
 expect Term.in_law(Span { up: 2, down: 3 }, false).text(:male) == "first cousin-in-law once removed"
+
+// The claims about cousins share these two with the code, so they can't catch a slip here.
+expect List.filled_by(13, at => ordinal(at + 1)).join(" ")
+  == "first second third fourth fifth sixth seventh eighth ninth 10th 11th 12th 13th"
+
+expect [21, 23, 101, 111].map(number => ordinal(number)).join(" ") == "21st 23rd 101st 111th"
+
+expect List.filled_by(5, times => removed(times)).join(", ")
+  == "not removed, once removed, twice removed, three times removed, 4 times removed"

@@ -1,11 +1,11 @@
 // Says what two people are to each other, and why.
 import ./ancestry { Id }
 import ./blood { Bond }
-import ./cousins { Span }
+import ./cousins { Span, both_people_agree, nearest_ancestor }
 import ./family { Family, you }
 import ./kinship { Kinship, Stretch }
 import ./route
-import ./terms { Term, ordinal, removed }
+import ./terms { Term, are_cousins, degree_and_removal, ordinal, removed }
 import ./wording { both, capitalized, describe, whose }
 
 // One line of the arithmetic behind a cousin term.
@@ -22,6 +22,15 @@ pub data Verdict {
 
 pub fn of(family: Family, viewer: Id, target: Id) -> Verdict {
   require viewer != target
+  spec nearest = nearest_ancestor(family.pedigree.parents, viewer, target)?.span
+
+  // Cousins are given one degree and removal both ways, from their nearest shared ancestor.
+  claim if nearest is some(span) and are_cousins(span) and not family.are_married(viewer, target) {
+    result.term.ends_with(degree_and_removal(span))
+      and result.in_return.ends_with("{degree_and_removal(span)}.")
+  }
+
+  claim if nearest is some(span) { work_out(result.figures, span) }
 
   found = kinship.between(family, viewer, target)
   owner = if viewer == you {
@@ -30,16 +39,35 @@ pub fn of(family: Family, viewer: Id, target: Id) -> Verdict {
     whose(family, target)
   }
 
-  // Under "uncle", the arithmetic of a second tie as step-cousins would seem to contradict it.
-  counted = found.first_where(tie => tie.term is :blood(_, _)) else found.first()
-  back = route.text(family, route.between(family, target, viewer))
+  (term, back) = terms_both_ways(family, viewer, target)
   Verdict {
     lead: "{subject(family, target)} {whose(family, viewer)}",
-    term: route.text(family, route.between(family, viewer, target)),
+    term,
     in_return: "{capitalized(describe(family, viewer))} {to_be(viewer)} {owner} {back}.",
     reasons: reasons(family, target, found),
-    figures: counted.map(tie => figures(family, viewer, target, tie.term)) else [],
+    figures: counted_span(found).map(span => figures(family, viewer, target, span)) else [],
   }
+}
+
+// Whether the figures are the arithmetic for that span. Closer kin than cousins have none.
+spec fn work_out(shown: [Figure], span: Span) -> Bool {
+  if not are_cousins(span) { return shown.is_empty() }
+  shown is [up, down, degree, removal]
+    and up.value == generations(span.up)
+    and down.value == generations(span.down)
+    and degree.value == "{ordinal(min(span.up, span.down) - 1)} cousins"
+    and removal.value == removed((span.up - span.down).abs())
+}
+
+fn terms_both_ways(family: Family, viewer: Id, target: Id) -> (Text, Text) {
+  require viewer != target
+  spec nearest = nearest_ancestor(family.pedigree.parents, viewer, target)?.span
+  claim if nearest is some(span) and are_cousins(span) and not family.are_married(viewer, target) {
+    result.0.ends_with(degree_and_removal(span)) and result.1.ends_with(degree_and_removal(span))
+  }
+
+  proof both_people_agree(family.pedigree.parents, viewer, target)
+  (route.term(family, viewer, target), route.term(family, target, viewer))
 }
 
 fn to_be(id: Id) -> Text {
@@ -112,11 +140,17 @@ fn by_marriage(family: Family, found: Kinship) -> List<Text> {
   lines
 }
 
-fn figures(family: Family, viewer: Id, target: Id, term: Term) -> List<Figure> {
-  span: Span = match term {
-    :blood(counted, _) | :step(counted) => counted
-    else => return []
+// Blood comes first. Under "uncle", the arithmetic of a tie as step-cousins would contradict it.
+fn counted_span(found: [Kinship]) -> Span? {
+  for tie in found {
+    if tie.term is :blood(span, _) { return span }
   }
+
+  if found.first()?.term is some(:step(span)) { span } else { none }
+}
+
+fn figures(family: Family, viewer: Id, target: Id, span: Span) -> List<Figure> {
+  claim work_out(result, span)
 
   cousins = span.cousins() else return []
   (fewer, more) = (min(span.up, span.down), max(span.up, span.down))
