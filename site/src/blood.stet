@@ -1,5 +1,5 @@
 // How two people are related by descent, and through whom.
-import ./ancestry { Id, generations_above }
+import ./ancestry { Id, generations_above, is_above }
 import ./cousins { Span, nearest_ancestor }
 
 // Two lines of descent part at a pair of siblings, who may be half-siblings. They part at two
@@ -19,6 +19,12 @@ pub data Blood {
 
 pub fn between(parents: [List<Id>], from: Id, to: Id) -> Blood? {
   claim result?.span == nearest_ancestor(parents, from, to)?.span
+  claim if result is some(tie) {
+    every id in 0..parents.size {
+      tie.ancestors.has(id)
+        == (is_above(parents, id, from, tie.span.up) and is_above(parents, id, to, tie.span.down))
+    }
+  }
 
   span = (try nearest_ancestor(parents, from, to)).span
   (ups, downs) = (generations_above(parents, from), generations_above(parents, to))

@@ -1,6 +1,7 @@
 // Everything in the drawing of a family, worked out so that its view has only to list it.
-import ./ancestry { Id }
+import ./ancestry { Id, is_above }
 import ./blood { Birth }
+import ./cousins { nearest_ancestor }
 import ./family { Fact, Family, you }
 import ./interview { Interview }
 import ./layout { Point, card_height, card_width }
@@ -36,6 +37,23 @@ pub data Drawing {
 
 // Gives everyone the term that `viewer` would use, and marks the route to the end of the chain.
 pub fn of(interview: Interview, viewer: Id) -> Drawing {
+  spec parents = interview.family.pedigree.parents
+  spec nearest = nearest_ancestor(parents, viewer, interview.current())?.span
+  claim result.cards.map(card => card.id) == interview.family.everyone()
+  claim result.is_by_blood == (nearest is not none)
+
+  // The gold cards are those who are as far above each of the two as their nearest shared ancestor
+  // is. A direct line has none.
+  claim if nearest is some(span) {
+    every card in result.cards {
+      card.is_shared_ancestor
+        == (span.up > 0
+          and span.down > 0
+          and is_above(parents, card.id, viewer, span.up)
+          and is_above(parents, card.id, interview.current(), span.down))
+    }
+  }
+
   (family, target) = (interview.family, interview.current())
   placed = layout.of(family)
   legs = route.between(family, viewer, target)

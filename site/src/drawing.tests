@@ -28,7 +28,7 @@ test "in any family, the gold cards and the terms by blood match the model" (see
     tie = expected_tie(family, viewer, target)
     expect picture.is_by_blood == (tie is not none)
     gold = picture.cards.filter(card => card.is_shared_ancestor).map(card => card.id)
-    if tie is some(expected) { expect gold == expected.ancestors }
+    expect gold == (tie?.ancestors else linking_ancestors(family, viewer, target))
 
     for card in picture.cards {
       // The target's card has no term while a question is open, as one often is in these families.
@@ -38,4 +38,13 @@ test "in any family, the gold cards and the terms by blood match the model" (see
       }
     }
   }
+}
+
+// This takes the page's own route, and asks the model where each stretch of it turns downward.
+fn linking_ancestors(family: Family, viewer: Id, target: Id) -> List<Id> {
+  found = route.between(family, viewer, target)
+    .flat_map(leg => leg.kinship.stretches)
+    .filter_map(stretch => expected_tie(family, stretch.from, stretch.to))
+    .flat_map(tie => tie.ancestors)
+  family.everyone().filter(id => found.has(id))
 }
