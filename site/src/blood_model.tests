@@ -57,7 +57,17 @@ pub fn expected_tie(family: Family, one: Id, other: Id) -> Expected? {
 }
 
 const degrees: List<Text> = ["first", "second", "third"]
-const removals: List<Text> = ["not removed", "once removed", "twice removed"]
+
+const removals: List<Text> = [
+  "not removed",
+  "once removed",
+  "twice removed",
+  "three times removed",
+  "4 times removed",
+  "5 times removed",
+  "6 times removed",
+]
+
 const multiples: List<Text> = ["", "double ", "triple ", "quadruple "]
 
 pub fn Expected.term(self, sex: Sex) -> Text {

@@ -1,4 +1,4 @@
-import ./blood_model { expected_tie }
+import ./blood_model { Expected, expected_tie }
 import ./kin_builder { child_of, parent_of }
 import ./tangled { tangled_family }
 
@@ -16,7 +16,11 @@ fn check_verdict(family: Family, viewer: Id, target: Id) {
   shown = of(family, viewer, target)
   tie = expected_tie(family, viewer, target)
   expect shown.reasons.has("No blood tie has come up.") == (tie is none)
-  there = tie else return
+  there = tie else {
+    check_cousins_by_marriage(family, viewer, target, shown)
+    return
+  }
+
   back = expected_tie(family, target, viewer) else panic("a tie by blood goes both ways")
 
   term = there.term(family.people[target].sex)
@@ -38,6 +42,35 @@ fn check_verdict(family: Family, viewer: Id, target: Id) {
   words = named.replace(",", "").replace(".", "")
   expect family.everyone().filter(id => words.words().list().has(describe(family, id)))
     == there.ancestors
+}
+
+// Step-cousins and cousins-in-law count the generations on both sides of the nearest marriage.
+fn check_cousins_by_marriage(family: Family, viewer: Id, target: Id, shown: Verdict) {
+  if not shown.term.contains("cousin") or shown.term.contains("’s") {
+    expect shown.figures.is_empty()
+    return
+  }
+
+  expect shown.in_return.ends_with(" {shown.term}.")
+  var ways = List<(Int, Text, List<Text>)>()
+  for near in family.everyone() {
+    for far in family.spouses(near) {
+      mine = expected_tie(family, viewer, near) else continue
+      theirs = expected_tie(family, far, target) else continue
+      (up, down) = (mine.up + theirs.up, mine.down + theirs.down)
+      if up < 2 or down < 2 { continue }
+      whole = Expected { up, down, ancestors: [], is_half: false, times: 1 }
+      if (mine.up > 0 and mine.down == 0) or (theirs.up == 0 and theirs.down > 0) {
+        ways.push((up + down, "step-{whole.term(:unstated)}", whole.figures()))
+      } else if near == viewer or far == target {
+        cousin = Expected { ..whole, is_half: mine.is_half or theirs.is_half }.term(:unstated)
+        ways.push((up + down, cousin.replace("cousin", "cousin-in-law"), []))
+      }
+    }
+  }
+
+  fewest = ways.map(way => way.0).min() else panic("no marriage makes them cousins")
+  expect ways.has((fewest, shown.term, shown.figures.map(figure => figure.value)))
 }
 
 test "the random families have each kind of cousin" {
