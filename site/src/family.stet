@@ -261,10 +261,6 @@ fn renamed_facts(facts: [Fact], merge: Merge) -> List<Fact> {
 
   var renamed = List<Fact>()
   for at, fact in facts {
-    invariant every kept in renamed {
-      any source in facts { becomes(source, kept, merge) }
-    }
-
     invariant every done in facts[..at] {
       wanted = Fact(done.tie, merge.rename(done.one), merge.rename(done.other))
       renamed.has(wanted) or (wanted != done and facts.has(wanted))

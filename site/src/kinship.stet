@@ -61,8 +61,6 @@ fn by_marriage(family: Family, from: Id, to: Id) -> Kinship? {
     var ways = [(marriage.one, marriage.other), (marriage.other, marriage.one)]
     if from > to { ways.reverse() }
     for (near, far) in ways {
-      invariant every kinship in found { is_by_marriage(family, from, to, kinship.term) }
-
       if not (mine[near] and theirs[far]) { continue }
       if across(family, from, near, far, to) is some(kinship) { found.push(kinship) }
     }

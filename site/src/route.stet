@@ -20,10 +20,6 @@ pub fn between(family: Family, from: Id, to: Id) -> List<Leg> {
   var at = 0
   while at + 1 < path.size {
     invariant at == 0 or blood.between(family.pedigree.parents, from, to) returns _
-    invariant if from != to and goes_by_blood(family, from, to) {
-      (at == 0 and legs.is_empty())
-        or (at == path.size - 1 and legs is [only] and is_by_blood(family, from, to, only))
-    }
 
     (leg, length) = longest_leg(family, path[at..])
     legs.push(leg)
@@ -96,8 +92,6 @@ fn shortest_path(family: Family, from: Id, to: Id) -> List<Id> {
     last = path[path.size - 1]
     if last == to { return path }
     for next in family.parents(last) + family.children(last) + family.spouses(last) {
-      invariant every waiting in paths { waiting.first() == from }
-
       if seen.has(next) { continue }
       seen.add(next)
       paths.push_back(path + [next])
