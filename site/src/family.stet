@@ -70,6 +70,8 @@ pub type Family {
       @parents(id) == if id < old @people.size { (old self).parents(id) } else { [] }
     }
   }
+  // Nothing that's been said is forgotten.
+  claim every method except [merge] { (old @facts).is_prefix_of(@facts) }
   claim every method { @keeps_mentions(old self) }
 
 pub Family is Json
@@ -152,6 +154,8 @@ pub fn Family.knows(self, tie: Tie, one: Id, other: Id) -> Bool {
 
 pub fn Family.record(edit self, tie: Tie, one: Id, other: Id) {
   require @has(one) and @has(other)
+  claim @knows(tie, one, other)
+  claim @facts == old @facts or @facts == old @facts + [Fact(tie, one, other)]
 
   if not @knows(tie, one, other) { @facts.push(Fact(tie, one, other)) }
 }
