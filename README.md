@@ -16,25 +16,39 @@ It's written in Stet, whose pages are experimental. This one has only been tried
 
 ## The rules that it keeps
 
-The proofs are about calls that return. That nothing panics or hangs is only tested.
+The proofs are about calls that return, and they stop at the values that a view is given. That nothing panics or hangs, and that the views draw those values, is only tested.
 
 **Nobody can become their own ancestor** (`pedigree.stet`, `ancestry.stet`).
-- Proved: no family has a line of parents that comes back to where it began, or anyone with three parents. The pedigree refuses a new parent for those two reasons and no other.
-- Only tested: that a saved family which breaks this isn't loaded, and that a possible merge is accepted.
+- Proved: no family has a line of parents that comes back to where it began, or anyone with three parents or the same one twice. The pedigree refuses a new parent only for a loop or a third parent.
+- Only tested: that a possible merge is accepted.
 
-**Cousin degree and removal follow from the generations to the nearest shared ancestor, and agree from either side** (`cousins.stet`).
-- Proved: if two people share an ancestor, one is found, the two counts of generations are real, and no shared ancestor has a smaller total. The degree is the smaller count less one, and the removal is the difference. Both people get the same ancestor, degree and removal. The term by blood is built from those counts.
-- Only tested: putting that into English, half and double, step and in-law terms, and which cards are highlighted. Random interviews are compared with a plain model, from both sides.
+**No tie is dropped or invented** (`pedigree.stet`, `family.stet`).
+- Proved: adding a parent adds that one tie, and recording a marriage or another fact adds that one fact. A merge hands all of one person's parents, children and facts to the other, and changes no other tie. If the family refuses a parent or a merge, it stays as it was. No other change to a family alters anyone's parents or forgets a fact.
+- Only tested: that each word and answer asks for the right ties, and that a merge keeps the name and sex.
 
-**Two people are never merged without your say** (`interview.stet`, `links.stet`).
-- Proved: an answer makes exactly the merges that it lists, and nothing else in an interview merges or removes anyone. A relative who's added is a new person. The parent whom a word may reach without a question is marked as implied, which is how a sibling's unmentioned parents start out.
-- Only tested: that each button gives the answer that it says, that an answer spells out any parents that it merges too, that a parent who has been mentioned is no longer marked as implied, and that a merge hands over all of a person's ties.
+**Cousin degree and removal follow from the generations to the nearest shared ancestor, and agree from either side** (`cousins.stet`, `route.stet`, `terms.stet`, `verdict.stet`, `drawing.stet`).
+- Proved: if two people share an ancestor, one is found, the two counts of generations are real, and no shared ancestor has a smaller total. The degree is the smaller count less one, and the removal is the difference. Both people get the same ancestor, degree and removal.
+- Proved, for cousins by blood who aren't married to each other: the term and the sentence in return both end with that degree and removal.
+- Proved, for any blood relatives: cousins get those four numbers as their arithmetic, and closer kin get none. The gold cards are exactly the people who are that many generations above each of the two. A direct line has none.
+- Only tested: the English for the numbers, such as "second" and "twice removed", and for closer kin; half and double; the term for cousins who have married; step and in-law terms; the terms on the cards; the labels and reasons in the verdict; and which cards are gold where there's no blood tie.
+- The terms by blood, the step-cousins and cousins-in-law that are shown, the arithmetic and the gold cards are compared with a plain model in random, intermarried families. The other terms by marriage are tested by examples, and for agreeing from both sides. Chained terms and the highlighted lines are tested by examples.
+
+**Two people are never merged without your say** (`interview.stet`, `prompts.stet`, `app.stet`).
+- Proved: an answer makes exactly the merges that it lists, and nothing else in an interview merges or removes anyone.
+- Proved: a word leads to someone who has been mentioned only by the answer that picks that parent. Otherwise it leads to a new person, or to an implied one, which is how a sibling's unmentioned parents start out. Someone counts as mentioned once a word has reached them, a chain has gone on from them or their details have been saved, and stays so through any merge.
+- Proved, on Stet's experimental model of pages: only the question card and the merge form under **Edit** give answers. The card gives only one of its choices. A choice that merges begins "Yes, that’s", and ends by joining the person in question with the one that it points to. The form ends by joining the person being edited with the one who's picked.
+- Only tested: that those two wait for a click, that each button gives its own answer and names the right person, which parents a merge takes with it, and that it spells those out. **Undo** and **Redo** bring back whole interviews, with the merges that you'd made in them.
+
+**A damaged save isn't loaded** (`saving.stet`). The page starts afresh instead.
+- Proved of every interview, and checked whenever one is loaded: the rule about ancestors above, and that the chain, the ties and the origins name only people who are still in the family.
+- Only checked on loading: that everyone is linked to you, no marriage is listed twice, and the pedigree's levels are in range.
+- Only tested: that whatever the page saves passes those last checks, and that a save which passes them all can be shown. One that's been edited into another possible family is loaded as that family.
 
 Which questions are asked, reading typed words, the layout, saving and undo are only tested.
 
 ## What it decides where the brief is silent
 
-- **Nearest** means the fewest generations on both sides together. A tie goes to the ancestor who came up first. The page gives the nearest tie by blood and the nearest by marriage, and leaves out any that are more distant.
+- **Nearest** means the fewest generations on both sides together. A tie goes to the ancestor who came up first. The page gives the nearest tie by blood and the nearest by marriage, and leaves out any that are more distant. If there's a tie by blood, the cousin arithmetic and the gold cards are about that one.
 - **Step** terms count a stepparent as a parent, so a great-uncle's stepdaughter is a step-first cousin once removed. **In-law** covers a spouse's kin, your kin's spouses, and a spouse's sibling's spouse. Where English has no word, terms are chained, as in "sister-in-law's mother".
 - **"Is this the same person?"** is asked about people in the same generation, or with the same partner. It isn't asked if a yes would make a couple of blood relatives, or give someone two mothers or two fathers who aren't known to be married. Those merges can be made under Edit.
 - **Parents aren't assumed to be married.** That's asked when it would give someone a term. A marriage counts even if it has ended.
@@ -50,6 +64,6 @@ It's all in site/src, with the tests beside it.
 | Terms | `cousins`, `blood`, `kinship`, `route`, `terms`, `verdict` |
 | The interview | `words`, `phrase`, `links`, `doubts`, `interview`, `prompts`, `wording`, `sample` |
 | The drawing | `generations`, `seating`, `layout`, `drawing` |
-| State and views | `session`, `app`, `masthead`, `link_picker`, `question_card`, `verdict_card`, `person_editor`, `stage`, `tree` |
+| State and views | `saving`, `session`, `app`, `masthead`, `link_picker`, `question_card`, `verdict_card`, `person_editor`, `stage`, `tree` |
 
 It uses Stet's look, icons, dialog, toasts, zoomable and undo. It leaves tree_view, which draws an outline where each item has one parent, and panes, since the drawing zooms and the interview has one comfortable width. It leaves combobox too, because a typed chain is a phrase and not a pick from a list.

@@ -64,7 +64,7 @@ pub type Family {
   claim every id, person in @people {
     if person.origin is some(origin) { remains(origin.of, id, @merges) }
   }
-  // Nothing else changes who anyone's parents are. This covers any method that's added later.
+  // Only two methods change anyone's parents. This covers any method that's added later.
   claim every method except [add_parent, merge] {
     @people.size >= old @people.size and every id in 0..@people.size {
       @parents(id) == if id < old @people.size { (old self).parents(id) } else { [] }
