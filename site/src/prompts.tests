@@ -32,6 +32,14 @@ expect after("mother's sister's son", ["Only your mother’s father"]) == "half-
 expect after("second cousin's son", ["I’m not sure", "Both parents"])
   == "second cousin once removed"
 
+test "a half-brother's parent isn't taken to be the one that you share" {
+  expect after("half-brother's parent", ["Only your mother"])
+    == "Who is your half-brother’s parent?"
+  expect after("half-brother's grandmother", ["Only your mother", "I’m not sure"])
+    == "Who is your half-brother’s parent?"
+  expect after("half-brother's parent", ["Only your mother", "Someone else", "Yes"]) == "stepparent"
+}
+
 test "a guessed father gives way to a second mother" {
   interview = told("brother's mother's wife", ["Both parents", "Yes, that’s your other parent"])
   expect outcome(interview) == "mother" and interview.family.everyone().size == 4
