@@ -192,6 +192,14 @@ fn Interview.follow_link(edit self) {
     @links == (old @links)[1..] and not (old @family).is_mentioned(@current())
   }
 
+  // Without a question, it leads to a card that's already there only if nobody else could be meant.
+  spec parents = (old @family).parents((old self).current())
+  claim if @links != old @links and @current() < old @family.people.size {
+    parents.size == 2 and every parent in parents {
+      (old @family).people[parent].sex.fits((old @links)[0].sex) == (parent == @current())
+    }
+  }
+
   (link, person) = (@links[0], @current())
   if link.step is :sibling | :half_sibling {
     // Once both parents are there, the interview asks which of them are shared.

@@ -1,0 +1,124 @@
+// A user who knows her real family, walks through it link by link, and answers truthfully. The
+// interview must never leave her without a true answer, or draw anything that's false.
+import random
+import ./ancestry { Id }
+import ./blood_model { expected_tie }
+import ./family { Fact, Family, Person, you }
+import ./interview { Answer, Interview }
+import ./kin_builder { child_of }
+import ./prompts
+import ./words { Kin, Sex, Word }
+
+// Three generations with remarriages and unmarried parents, in which no couple are blood relatives.
+fn real_family(edit rng: random.Rng) -> Family {
+  sexes = List.filled_by(6, at => Sex.all[at % 2])
+  var real = Family()
+  var elders = sexes.map(sex => real.add(Person { sex }))
+  for _ in 0..2 {
+    var couples = List<List<Id>>()
+    for _ in 0..4 {
+      (woman, man) = (elders[2 * rng.below(3)], elders[2 * rng.below(3) + 1])
+      if expected_tie(real, woman, man) is not none { continue }
+      couples.push([woman, man])
+      if rng.below(3) > 0 { real.record(:married, woman, man) }
+    }
+
+    if couples.is_empty() { break }
+    elders = sexes.map(sex => child_of(edit real, couples[rng.below(couples.size)], sex))
+  }
+
+  real
+}
+
+// `who` has the real person whom each card stands for.
+type User { real: Family, interview: Interview, who: List<Id> }
+
+fn User.next_of_kin(self, person: Id) -> List<(Kin, Id)> {
+  siblings =
+    @real.everyone().filter(id => id != person and not @real.shared_parents(person, id).is_empty())
+  @real.parents(person).map(id => (Kin.parent, id))
+    + @real.children(person).map(id => (Kin.child, id))
+    + @real.spouses(person).map(id => (Kin.spouse, id))
+    + siblings.map(id => (Kin.sibling, id))
+}
+
+fn User.speak_of(edit self, meant: Id, word: Word) {
+  @interview.say([word])
+  @recognize_new_cards(meant)
+  while prompts.next(@interview) is some(prompt) {
+    truthful = prompt.choices.first_where(choice => @is_true(choice.answer, meant))
+      else panic("there's no true answer to {prompt.title}")
+    @interview.answer(truthful.answer)
+    @recognize_new_cards(meant)
+  }
+
+  expect @who[@interview.current()] == meant
+}
+
+fn User.recognize_new_cards(edit self, meant: Id) {
+  drawn = copy @interview.family
+  for card in drawn.people[@who.size..] {
+    if card.is_implied and card.origin is some(origin) {
+      taken = drawn.parents(origin.of).filter_map(parent => @who.get(parent))
+      free = @real.parents(@who[origin.of])
+        .filter(id => not taken.has(id) and @real.people[id].sex.fits(card.sex))
+      @who.push(free[0])
+    } else {
+      @who.push(meant)
+    }
+  }
+}
+
+fn User.is_true(self, answer: Answer, meant: Id) -> Bool {
+  here = @interview.current()
+  match answer {
+    :known_parent(parent) => @who[parent] == meant
+    :new_parent => @interview.family.parents(here).all(parent => @who[parent] != meant)
+    :shared_parents(parents) => parents.map(parent => @who[parent]).sorted()
+      == @real.shared_parents(@who[here], meant).sorted()
+    :same_person(merges) => merges.all(merge => @who[merge.kept] == @who[merge.gone])
+    :other_parent(child, parent) => @real.parents(@who[child]).has(@who[parent])
+    :siblings(one, other, share_both) =>
+      share_both == (@real.shared_parents(@who[one], @who[other]).size == 2)
+    :facts(facts) => facts.all(fact => @holds(fact))
+    :meaning(_) | :stop => false
+  }
+}
+
+fn User.holds(self, fact: Fact) -> Bool {
+  (one, other) = (@who[fact.one], @who[fact.other])
+  match fact.tie {
+    :married => @real.knows(:married, one, other)
+    :never_married => not @real.knows(:married, one, other)
+    :different_people => one != other
+    :not_parent => not @real.parents(other).has(one)
+  }
+}
+
+fn User.check_drawing(self) {
+  drawn = @interview.family
+  expect drawn.facts.all(fact => @holds(fact))
+  for card in drawn.everyone() {
+    expect drawn.parents(card).all(parent => @real.parents(@who[card]).has(@who[parent]))
+    expect drawn.people[card].sex.fits(@real.people[@who[card]].sex)
+  }
+
+  // Nobody whom she has mentioned is drawn twice.
+  mentioned = drawn.everyone().filter(card => not drawn.people[card].is_implied)
+  expect Set.of(mentioned.map(card => @who[card])).size == mentioned.size
+}
+
+test "true answers lead to the person who was meant, in a true drawing" (seed: u64) {
+  set_time_limit(120s)
+  var rng = random.new(seed)
+  real = real_family(edit rng)
+  var user = User { who: [real.people.size - 1], real, interview: Interview() }
+  for _ in 0..14 {
+    if rng.below(5) == 0 { user.interview.go_to(you) }
+    choices = user.next_of_kin(user.who[user.interview.current()])
+    (kin, meant) = choices[rng.below(choices.size)]
+    sex = if rng.below(2) == 0 { Sex.unstated } else { user.real.people[meant].sex }
+    user.speak_of(meant, Word { kin, sex })
+    user.check_drawing()
+  }
+}
