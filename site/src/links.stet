@@ -62,11 +62,12 @@ pub fn fitting_parents(family: Family, child: Id, sex: Sex) -> List<Id> {
   family.parents(child).filter(parent => family.people[parent].sex.fits(sex))
 }
 
-// The implied parent whom a word is the first to mention. That needs no question, since there's no
-// earlier mention to confuse them with.
+// The implied parent whom a word is the first to mention. That needs no question, if there's no
+// earlier mention to confuse them with, and no room for a parent who hasn't been drawn.
 pub fn unmentioned_parent(family: Family, child: Id, sex: Sex) -> Id? {
   claim if result is some(id) { family.people[id].is_implied }
 
+  if family.parents(child).size < 2 { return none }
   [only] = fitting_parents(family, child, sex) else return none
   if family.people[only].is_implied { only } else { none }
 }
