@@ -72,6 +72,18 @@ test "a merge that takes others with it says so" {
   }
 }
 
+test "a merge doesn't decide which parent is which" {
+  var interview = told("wife's brother", ["Both parents"])
+  tell(edit interview, "stepbrother", ["Your mother’s spouse’s son"])
+  prompt = next(interview) else panic("he may be your wife's brother")
+  expect prompt.title == "Is your stepbrother the same person as your wife’s brother?"
+  expect prompt.choices.map(choice => choice.detail) == [
+    "Then your wife’s mother and your mother’s spouse are one person too.",
+    "Then your wife’s father and your mother’s spouse are one person too.",
+    "",
+  ]
+}
+
 test "going on from an implied parent counts as mentioning her" {
   var interview = told("brother", ["Both parents"])
   interview.go_to(interview.family.parents(you)[0])
