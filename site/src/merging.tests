@@ -1,5 +1,7 @@
+import random
 import ./family { Person, you }
 import ./kin_builder { parent_of }
+import ./tangled { tangled_family }
 
 test "when both people have two parents, mother is paired with mother" {
   var family = Family()
@@ -23,4 +25,34 @@ test "parents who can both stay are left apart" {
   double = family.add(Person {})
   _ = parent_of(edit family, double, :female)
   expect plan(family, you, double).merges == [Merge(you, double)]
+}
+
+// Gives someone a second card, which may leave out their sex. Each of their parents is left out, is
+// shared with the first card, or gets a second card too. `who` has the person that each card is.
+fn draw_again(edit family: Family, edit who: List<Id>, person: Id, edit rng: random.Rng) -> Id
+    fails Impossible {
+  card = family.add(Person { sex: [family.people[person].sex, :unstated][rng.below(2)] })
+  who.push(person)
+  for parent in copy family.pedigree.parents[person] {
+    match rng.below(4) {
+      0 => continue
+      1 => family.add_parent(card, parent)
+      else => {
+        double = draw_again(edit family, edit who, parent, edit rng)
+        family.add_parent(card, double)
+      }
+    }
+  }
+
+  card
+}
+
+test "anyone who's drawn twice can be merged without joining two different people" (seed: u64) {
+  set_time_limit(120s)
+  var rng = random.new(seed)
+  var family = tangled_family(seed)
+  var who = family.everyone()
+  person = who[rng.below(who.size)]
+  double = draw_again(edit family, edit who, person, edit rng)
+  expect plan(family, person, double).merges.all(merge => who[merge.kept] == who[merge.gone])
 }
