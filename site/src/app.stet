@@ -17,10 +17,10 @@ import ./words { Word }
 
 // Only two controls can merge people: a choice on the question card, and "Make them one person".
 // Each line closes one step of the way from them to the pedigree, for any handler that's added
-// later too. `merging.plan` works on a copy, and the sample is an interview of its own.
+// later too. `merging.plans` works on a copy, and the sample is an interview of its own.
 claim never uses session.answer except [QuestionCard, person_editor.MergeForm]
 claim never uses Interview.answer except [session.answer, sample.finished]
-claim never uses Family.merge except [Interview.answer, merging.plan]
+claim never uses Family.merge except [Interview.answer, merging.plans]
 claim never uses Pedigree.merge except [Family.merge]
 claim never uses sample.finished except [stage.SampleFamily]
 

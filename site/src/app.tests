@@ -37,6 +37,15 @@ test "a question's letters are on the cards that its choices mean" {
   expect text_of(tab, ".waiting") == "sister’s | son"
 }
 
+test "two ways of being the same person share that person's letter" {
+  tab = opened_with("wife's brother", ["Both parents"])
+  follow(tab, "my stepbrother", ["Your mother’s spouse’s son"])
+  expect text_of(tab, ".letter") == "A | A" and text_of(tab, ".mark") == "A | ?"
+  tab.click(css(".choice:nth-of-type(2)"))
+  expect cards(tab) == "wife | mother-in-law | father-in-law | brother-in-law | mother"
+  expect tab.count(css(".marriage")) == 2
+}
+
 test "two people stay apart until the visitor says that they're one" {
   tab = opened_with("my brother's father's son", ["Both parents"])
   expect question(tab) == "Is your father’s son the same person as one of these?"

@@ -6,7 +6,8 @@ import ./generations
 import ./kinship
 import ./merging { ends_by_joining }
 
-// Someone that a person might be, and every merge that saying so would make.
+// Someone that a person might be, and every merge that saying so would make. They have more than
+// one match if their parents could pair up in more than one way.
 pub data Match { other: Id, merges: List<Merge> }
 
 pub type Doubt =
@@ -39,7 +40,7 @@ fn same_person(family: Family) -> Doubt? {
         (shares_partner or rows[person] == rows[other])
           and are_alike(family, person, other, shares_partner)
       })
-      .filter_map(other => likely_match(family, person, other))
+      .flat_map(other => likely_matches(family, person, other))
     if not matches.is_empty() { return :same_person(person, matches) }
   }
 
@@ -55,16 +56,14 @@ fn are_alike(family: Family, one: Id, other: Id, shares_partner: Bool) -> Bool {
 // Almost any two people could be one in some family. To keep the interview short, it doesn't
 // suggest a merge that would make a couple of blood relatives, or give someone a second mother or
 // father. The user can still make such a merge by hand.
-fn likely_match(family: Family, person: Id, other: Id) -> Match? {
-  plan = merging.plan(family, person, other) catch _ { return none }
-  if has_parents_alike(plan.outcome, other)
-      and not has_parents_alike(family, person)
-      and not has_parents_alike(family, other) {
-    return none
-  }
+fn likely_matches(family: Family, person: Id, other: Id) -> List<Match> {
+  claim every found in result { ends_by_joining(found.merges, person, found.other) }
 
-  if related_couples(plan.outcome) > related_couples(family) { return none }
-  Match { other, merges: plan.merges }
+  had_parents_alike = has_parents_alike(family, person) or has_parents_alike(family, other)
+  merging.possible_plans(family, person, other)
+    .filter(plan => had_parents_alike or not has_parents_alike(plan.outcome, other))
+    .filter(plan => related_couples(plan.outcome) <= related_couples(family))
+    .map(plan => Match { other, merges: plan.merges })
 }
 
 // Whether someone has two mothers or two fathers who haven't been said to be married.

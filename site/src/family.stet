@@ -236,7 +236,7 @@ pub fn Merge.rename(self, id: Id) -> Id {
   if id == @gone { @kept } else { id }
 }
 
-fn Family.are_known_apart(self, one: Id, other: Id) -> Bool {
+pub fn Family.are_known_apart(self, one: Id, other: Id) -> Bool {
   (first, second) = (@people[one], @people[other])
   not (first.sex.fits(second.sex) or first.is_implied or second.is_implied)
     or @knows(:different_people, one, other)

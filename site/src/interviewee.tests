@@ -39,8 +39,8 @@ pub fn act_at_random(edit interview: Interview, edit rng: random.Rng) {
     0 | 1 => interview.go_to(someone)
     2 => interview.set_details(someone, "", sex)
     3 | 4 => {
-      plan = merging.plan(interview.family, someone, interview.current()) catch _ { return }
-      interview.answer(:same_person(plan.merges))
+      plans = merging.plans(interview.family, someone, interview.current()) catch _ { return }
+      interview.answer(:same_person(plans[rng.below(plans.size)].merges))
     }
     5 | 6 => interview.say([Word { kin: Kin.all[rng.below(Kin.all.size)], sex }])
     else => interview.say([Word { kin: Kin.all[rng.below(4)], sex }])

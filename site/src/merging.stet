@@ -7,48 +7,61 @@ import ./pedigree { Impossible }
 // The merges in the order to make them, which ends with the two people themselves.
 pub data Plan { merges: List<Merge>, outcome: Family }
 
-// Fails if they can't be the same person. The family itself isn't changed.
-pub fn plan(family: Family, one: Id, other: Id) -> Plan {
-  claim if succeeds { ends_by_joining(result.merges, one, other) }
-
-  var outcome = copy family
-  merge_with_parents(edit outcome, one, other)
-  Plan { merges: outcome.merges[family.merges.size..], outcome }
-}
-
-pub spec fn ends_by_joining(merges: [Merge], one: Id, other: Id) -> Bool {
-  merges.last() is some(last) and last.kept == min(one, other) and last.gone == max(one, other)
-}
-
-fn merge_with_parents(edit family: Family, one: Id, other: Id) fails Impossible {
+// A plan for each way in which their parents could pair up, since only the user knows which is
+// right. Fails if they can't be the same person. The family itself isn't changed.
+pub fn plans(family: Family, one: Id, other: Id) -> List<Plan> fails Impossible {
   claim if succeeds {
-    family.merges.size > old family.merges.size and ends_by_joining(family.merges, one, other)
+    every plan in result { ends_by_joining(plan.merges, one, other) }
   }
 
   if family.pedigree.descends_from(one, other) or family.pedigree.descends_from(other, one) {
     fail Impossible.own_ancestor
   }
 
-  while surplus_parents(family, one, other) is some((mine, theirs)) {
-    merge_with_parents(edit family, mine, theirs)
+  if family.are_known_apart(one, other) { fail Impossible.contradiction }
+  (parent, rivals) = surplus_parent(family, one, other) else {
+    var outcome = copy family
+
+    // allow(slow-guard): the merge itself takes longer.
+    outcome.merge(Merge(one, other))
+    return [Plan { merges: [Merge(one, other)], outcome }]
   }
 
-  family.merge(Merge(one, other))
+  // An implied parent's sex is a guess, which gives way only if nothing else will do.
+  for is_fitting in [true, false] {
+    var found = List<Plan>()
+    for rival in rivals {
+      if family.people[parent].sex.fits(family.people[rival].sex) != is_fitting { continue }
+      for first in possible_plans(family, parent, rival) {
+        for rest in possible_plans(first.outcome, one, other) {
+          found.push(Plan { merges: first.merges + rest.merges, outcome: rest.outcome })
+        }
+      }
+    }
+
+    if not found.is_empty() { return found }
+  }
+
+  fail Impossible.contradiction
 }
 
-// If the two have more than two parents between them, the pair that's most alike.
-fn surplus_parents(family: Family, one: Id, other: Id) -> (Id, Id)? {
+// The same plans, with none in place of a failure.
+pub fn possible_plans(family: Family, one: Id, other: Id) -> List<Plan> {
+  claim every plan in result { ends_by_joining(plan.merges, one, other) }
+
+  plans(family, one, other) catch _ { [] }
+}
+
+pub spec fn ends_by_joining(merges: [Merge], one: Id, other: Id) -> Bool {
+  merges.last() is some(last) and last.kept == min(one, other) and last.gone == max(one, other)
+}
+
+// If the two have more than two parents between them, a parent who must be drawn twice, and those
+// who could be the second card.
+fn surplus_parent(family: Family, one: Id, other: Id) -> (Id, List<Id>)? {
   shared = family.shared_parents(one, other)
   mine = family.parents(one).filter(parent => not shared.has(parent))
   theirs = family.parents(other).filter(parent => not shared.has(parent))
   if shared.size + mine.size + theirs.size <= 2 { return none }
-
-  pairs = mine.flat_map(first => theirs.map(second => (first, second)))
-  pairs.max_by(((first, second)) => likeness(family, first, second))
-}
-
-fn likeness(family: Family, one: Id, other: Id) -> Int {
-  (first, second) = (family.people[one].sex, family.people[other].sex)
-  if family.knows(:different_people, one, other) or not first.fits(second) { return 0 }
-  if first == second and first != :unstated { 2 } else { 1 }
+  if mine.size <= theirs.size { (mine[0], theirs) } else { (theirs[0], mine) }
 }

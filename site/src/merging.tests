@@ -11,12 +11,13 @@ test "when both people have two parents, mother is paired with mother" {
   other_father = parent_of(edit family, double, :male)
   other_mother = parent_of(edit family, double, :female)
 
-  merges = plan(family, double, you).merges
+  [only] = plans(family, double, you) else panic("they pair up in one way")
+  merges = only.merges
   expect merges.size == 3 and merges.last() == Merge(you, double)
   expect merges.has(Merge(mother, other_mother)) and merges.has(Merge(father, other_father))
 
   family.record(:different_people, mother, other_mother)
-  expect plan(family, double, you) fails Impossible.contradiction
+  expect plans(family, double, you) fails Impossible.contradiction
 }
 
 test "parents who can both stay are left apart" {
@@ -24,7 +25,7 @@ test "parents who can both stay are left apart" {
   _ = parent_of(edit family, you, :female)
   double = family.add(Person {})
   _ = parent_of(edit family, double, :female)
-  expect plan(family, you, double).merges == [Merge(you, double)]
+  expect plans(family, you, double).map(plan => plan.merges) == [[Merge(you, double)]]
 }
 
 // Gives someone a second card, which may leave out their sex. Each of their parents is left out, is
@@ -54,5 +55,6 @@ test "anyone who's drawn twice can be merged without joining two different peopl
   var who = family.everyone()
   person = who[rng.below(who.size)]
   double = draw_again(edit family, edit who, person, edit rng)
-  expect plan(family, person, double).merges.all(merge => who[merge.kept] == who[merge.gone])
+  expect plans(family, person, double)
+    .any(plan => plan.merges.all(merge => who[merge.kept] == who[merge.gone]))
 }

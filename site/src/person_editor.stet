@@ -50,17 +50,19 @@ view DetailsForm(family: Family, person: Id) {
 
 view MergeForm(family: Family, person: Id) {
   var other: Id? = none
-  live offer = offer_for(family, person, @other)
+  live offers = offers_for(family, person, @other)
 
-  claim before session.answer(given) { given == :same_person(@offer.merges) }
+  claim before session.answer(given) {
+    any offer in @offers { given == :same_person(offer.merges) }
+  }
 
-  fn merge() {
-    if @offer.merges.is_empty() { return }
-    session.answer(:same_person(@offer.merges))
+  fn merge(at: Size) {
+    if @offers[at].merges.is_empty() { return }
+    session.answer(:same_person(@offers[at].merges))
     session.close_editor()
   }
 
-  <form class="merge-form" on.submit={merge()}>
+  <div class="merge-form stack">
     <label>
       "The same person as"
       <select value={edit @other}>
@@ -70,21 +72,34 @@ view MergeForm(family: Family, person: Id) {
         }
       </select>
     </label>
-    <p role="status" class.danger={@offer.merges.is_empty()}>{@offer.note}</p>
-    <footer><button disabled={@offer.merges.is_empty()}>"Make them one person"</button></footer>
-  </form>
+    for at, offer in @offers key at {
+      <form on.submit={merge(at)}>
+        <p id="offer-{at}" role="status" class.danger={offer.merges.is_empty()}>{offer.note}</p>
+        <footer>
+          <button aria-describedby="offer-{at}" disabled={offer.merges.is_empty()}>
+            if @offers.size > 1 { "Make them one person this way" } else { "Make them one person" }
+          </button>
+        </footer>
+      </form>
+    }
+  </div>
 }
 
-// The merges that the form would make, if any, and what the user should know first.
+// The merges that a button would make, if any, and what the user should know first.
 data Offer { merges: List<Merge> = [], note: Text = "" }
 
-fn offer_for(family: Family, person: Id, chosen: Id?) -> Offer {
-  claim result.merges.is_empty()
-    or (chosen is some(other) and ends_by_joining(result.merges, person, other))
+fn offers_for(family: Family, person: Id, chosen: Id?) -> List<Offer> {
+  claim every offer in result {
+    offer.merges.is_empty()
+      or (chosen is some(other) and ends_by_joining(offer.merges, person, other))
+  }
 
-  other = chosen else return Offer {}
-  plan = merging.plan(family, person, other) catch reason { return Offer { note: refusal(reason) } }
-  Offer { merges: plan.merges, note: prompts.consequences(family, plan.merges) }
+  other = chosen else return [Offer {}]
+  plans = merging.plans(family, person, other) catch reason {
+    return [Offer { note: refusal(reason) }]
+  }
+
+  plans.map(plan => Offer { merges: plan.merges, note: prompts.consequences(family, plan.merges) })
 }
 
 table refusal(reason: Impossible) -> Str {

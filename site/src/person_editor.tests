@@ -1,5 +1,5 @@
 import test_tabs { BrowserTab, css, open_tab, wait }
-import ./visitor { cards, follow, opened_with, question, text_of }
+import ./visitor { cards, follow, opened_with, pick_card, question, text_of }
 
 with test_tabs
 
@@ -82,4 +82,16 @@ test "a merge by hand says which parents it merges too" {
   expect tab.count(css(".person")) == 9
   tab.click("Make them one person")
   expect tab.count(css(".person")) == 6
+}
+
+test "a merge by hand has a button for each way that the parents could pair up" {
+  tab = opened_with("wife's parent", [])
+  follow(tab, "my mother's brother's son's sister", ["Both parents", "Both parents"])
+  expect propose_merge(tab, "your wife")
+    == "Then your wife’s parent and your mother’s brother are one person too. | "
+      + "Then your wife’s parent and your mother’s brother’s son’s mother are one person too."
+  (at, chain) = each((0, "My wife’s father"), (1, "My mother’s brother"))
+  tab.click(css("#offer-{at} + footer button"))
+  pick_card(tab, "uncle")
+  expect text_of(tab, ".chain p") == chain
 }

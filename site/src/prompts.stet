@@ -135,7 +135,12 @@ fn same_person(family: Family, person: Id, matches: [Match]) -> Prompt {
     answer: :facts(matches.map(found => Fact(:different_people, person, found.other))),
   }
 
-  suspect = if matches is [only] { candidate(family, only.other, person) } else { "one of these" }
+  suspect = if matches.all(found => found.other == matches[0].other) {
+    candidate(family, matches[0].other, person)
+  } else {
+    "one of these"
+  }
+
   Prompt {
     title: "Is {describe(family, person)} the same person as {suspect}?",
     hint: "They stay separate people unless you say so.",

@@ -1,4 +1,5 @@
 // Shows the open question.
+import ./ancestry { Id }
 import ./prompts { Prompt }
 import ./session
 import ./tree { Mark }
@@ -18,8 +19,8 @@ pub view QuestionCard(prompt: Prompt) {
           <span class="choice-label">{choice.label}</span>
           if not choice.detail.is_empty() { <small>{choice.detail}</small> }
         </span>
-        if choice.person is not none {
-          <span class="letter" aria-hidden="true">{letter(prompt, at)}</span>
+        if choice.person is some(person) {
+          <span class="letter" aria-hidden="true">{letter(prompt, person)}</span>
         }
       </button>
     }
@@ -29,14 +30,16 @@ pub view QuestionCard(prompt: Prompt) {
 // The signs that tie the question and its choices to cards in the drawing.
 pub fn marks(prompt: Prompt) -> List<Mark> {
   var found = prompt.about.map(person => Mark { person, sign: "?" })
-  for at, choice in prompt.choices {
-    if choice.person is some(person) { found.push(Mark { person, sign: letter(prompt, at) }) }
+  for person in prompt.choices.filter_map(choice => choice.person) {
+    found.push(Mark { person, sign: letter(prompt, person) })
   }
 
   found
 }
 
-fn letter(prompt: Prompt, at: Int) -> Text {
-  earlier = prompt.choices[..at].count(choice => choice.person is not none)
-  "{Char(u8(65 + earlier % 26))}"
+// Choices that point to the same person share that card's letter.
+fn letter(prompt: Prompt, person: Id) -> Text {
+  people = prompt.choices.filter_map(choice => choice.person)
+  first = people.find(person) else panic("a choice points to them")
+  "{Char(u8(65 + Set.of(people[..first]).size % 26))}"
 }
