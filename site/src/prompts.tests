@@ -84,6 +84,19 @@ test "a merge doesn't decide which parent is which" {
   ]
 }
 
+test "two people who each have a mother may be one person, with one mother" {
+  var interview = told("wife's mother", [])
+  tell(edit interview, "brother's wife's half-sister", [
+    "Both parents",
+    no,
+    "Only your brother’s wife’s mother",
+  ])
+  expect outcome(interview) == "Is your brother’s wife’s half-sister the same person as your wife?"
+  interview.answer((next(interview) else panic("it was just asked")).choices[0].answer)
+  expect outcome(interview)
+    == "Is your brother’s wife’s mother the same person as your wife’s mother?"
+}
+
 test "going on from an implied parent counts as mentioning her" {
   var interview = told("brother", ["Both parents"])
   interview.go_to(interview.family.parents(you)[0])
