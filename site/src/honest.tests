@@ -33,13 +33,14 @@ fn real_family(edit rng: random.Rng) -> Family {
 // `who` has the real person whom each card stands for.
 type User { real: Family, interview: Interview, who: List<Id> }
 
-fn User.next_of_kin(self, person: Id) -> List<(Kin, Id)> {
-  siblings =
-    @real.everyone().filter(id => id != person and not @real.shared_parents(person, id).is_empty())
-  @real.parents(person).map(id => (Kin.parent, id))
-    + @real.children(person).map(id => (Kin.child, id))
-    + @real.spouses(person).map(id => (Kin.spouse, id))
-    + siblings.map(id => (Kin.sibling, id))
+fn User.relatives(self, person: Id, kin: Kin) -> List<Id> {
+  match kin {
+    :parent => @real.parents(person)
+    :child => @real.children(person)
+    :spouse => @real.spouses(person)
+    else =>
+      @real.everyone().filter(id => id != person and @real.shared_parents(person, id).size > 0)
+  }
 }
 
 fn User.speak_of(edit self, meant: Id, word: Word) {
@@ -99,7 +100,8 @@ fn User.check_drawing(self) {
   drawn = @interview.family
   expect drawn.facts.all(fact => @holds(fact))
   for card in drawn.everyone() {
-    expect drawn.parents(card).all(parent => @real.parents(@who[card]).has(@who[parent]))
+    parents = drawn.parents(card).map(parent => @who[parent])
+    expect parents.sorted() == @real.parents(@who[card]).filter(id => parents.has(id)).sorted()
     expect drawn.people[card].sex.fits(@real.people[@who[card]].sex)
   }
 
@@ -108,17 +110,26 @@ fn User.check_drawing(self) {
   expect Set.of(mentioned.map(card => @who[card])).size == mentioned.size
 }
 
-test "true answers lead to the person who was meant, in a true drawing" (seed: u64) {
-  set_time_limit(120s)
-  var rng = random.new(seed)
+fn walk_at_random(edit rng: random.Rng) {
   real = real_family(edit rng)
-  var user = User { who: [real.people.size - 1], real, interview: Interview() }
-  for _ in 0..14 {
-    if rng.below(5) == 0 { user.interview.go_to(you) }
-    choices = user.next_of_kin(user.who[user.interview.current()])
-    (kin, meant) = choices[rng.below(choices.size)]
+  born = real.everyone().filter(id => not real.parents(id).is_empty())
+  var user = User { who: [born[rng.below(born.size)]], real, interview: Interview() }
+  for _ in 0..20 {
+    if rng.below(7) == 0 { user.interview.go_to(you) }
+    kin = [Kin.parent, :child, :spouse, :sibling][rng.below(4)]
+    relatives = user.relatives(user.who[user.interview.current()], kin)
+    if relatives.is_empty() { continue }
+    meant = relatives[rng.below(relatives.size)]
     sex = if rng.below(2) == 0 { Sex.unstated } else { user.real.people[meant].sex }
     user.speak_of(meant, Word { kin, sex })
     user.check_drawing()
   }
+}
+
+test "true answers lead to the person who was meant, in a true drawing" (seed: u64) {
+  set_time_limit(120s)
+  var rng = random.new(seed)
+
+  // Few walks come back to someone from another side of the family, so each case takes several.
+  for _ in 0..10 { walk_at_random(edit rng) }
 }
