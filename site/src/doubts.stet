@@ -47,10 +47,14 @@ fn same_person(family: Family) -> Doubt? {
   none
 }
 
-// Nothing has been said about an implied parent, so only their partner can suggest who they are.
+// Nothing has been said about an implied parent, so only their partner can suggest who they are, or
+// a child whom a merge has left with both cards.
 fn are_alike(family: Family, one: Id, other: Id, shares_partner: Bool) -> Bool {
   (earlier, later) = (family.people[other], family.people[one])
-  if earlier.is_implied or later.is_implied { shares_partner } else { earlier.sex.fits(later.sex) }
+  fits = earlier.sex.fits(later.sex)
+  if not (earlier.is_implied or later.is_implied) { return fits }
+  shares_partner
+    or (fits and family.pedigree.parents.any(both => both.has(one) and both.has(other)))
 }
 
 // Almost any two people could be one in some family. To keep the interview short, it doesn't
@@ -59,18 +63,25 @@ fn are_alike(family: Family, one: Id, other: Id, shares_partner: Bool) -> Bool {
 fn likely_matches(family: Family, person: Id, other: Id) -> List<Match> {
   claim every found in result { ends_by_joining(found.merges, person, found.other) }
 
-  had_parents_alike = has_parents_alike(family, person) or has_parents_alike(family, other)
   merging.possible_plans(family, person, other)
-    .filter(plan => had_parents_alike or not has_parents_alike(plan.outcome, other))
+    .filter(
+      plan => not has_parents_alike(plan.outcome, min(person, other))
+        or has_parents_alike(family, person)
+        or has_parents_alike(family, other)
+    )
     .filter(plan => related_couples(plan.outcome) <= related_couples(family))
     .map(plan => Match { other, merges: plan.merges })
 }
 
-// Whether someone has two mothers or two fathers who haven't been said to be married.
+// Whether someone has two mothers or two fathers who haven't been said to be married, and who
+// aren't likely to turn out to be one person.
 fn has_parents_alike(family: Family, child: Id) -> Bool {
   [one, other] = family.parents(child) else return false
   sex = family.people[one].sex
-  sex != :unstated and sex == family.people[other].sex and not family.knows(:married, one, other)
+  sex != :unstated
+    and sex == family.people[other].sex
+    and not family.knows(:married, one, other)
+    and likely_matches(family, one, other).is_empty()
 }
 
 fn related_couples(family: Family) -> Int {
