@@ -40,6 +40,14 @@ test "a half-brother's parent isn't taken to be the one that you share" {
   expect after("half-brother's parent", ["Only your mother", "Someone else", "Yes"]) == "stepparent"
 }
 
+test "a term that needs two marriages gets a question about each" {
+  chain = "son's mother's sister's son's father"
+  answers: List<Str> = ["Someone else", "Both parents", no]
+  expect after(chain, answers) == "Did you and your son’s mother marry?"
+  expect after(chain, answers + ["Yes", "Yes"]) == "brother-in-law"
+  expect after(chain, answers + ["No"]) == "son’s first cousin’s father"
+}
+
 test "a guessed father gives way to a second mother" {
   interview = told("brother's mother's wife", ["Both parents", "Yes, that’s your other parent"])
   expect outcome(interview) == "mother" and interview.family.everyone().size == 4

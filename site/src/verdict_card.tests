@@ -43,6 +43,16 @@ test "where English has no word, the page says so" {
     == "English has no everyday word for this. No blood tie has come up."
 }
 
+test "from someone else's side, a term may wait on a marriage that hasn't come up" {
+  tab = opened_with("father", [])
+  follow(tab, "my mother's brother", ["Both parents"])
+  tab.type("Seen from", "your father")
+  expect text_of(tab, ".verdict h2") == "He is your father’s child’s uncle"
+  expect text_of(tab, ".reasons")
+    == "There’s a word for this if your father and your mother married, which hasn’t come up. "
+      + "No blood tie has come up."
+}
+
 test "a chain can lead back to you" {
   tab = opened_with("my father's daughter", ["Yes, that’s you"])
   expect text_of(tab, ".verdict h2") == "That’s you"
