@@ -1,4 +1,6 @@
+import random
 import ./blood_model { Expected, expected_tie }
+import ./doubts
 import ./kin_builder { child_of, parent_of }
 import ./tangled { tangled_family }
 
@@ -71,6 +73,26 @@ fn check_cousins_by_marriage(family: Family, viewer: Id, target: Id, shown: Verd
 
   fewest = ways.map(way => way.0).min() else panic("no marriage makes them cousins")
   expect ways.has((fewest, shown.term, shown.figures.map(figure => figure.value)))
+}
+
+test "however the open marriages turn out, no term was denied or left unasked" (seed: u64) {
+  set_time_limit(120s)
+  known = tangled_family(seed)
+  var rng = random.new(seed)
+  var real = copy known
+  for (one, other) in known.couples() {
+    if rng.below(3) > 0 { real.record(:married, one, other) }
+  }
+
+  for viewer in known.everyone()[..4] {
+    for target in known.everyone() {
+      if viewer == target or kinship.between(real, viewer, target).is_empty() { continue }
+      expect not of(known, viewer, target).reasons.has("English has no everyday word for this.")
+      if viewer == you and kinship.between(known, you, target).is_empty() {
+        expect doubts.marriage(known, target) is not none
+      }
+    }
+  }
 }
 
 test "the random families have each kind of cousin" {
