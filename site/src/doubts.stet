@@ -1,7 +1,7 @@
 // What a family leaves open that could change someone's term, and so has to be asked.
 import ./ancestry { Id }
 import ./cousins { nearest_ancestor }
-import ./family { Family, Merge, you }
+import ./family { Fact, Family, Merge, you }
 import ./generations
 import ./kinship
 import ./merging { ends_by_joining }
@@ -114,13 +114,19 @@ fn half_or_full(family: Family) -> Doubt? {
 
 // Two parents aren't taken to be married. That's asked only if it would give `person` a term.
 pub fn marriage(family: Family, person: Id) -> Doubt? {
-  if not kinship.between(family, you, person).is_empty() { return none }
+  couple = try missing_marriages(family, you, person).first()
+  :married(couple.one, couple.other)
+}
+
+// If two people have no term, the marriages that would give them one and haven't been asked about.
+pub fn missing_marriages(family: Family, from: Id, to: Id) -> List<Fact> {
+  if not kinship.between(family, from, to).is_empty() { return [] }
+  var supposed = copy family
   for (one, other) in family.couples() {
-    if family.knows(:married, one, other) or family.knows(:never_married, one, other) { continue }
-    var supposed = copy family
-    supposed.record(:married, one, other)
-    if not kinship.between(supposed, you, person).is_empty() { return :married(one, other) }
+    if not family.knows(:never_married, one, other) { supposed.record(:married, one, other) }
   }
 
-  none
+  kinship.between(supposed, from, to)
+    .flat_map(found => found.marriages)
+    .filter(fact => not family.facts.has(fact))
 }

@@ -2,6 +2,7 @@
 import ./ancestry { Id }
 import ./blood { Bond }
 import ./cousins { Span, both_people_agree, nearest_ancestor }
+import ./doubts { missing_marriages }
 import ./family { Family, you }
 import ./kinship { Kinship, Stretch }
 import ./route
@@ -44,7 +45,7 @@ pub fn of(family: Family, viewer: Id, target: Id) -> Verdict {
     lead: "{subject(family, target)} {whose(family, viewer)}",
     term,
     in_return: "{capitalized(describe(family, viewer))} {to_be(viewer)} {owner} {back}.",
-    reasons: reasons(family, target, found),
+    reasons: reasons(family, viewer, target, found),
     figures: counted_span(found).map(span => figures(family, viewer, target, span)) else [],
   }
 }
@@ -81,9 +82,9 @@ fn subject(family: Family, id: Id) -> Text {
   person.sex.pick("She is", "He is", "They are")
 }
 
-fn reasons(family: Family, target: Id, found: [Kinship]) -> List<Text> {
+fn reasons(family: Family, viewer: Id, target: Id, found: [Kinship]) -> List<Text> {
   var lines = List<Text>()
-  if found.is_empty() { lines.push("English has no everyday word for this.") }
+  if found.is_empty() { lines.push(why_no_term(family, viewer, target)) }
   if not found.any(one => one.term is :blood(_, _)) { lines.push("No blood tie has come up.") }
   for at, one in found {
     if at > 0 {
@@ -102,6 +103,13 @@ fn reasons(family: Family, target: Id, found: [Kinship]) -> List<Text> {
   }
 
   lines
+}
+
+fn why_no_term(family: Family, viewer: Id, target: Id) -> Text {
+  missing = missing_marriages(family, viewer, target)
+  if missing.is_empty() { return "English has no everyday word for this." }
+  couples = missing.map(fact => "{both(family, fact.one, fact.other)} married").join(", and ")
+  "There’s a word for this if {couples}, which hasn’t come up."
 }
 
 fn by_blood(family: Family, stretch: Stretch) -> List<Text> {
