@@ -65,3 +65,15 @@ test "a marriage isn't left out because the couple are in a direct line" {
   family.record(:married, you, jocasta)
   expect both_ways(family, you, jocasta) == "wife and mother / spouse and child"
 }
+
+test "a wife's sister's husband is a brother-in-law, even if he's her cousin too" {
+  var family = Family()
+  wife = spouse_of(edit family, you, :female)
+  her_parents = [parent_of(edit family, wife, :female), parent_of(edit family, wife, :male)]
+  her_sister = child_of(edit family, her_parents, :female)
+  her_grandmother = parent_of(edit family, her_parents[0], :female)
+  her_uncle = child_of(edit family, [her_grandmother], :male)
+  her_cousin = child_of(edit family, [her_uncle], :male)
+  family.record(:married, her_sister, her_cousin)
+  expect both_ways(family, you, her_cousin) == "brother-in-law / sibling-in-law"
+}
