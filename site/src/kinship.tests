@@ -1,5 +1,7 @@
+import random
 import ./family { you }
 import ./kin_builder { child_of, parent_of, spouse_of }
+import ./tangled { tangled_family }
 
 fn said(family: Family, from: Id, to: Id) -> Text {
   between(family, from, to).map(kinship => kinship.term.text(family.people[to].sex)).join(" and ")
@@ -76,4 +78,31 @@ test "a wife's sister's husband is a brother-in-law, even if he's her cousin too
   her_cousin = child_of(edit family, [her_uncle], :male)
   family.record(:married, her_sister, her_cousin)
   expect both_ways(family, you, her_cousin) == "brother-in-law / sibling-in-law"
+}
+
+// The generations that the term by marriage speaks of, on both sides together.
+fn distance_by_marriage(family: Family, from: Id, to: Id) -> Int? {
+  match (try between(family, from, to).first_where(tie => tie.term is not :blood(_, _))).term {
+    :spouse => 0
+    :co_parent_in_law => 2
+    :blood(span, _) | :step(span) | :in_law(span, _) => span.up + span.down
+  }
+}
+
+test "one more marriage never makes a term by marriage more distant" (seed: u64) {
+  set_time_limit(120s)
+  var rng = random.new(seed)
+  var family = tangled_family(seed)
+  everyone = family.everyone()
+  for _ in 0..4 {
+    (one, other) = (everyone[rng.below(everyone.size)], everyone[rng.below(everyone.size)])
+    if one == other { continue }
+    earlier = copy family
+    family.record(:married, one, other)
+    from = family.marriages()[0].one
+    for to in everyone {
+      was = distance_by_marriage(earlier, from, to) else continue
+      expect distance_by_marriage(family, from, to) is some(now) and now <= was
+    }
+  }
 }
