@@ -66,7 +66,7 @@ fn by_marriage(family: Family, from: Id, to: Id) -> Kinship? {
     }
   }
 
-  if found.is_empty() { return married_to_siblings(family, from, to) }
+  if married_to_siblings(family, from, to) is some(kinship) { found.push(kinship) }
   found.min_by(kinship => kinship.stretches.sum(part => part.blood.span.up + part.blood.span.down))
 }
 
