@@ -95,3 +95,20 @@ test "a merge by hand has a button for each way that the parents could pair up" 
   pick_card(tab, "uncle")
   expect text_of(tab, ".chain p") == chain
 }
+
+fn give_name(tab: BrowserTab, name: Str) {
+  tab.click("Edit")
+  tab.type("Name", name)
+  tab.click("Save")
+}
+
+test "two people with one name can be told apart when picking whom to merge" {
+  tab = opened_with("father", [])
+  give_name(tab, "John")
+  follow(tab, "brother", ["Both parents"])
+  give_name(tab, "John")
+  follow(tab, "my wife's father", [])
+  tab.click("Edit")
+  expect tab.texts(css(".merge-form option")).filter(label => label.ends_with(")"))
+    == ["John (your father)", "John (your father’s brother)"]
+}
