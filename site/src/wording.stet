@@ -7,9 +7,22 @@ import ./words { Word }
 pub fn describe(family: Family, id: Id) -> Text {
   person = family.people[id]
   origin = person.origin else return "you"
-  if not person.name.is_empty() { return person.name }
+  if person.name.is_empty() {
+    return "{whose(family, origin.of)} {numbered_role(family, id)}"
+  }
 
-  "{whose(family, origin.of)} {numbered_role(family, id)}"
+  if has_namesake(family, id) { "{person.name} ({without_names(family, id)})" } else { person.name }
+}
+
+fn has_namesake(family: Family, id: Id) -> Bool {
+  key = unicode.name_key(family.people[id].name)
+  family.everyone().any(other => other != id and unicode.name_key(family.people[other].name) == key)
+}
+
+fn without_names(family: Family, id: Id) -> Text {
+  origin = family.people[id].origin else return "you"
+  owner = if origin.of == you { "your" } else { "{without_names(family, origin.of)}’s" }
+  "{owner} {numbered_role(family, id)}"
 }
 
 // A second brother gets a number, so that no two people are described alike.
