@@ -112,3 +112,23 @@ test "two people with one name can be told apart when picking whom to merge" {
   expect tab.texts(css(".merge-form option")).filter(label => label.ends_with(")"))
     == ["John (your father)", "John (your father’s brother)"]
 }
+
+test "a merge keeps both cards' names" {
+  tab = opened_with("wife", [])
+  give_name(tab, "Peggy")
+  follow(tab, "my cousin", ["I’m not sure", "Both parents"])
+  give_name(tab, "Margaret Hale")
+  expect propose_merge(tab, "Peggy") == ""
+  tab.click("Make them one person")
+  expect text_of(tab, ".verdict h2") == "Peggy / Margaret Hale is your wife"
+}
+
+test "a merge keeps the details that were just entered above it" {
+  tab = opened_with("spouse", [])
+  follow(tab, "my cousin", ["I’m not sure", "Both parents"])
+  expect propose_merge(tab, "your spouse") == ""
+  tab.type("Name", "Peggy")
+  tab.type("Words to use", "she, sister, aunt")
+  tab.click("Make them one person")
+  expect text_of(tab, ".verdict h2") == "Peggy is your wife"
+}
