@@ -203,6 +203,12 @@ pub fn Family.merge(edit self, merge: Merge) {
   claim @people.size == old @people.size
   claim if succeeds and (old self).is_mentioned(merge.gone) { @is_mentioned(merge.kept) }
 
+  // Neither card's name is lost, and nor is a sex that was stated.
+  claim if succeeds {
+    keeps_details(@people[merge.kept], (old @people)[merge.kept])
+      and keeps_details(@people[merge.kept], (old @people)[merge.gone])
+  }
+
   // Every tie is handed over, by birth or by what's been said, and none is made up.
   claim if succeeds {
     are_handed_over(old @pedigree.parents, @pedigree.parents, merge.kept, merge.gone)
@@ -240,6 +246,11 @@ pub fn Family.are_known_apart(self, one: Id, other: Id) -> Bool {
   (first, second) = (@people[one], @people[other])
   not (first.sex.fits(second.sex) or first.is_implied or second.is_implied)
     or @knows(:different_people, one, other)
+}
+
+spec fn keeps_details(now: Person, was: Person) -> Bool {
+  (now.name.starts_with(was.name) or now.name.ends_with(was.name))
+    and (now.sex == was.sex or was.sex == :unstated or was.is_implied)
 }
 
 // Whether `now` has just the facts of `was`, with one of the merged people in place of the other.
