@@ -310,9 +310,14 @@ fn merged_people(people: [Person], merge: Merge) -> List<Person> {
 fn combined(first: Person, second: Person) -> Person {
   knows_better = first.sex == :unstated or (first.is_implied and second.sex != :unstated)
   Person {
-    name: if first.name.is_empty() { second.name } else { first.name },
+    name: combined_name(first.name, second.name),
     sex: if knows_better { second.sex } else { first.sex },
     origin: first.origin,
     is_implied: first.is_implied and second.is_implied,
   }
+}
+
+fn combined_name(first: Str, second: Str) -> Text {
+  if first.is_empty() or first == second { return second }
+  if second.is_empty() { first } else { "{first} / {second}" }
 }

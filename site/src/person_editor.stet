@@ -11,17 +11,26 @@ import ./wording { capitalized, describe }
 import ./words { Sex }
 
 pub view PersonEditor(family: Family, person: Id) {
-  <dialog.Dialog aria-label="Edit this person" on.close={session.close_editor()}>
-    <h2>{capitalized(describe(family, person))}</h2>
-    <DetailsForm family={family} person={person}/>
-    <MergeForm family={family} person={person}/>
-  </dialog.Dialog>
-}
-
-view DetailsForm(family: Family, person: Id) {
   var name = family.people[person].name
   var sex = family.people[person].sex
 
+  <dialog.Dialog aria-label="Edit this person" on.close={session.close_editor()}>
+    <h2>{capitalized(describe(family, person))}</h2>
+    <DetailsForm person={person} name={edit @name} sex={edit @sex}/>
+    <MergeForm family={with_details(family, person, unicode.trim(@name), @sex)} person={person}/>
+  </dialog.Dialog>
+}
+
+fn with_details(family: Family, person: Id, name: Str, sex: Sex) -> Family {
+  var edited = copy family
+  if name != family.people[person].name or sex != family.people[person].sex {
+    edited.set_details(person, name, sex)
+  }
+
+  edited
+}
+
+view DetailsForm(person: Id, edit name: Text, edit sex: Sex) {
   fn save() {
     session.set_details(person, unicode.trim(@name), @sex)
     session.close_editor()
@@ -48,6 +57,7 @@ view DetailsForm(family: Family, person: Id) {
   </form>
 }
 
+// `family` has the details that have been entered in the other form, and a merge saves those too.
 view MergeForm(family: Family, person: Id) {
   var other: Id? = none
   live offers = offers_for(family, person, @other)
@@ -58,6 +68,8 @@ view MergeForm(family: Family, person: Id) {
 
   fn merge(at: Size) {
     if @offers[at].merges.is_empty() { return }
+    details = family.people[person]
+    if family != session.state.family { session.set_details(person, details.name, details.sex) }
     session.answer(:same_person(@offers[at].merges))
     session.close_editor()
   }
