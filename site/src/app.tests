@@ -91,6 +91,12 @@ test "typed words carry on the chain, unless they begin with 'my'" {
   expect cards(tab) == "wife | father-in-law | mother" and text_of(tab, ".chain p") == "My mother"
 }
 
+test "'my' starts a new chain even with a pause after it" {
+  tab = opened_with("my wife", [])
+  follow(tab, "my... mother", [])
+  expect text_of(tab, ".verdict h2") == "She is your mother"
+}
+
 test "on a phone, the page fits and a card can be tapped" {
   tab = open_blank_tab()
   tab.add_touch_screen()

@@ -4,6 +4,7 @@ expect spoken(read("My grandmother's brother’s stepdaughter"))
   == "grandmother’s brother’s stepdaughter"
 
 expect spoken(read("  moms step dad's SON IN LAW? ")) == "mother’s stepfather’s son-in-law"
+expect spoken(read("my kid sister's kid's brother")) == "sister’s child’s brother"
 expect read("cousin") == [Word { kin: :cousin, sex: :unstated }]
 expect read(each("", "  ", "my")).is_empty()
 expect read("my mother's dentist's son") fails UnknownWord { text: "dentist's" }
