@@ -13,3 +13,17 @@ expect read("my half") fails UnknownWord { text: "half" }
 test "whatever the page writes, it can read" (chain: List<Word>) {
   expect spoken(read("my {spoken(chain)}")) == spoken(chain)
 }
+
+test "however it's punctuated, a phrase starts from me just if it begins with 'my'" (word: Word) {
+  (lead, pause) = (each("", " ", "...", "? "), each(" ", ", ", ",", "... ", ".", "? "))
+  for owner in ["", "my", "My"] {
+    typed = "{lead}{owner}{pause}{word.text()}"
+    expect spoken(read(typed)) == word.text() and starts_from_me(typed) == (owner != "")
+  }
+}
+
+test "a word that describes a sibling is never read as a link of its own" {
+  sibling = each("sister", "brother", "sibling")
+  chain = read("{each("kid", "baby", "little", "big", "twin")} {sibling}") catch _ { return }
+  expect spoken(chain) == sibling
+}
