@@ -8,19 +8,13 @@ pub data UnknownWord { text: Text }
 const most_pieces = 4
 
 // A chain that begins with "my" starts from the user, wherever the last one had got to.
-pub fn starts_from_me(phrase: Str) -> Bool {
-  unicode.lower(unicode.trim(phrase)).words().list().first() == "my"
-}
+pub fn starts_from_me(phrase: Str) -> Bool { plain(phrase).words().list().first() == "my" }
 
 pub fn read(phrase: Str) -> List<Word> {
-  plain = unicode.lower(unicode.trim(phrase))
-    .replace("’", "'")
-    .replace("?", " ")
-    .replace(".", " ")
-    .replace(",", " ")
-  pieces = plain.words().list()
+  text = plain(phrase)
+  pieces = text.words().list()
   var chain = List<Word>()
-  var at = if pieces.first() == "my" { 1 } else { 0 }
+  var at = if starts_from_me(phrase) { 1 } else { 0 }
   while at < pieces.size {
     (word, length) = longest_word(pieces[at..]) else fail UnknownWord { text: pieces[at] }
     chain.push(word)
@@ -28,6 +22,14 @@ pub fn read(phrase: Str) -> List<Word> {
   }
 
   chain
+}
+
+fn plain(phrase: Str) -> Text {
+  unicode.lower(unicode.trim(phrase))
+    .replace("’", "'")
+    .replace("?", " ")
+    .replace(".", " ")
+    .replace(",", " ")
 }
 
 // The word that the pieces start with and how many it takes, so that "son in law" isn't a "son".
@@ -68,6 +70,9 @@ fn formal(text: Str) -> Text {
     "granduncle" => "greatuncle"
     "firstcousin" => "cousin"
     "kid" => "child"
+    "kidsister" => "sister"
+    "kidbrother" => "brother"
+    "kidsibling" => "sibling"
     else => text
   }
 }
