@@ -73,3 +73,14 @@ test "a saved family in which someone isn't linked to you isn't loaded" {
   tab.reload()
   expect tab.is_visible("So what does that make her?")
 }
+
+test "the page says when it can't read what was saved, and sets the text aside" {
+  tab = opened_with("mother", [])
+  expect text_of(tab, ".alert") == ""
+  tab.store(:local, "interview", "damaged")
+  tab.reload()
+  expect text_of(tab, ".alert")
+    == "The family that was saved in this browser can’t be read, so this is a fresh start."
+  tab.click(css(".words button", text: "father"))
+  expect text_of(tab, ".alert") == "" and tab.stored(:local, "interview.unread") == "damaged"
+}
