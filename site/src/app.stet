@@ -35,6 +35,11 @@ view Page() {
     <Masthead/>
     <main>
       <div class="interview">
+        if session.is_save_unreadable {
+          <p class="alert warning" role="alert">
+            "The family that was saved in this browser can’t be read, so this is a fresh start."
+          </p>
+        }
         if session.is_fresh { <Welcome/> } else { <Chain/> }
         if session.prompt is some(prompt) {
           <QuestionCard prompt={prompt}/>

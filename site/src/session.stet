@@ -22,6 +22,7 @@ live saved = storage.slot(
 )
 
 pub live state = @saved.value
+pub live is_save_unreadable = @saved.is_unreadable
 pub live prompt = prompts.next(@state)
 pub live is_fresh = @state.family.people.size == 1 and @prompt is none
 
