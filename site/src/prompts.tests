@@ -53,6 +53,14 @@ test "a guessed father gives way to a second mother" {
   expect outcome(interview) == "mother" and interview.family.everyone().size == 4
 }
 
+test "correcting a guessed mother doesn't make two mothers" {
+  var interview = told("brother", ["Both parents"])
+  interview.set_details(interview.family.parents(you)[0], "Tom", :male)
+  tell(edit interview, "mother", [])
+  choice = (next(interview) else panic("she may be the guessed father")).choices[0]
+  expect choice.label == "The other parent" and choice.detail == ""
+}
+
 test "a cousin on both sides is a double cousin" {
   var interview = told("mother's sister's son", ["Both parents"])
   tell(edit interview, "father's brother's son", [
