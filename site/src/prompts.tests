@@ -1,6 +1,7 @@
 import random
 import ./interviewee { act_at_random, tell, told }
 import ./route
+import ./words { Sex }
 
 // The open question, or else the term that the interview has reached.
 fn outcome(interview: Interview) -> Text {
@@ -59,6 +60,18 @@ test "correcting a guessed mother doesn't make two mothers" {
   tell(edit interview, "mother", [])
   choice = (next(interview) else panic("she may be the guessed father")).choices[0]
   expect choice.label == "The other parent" and choice.detail == ""
+}
+
+test "overruling a guess speaks of two mothers or fathers just if there would be two" {
+  var interview = told("brother", ["Both parents"])
+  interview.set_details(interview.family.parents(you)[each(0, 1)], "", each(Sex.all))
+  word = Word { kin: :parent, sex: each(Sex.all) }
+  tell(edit interview, word.text(), [])
+  choices = next(interview)?.choices else []
+  choice = choices.first_where(choice => choice.label == "The other parent") else return
+  interview.answer(choice.answer)
+  are_alike = interview.family.parents(you).all(id => interview.family.people[id].sex == word.sex)
+  expect (choice.detail == "There are two {word.text()}s.") == are_alike
 }
 
 test "a cousin on both sides is a double cousin" {
