@@ -70,10 +70,11 @@ fn which_parent(family: Family, child: Id, link: Link) -> Prompt {
     if family.people[parent].sex.fits(link.sex) {
       choices.push(known)
     } else if family.people[parent].is_implied {
+      is_second = family.parents(child).any(other => family.people[other].sex == link.sex)
       choices.push(Choice {
         ..known,
         label: "The other parent",
-        detail: "There are two {link.word().text()}s.",
+        detail: if is_second { "There are two {link.word().text()}s." } else { "" },
       })
     }
   }
