@@ -14,6 +14,15 @@ It's written in Stet, whose pages are experimental. This one has only been tried
     stet test           # runs the tests
     stet release        # writes the site to site/dist
 
+## Open questions for the owner
+
+1. **Should a wrong answer be correctable after a reload?** Undo doesn't outlast one, nobody can be removed, and "No, someone else" also blocks a merge by hand. Only **Start over** is left. The alternative is to save the history, or to let an answer be taken back.
+2. **Should it ask "Is this the same person?" where a yes would marry blood relatives, or across generations?** It doesn't, so "my cousin's husband" is never asked to be you, and stays your cousin-in-law until you merge him under Edit. Asking would add questions to most chains that have a marriage.
+3. **Should every question have "I'm not sure"?** Only the one about a word's side does, and once both parents are drawn you have to pick one anyway. The alternative is a hedged term, such as "first cousin or half-first cousin".
+4. **Should it know of divorce and adoption?** Your father's former wife is your stepmother, and an adoptive parent counts as blood and takes one of the two places for parents.
+5. **Which of two equally near ancestors should count?** Someone who's both a second cousin and a first cousin twice removed gets the term whose ancestor came up first. It could give both.
+6. **How large a family should it serve?** With 65 people, a click takes about a second.
+
 ## The rules that it keeps
 
 The proofs are about calls that return, and they stop at the values that a view is given. That nothing panics or hangs, and that the views draw those values, is only tested.
@@ -23,8 +32,8 @@ The proofs are about calls that return, and they stop at the values that a view 
 - Only tested: that a possible merge is accepted.
 
 **No tie is dropped or invented** (`pedigree.stet`, `family.stet`).
-- Proved: adding a parent adds that one tie, and recording a marriage or another fact adds that one fact. A merge hands all of one person's parents, children and facts to the other, and changes no other tie. If the family refuses a parent or a merge, it stays as it was. No other change to a family alters anyone's parents or forgets a fact.
-- Only tested: that each word and answer asks for the right ties, and that a merge keeps the name and sex.
+- Proved: adding a parent adds that one tie, and recording a marriage or another fact adds that one fact. A merge hands all of one person's parents, children and facts to the other, and changes no other tie. It keeps both names, and any sex that was stated. If the family refuses a parent or a merge, it stays as it was. No other change to a family alters anyone's parents or forgets a fact.
+- Only tested: that each word and answer asks for the right ties, and that a merge under **Edit** keeps the details that were just entered there.
 
 **Cousin degree and removal follow from the generations to the nearest shared ancestor, and agree from either side** (`cousins.stet`, `route.stet`, `terms.stet`, `verdict.stet`, `drawing.stet`).
 - Proved: if two people share an ancestor, one is found, the two counts of generations are real, and no shared ancestor has a smaller total. The degree is the smaller count less one, and the removal is the difference. Both people get the same ancestor, degree and removal.
@@ -36,22 +45,25 @@ The proofs are about calls that return, and they stop at the values that a view 
 **Two people are never merged without your say** (`interview.stet`, `prompts.stet`, `app.stet`).
 - Proved: an answer makes exactly the merges that it lists, and nothing else in an interview merges or removes anyone.
 - Proved: a word leads to someone who has been mentioned only by the answer that picks that parent. Otherwise it leads to a new person, or to an implied one, which is how a sibling's unmentioned parents start out. Someone counts as mentioned once a word has reached them, a chain has gone on from them or their details have been saved, and stays so through any merge.
+- Proved: a link that's followed without a question reaches an implied parent only if both parents are drawn, and the word doesn't fit the other one. Which words fit which sex is only tested.
 - Proved, on Stet's experimental model of pages: only the question card and the merge form under **Edit** give answers. The card gives only one of its choices. A choice that merges begins "Yes, that’s", and ends by joining the person in question with the one that it points to. The form ends by joining the person being edited with the one who's picked.
-- Only tested: that those two wait for a click, that each button gives its own answer and names the right person, which parents a merge takes with it, and that it spells those out. **Undo** and **Redo** bring back whole interviews, with the merges that you'd made in them.
+- Only tested: that those two wait for a click, that each button gives its own answer and names the right person, which parents a merge takes with it, that it spells those out, and that the true way of pairing them is among those offered. **Undo** and **Redo** bring back whole interviews, with the merges that you'd made in them.
 
-**A damaged save isn't loaded** (`saving.stet`). The page starts afresh instead.
+**A damaged save isn't loaded** (`saving.stet`). The page says so, and starts afresh.
 - Proved of every interview, and checked whenever one is loaded: the rule about ancestors above, and that the chain, the ties and the origins name only people who are still in the family.
 - Only checked on loading: that everyone is linked to you, no marriage is listed twice, and the pedigree's levels are in range.
 - Only tested: that whatever the page saves passes those last checks, and that a save which passes them all can be shown. One that's been edited into another possible family is loaded as that family.
 
-Which questions are asked, reading typed words, the layout, saving and undo are only tested.
+Which questions are asked, reading typed words, the layout, saving and undo are only tested. The questions are put to a simulated user who knows her real family, in which no couple are blood relatives (`honest.tests`). She must always have a true answer, reach whom she meant, and see nobody whom she has mentioned drawn twice.
 
 ## What it decides where the brief is silent
 
 - **Nearest** means the fewest generations on both sides together. A tie goes to the ancestor who came up first. The page gives the nearest tie by blood and the nearest by marriage, and leaves out any that are more distant. If there's a tie by blood, the cousin arithmetic and the gold cards are about that one.
 - **Step** terms count a stepparent as a parent, so a great-uncle's stepdaughter is a step-first cousin once removed. **In-law** covers a spouse's kin, your kin's spouses, and a spouse's sibling's spouse. Where English has no word, terms are chained, as in "sister-in-law's mother".
-- **"Is this the same person?"** is asked about people in the same generation, or with the same partner. It isn't asked if a yes would make a couple of blood relatives, or give someone two mothers or two fathers who aren't known to be married. Those merges can be made under Edit.
-- **Parents aren't assumed to be married.** That's asked when it would give someone a term. A marriage counts even if it has ended.
+- **"Is this the same person?"** is asked about people in the same generation, or with the same partner. It isn't asked if a yes would make a couple of blood relatives, or give someone two mothers or two fathers who aren't known to be married and aren't likely to be one person themselves. Those merges can be made under Edit.
+- **A merge takes parents with it** where there would otherwise be more than two. If they could pair up in more than one way, you choose which.
+- **Names.** A merged card keeps both, as in "Peggy / Margaret", though yours is always shown as "You". Namesakes are told apart by the words that led to them, as in "John (your father)".
+- **Parents aren't assumed to be married.** That's asked when it would give you a term for the person at the end of the chain. **Seen from** asks nothing, but says which marriages a term would need. A marriage counts even if it has ended.
 - **Siblings' parents** are drawn as a mother and a father until you say otherwise. An adoptive parent is entered as a parent.
 
 ## The code
