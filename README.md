@@ -14,14 +14,12 @@ It's written in Stet, whose pages are experimental. This one has only been tried
     stet test           # runs the tests
     stet release        # writes the site to site/dist
 
-## Open questions for the owner
+## Limits
 
-1. **Should a wrong answer be correctable after a reload?** Undo doesn't outlast one, nobody can be removed, and "No, someone else" also blocks a merge by hand. Only **Start over** is left. The alternative is to save the history, or to let an answer be taken back.
-2. **Should it ask "Is this the same person?" where a yes would marry blood relatives, or across generations?** It doesn't, so "my cousin's husband" is never asked to be you, and stays your cousin-in-law until you merge him under Edit. Asking would add questions to most chains that have a marriage.
-3. **Should every question have "I'm not sure"?** Only the one about a word's side does, and once both parents are drawn you have to pick one anyway. The alternative is a hedged term, such as "first cousin or half-first cousin".
-4. **Should it know of divorce and adoption?** Your father's former wife is your stepmother, and an adoptive parent counts as blood and takes one of the two places for parents.
-5. **Which of two equally near ancestors should count?** Someone who's both a second cousin and a first cousin twice removed gets the term whose ancestor came up first. It could give both.
-6. **How large a family should it serve?** With 65 people, a click takes about a second.
+- "Is this the same person?" isn't asked across generations, or where a yes would marry blood relatives. So "my cousin's husband" is never asked to be you. Those merges can be made under **Edit**.
+- Only the question about a word's side has "I'm not sure", and once both parents are drawn you have to pick one.
+- There's no divorce or adoption. Your father's former wife is your stepmother, and an adoptive parent counts as blood and takes one of the two places for parents.
+- No size is set for a family, but a large one is slow. With 65 people, a click takes about a second.
 
 ## The rules that it keeps
 
