@@ -20,3 +20,12 @@ pub fn spouse_of(edit family: Family, id: Id, sex: Sex) -> Id {
   family.record(:married, id, spouse)
   spouse
 }
+
+// Gives two people a new shared ancestor, who is that many generations above each.
+pub fn ancestor_of(edit family: Family, one: Id, up: Int, other: Id, down: Int) -> Id {
+  var mine = one, theirs = other
+  for _ in 0..up { mine = parent_of(edit family, mine, :unstated) }
+  for _ in 1..down { theirs = parent_of(edit family, theirs, :unstated) }
+  family.add_parent(theirs, mine)
+  mine
+}

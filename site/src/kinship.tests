@@ -1,6 +1,6 @@
 import random
-import ./family { you }
-import ./kin_builder { child_of, parent_of, spouse_of }
+import ./family { Person, you }
+import ./kin_builder { ancestor_of, child_of, parent_of, spouse_of }
 import ./tangled { tangled_family }
 
 fn said(family: Family, from: Id, to: Id) -> Text {
@@ -78,6 +78,31 @@ test "a wife's sister's husband is a brother-in-law, even if he's her cousin too
   her_cousin = child_of(edit family, [her_uncle], :male)
   family.record(:married, her_sister, her_cousin)
   expect both_ways(family, you, her_cousin) == "brother-in-law / sibling-in-law"
+}
+
+test "across two marriages, 2 and 4 generations beat 3 and 3 in either order" {
+  var family = Family()
+  relative = family.add(Person {})
+  for up in each([2, 3], [3, 2]) {
+    wife = spouse_of(edit family, you, :female)
+    _ = ancestor_of(edit family, wife, up, relative, 6 - up)
+  }
+
+  expect both_ways(family, you, relative)
+    == "half-first cousin-in-law twice removed / half-first cousin-in-law twice removed"
+}
+
+test "a step term's generations are counted from you, and not from the stepparent" {
+  var family = Family()
+  relative = family.add(Person {})
+  father = parent_of(edit family, you, :male)
+  grandfather = parent_of(edit family, father, :male)
+  his_wife = spouse_of(edit family, grandfather, :female)
+
+  // Her 1 and 3 are your 3 and 3, and her 2 and 2 are your 4 and 2.
+  for up in each([1, 2], [2, 1]) { _ = ancestor_of(edit family, his_wife, up, relative, 4 - up) }
+  expect both_ways(family, you, relative)
+    == "step-first cousin twice removed / step-first cousin twice removed"
 }
 
 // The generations that the term by marriage speaks of, on both sides together.

@@ -62,6 +62,28 @@ test "a wife can turn out to be a second cousin" {
   expect text_of(tab, ".ancestor .term") == "great-grandmother | great-grandfather"
 }
 
+test "a cousin on two sides has one term, whichever side was entered first" {
+  maternal = "mother’s mother’s mother’s son’s son’s daughter"
+  paternal = "father’s father’s daughter’s daughter’s daughter’s daughter"
+  (first, second) = each((maternal, paternal), (paternal, maternal))
+  tab = opened_with("my {first}", ["Both parents"])
+  follow(tab, "my {second}", ["Both parents", "No, someone else"])
+  expect propose_merge(tab, "your {first}") == ""
+  tab.click("Make them one person")
+  reason = "The nearest shared ancestors are your father’s father and your father’s mother."
+  expect text_of(tab, ".verdict h2") == "She is your first cousin twice removed"
+  expect text_of(tab, "dd") == "2 generations | 4 generations | first cousins | twice removed"
+  expect text_of(tab, ".ancestor .term") == "grandfather | grandmother"
+  expect text_of(tab, ".reasons") == reason
+
+  tab.type("Seen from", "your {first}")
+  tab.click(css(".person strong", text: "You"))
+  expect text_of(tab, ".verdict h2 strong") == "first cousin twice removed"
+  expect text_of(tab, "dd") == "4 generations | 2 generations | first cousins | twice removed"
+  expect text_of(tab, ".ancestor .term") == "great-great-grandfather | great-great-grandmother"
+  expect text_of(tab, ".reasons") == reason
+}
+
 test "the dialog closes when another tab moves on to someone else" {
   tab = opened_with("mother", [])
   tab.click("Edit")
