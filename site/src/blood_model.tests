@@ -32,7 +32,11 @@ fn meetings(family: Family, one: Id, other: Id) -> List<Meeting> {
 
 pub fn expected_tie(family: Family, one: Id, other: Id) -> Expected? {
   all = meetings(family, one, other)
-  best = try all.min_by(meeting => (meeting.mine.size + meeting.theirs.size, meeting.ancestor))
+  best = try all.min_by(meeting => {
+    (mine, theirs) = (meeting.mine.size, meeting.theirs.size)
+    (mine + theirs, min(mine, theirs), meeting.ancestor)
+  })
+
   (up, down) = (best.mine.size - 1, best.theirs.size - 1)
   if up == 0 or down == 0 {
     return Expected { up, down, ancestors: [], is_half: false, times: 1 }

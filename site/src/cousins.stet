@@ -42,13 +42,19 @@ pub fn nearest_ancestor(parents: [List<Id>], from: Id, to: Id) -> Nearest? {
     every up: Int {
       every down: Int {
         if is_above(parents, id, from, up) and is_above(parents, id, to, down) {
-          result is some(nearest) and nearest.span.up + nearest.span.down <= up + down
+          result is some(nearest) and is_as_near(nearest.span, up, down)
         }
       }
     }
   }
 
   nearest_in(generations_above(parents, from), generations_above(parents, to))
+}
+
+// Whether `span` is at least as near as an ancestor who is `up` and `down` generations away.
+spec fn is_as_near(span: Span, up: Int, down: Int) -> Bool {
+  span.up + span.down < up + down
+    or (span.up + span.down == up + down and min(span.up, span.down) <= min(up, down))
 }
 
 fn nearest_in(ups: [Size?], downs: [Size?]) -> Nearest? {
@@ -92,4 +98,46 @@ pub proof fn both_people_agree(parents: [List<Id>], one: Id, other: Id) {
       and mine.span == theirs.span.reversed()
       and mine.span.cousins() == theirs.span.cousins()
   }
+}
+
+// The order in which people were entered only sets their ids, which don't affect degree or removal.
+pub proof fn any_order_agrees(was: [List<Id>], now: [List<Id>], ids: [Id], one: Id, other: Id) {
+  require is_renumbered(was, now, ids) and one < was.size and other < was.size
+  spec first = nearest_ancestor(was, one, other)
+  spec second = nearest_ancestor(now, ids[one], ids[other])
+  claim (first is none) == (second is none)
+  claim if first is some(mine) and second is some(theirs) {
+    mine.span.cousins() == theirs.span.cousins()
+  }
+
+  prove every steps: Int {
+    every id in 0..was.size {
+      is_above(was, id, one, steps) == is_above(now, ids[id], ids[one], steps)
+        and is_above(was, id, other, steps) == is_above(now, ids[id], ids[other], steps)
+    }
+  } by {
+    keeps_ancestors(was, now, ids, one, steps)
+    keeps_ancestors(was, now, ids, other, steps)
+  }
+}
+
+// Whether `now` is the same family as `was`, with `ids[id]` in place of each `id`.
+spec fn is_renumbered(was: [List<Id>], now: [List<Id>], ids: [Id]) -> Bool {
+  was.size == now.size == ids.size
+    and (every id in 0..ids.size { ids[id] < ids.size and ids.has(id) })
+    and every one in 0..ids.size {
+      every other in 0..ids.size {
+        (ids[one] == ids[other]) == (one == other)
+          and now[ids[one]].has(ids[other]) == was[one].has(other)
+      }
+    }
+}
+
+proof fn keeps_ancestors(was: [List<Id>], now: [List<Id>], ids: [Id], person: Id, steps: Int) {
+  require is_renumbered(was, now, ids) and person < was.size
+  claim every id in 0..was.size {
+    is_above(was, id, person, steps) == is_above(now, ids[id], ids[person], steps)
+  }
+
+  if steps > 0 { keeps_ancestors(was, now, ids, person, steps - 1) }
 }

@@ -105,6 +105,46 @@ test "a step term's generations are counted from you, and not from the stepparen
     == "step-first cousin twice removed / step-first cousin twice removed"
 }
 
+// The person who shares an ancestor with a relative, and how many generations above you they are.
+table Side         | height: Size {
+  first_wife       | 0
+  second_wife      | 0
+  stepmother       | 1
+  step_grandmother | 2
+}
+
+// The terms for a relative who has those ties, whose ancestors come up in that order.
+fn terms_with(ties: [(Side, Span)]) -> List<Term> {
+  var family = Family()
+  relative = family.add(Person {})
+  father = parent_of(edit family, you, :male)
+  husbands = [you, you, father, parent_of(edit family, father, :male)]
+  var sides = List<Id>()
+  for husband in husbands { sides.push(spouse_of(edit family, husband, :female)) }
+  for (side, span) in ties {
+    _ = ancestor_of(edit family, sides[Int(side)], span.up, relative, span.down)
+  }
+
+  found = between(family, you, relative).map(tie => tie.term)
+  expect found == between(family, relative, you).map(tie => tie.term.reversed())
+  found
+}
+
+test "of any two ties by marriage, the nearer counts, or else the ancestor who came up first" {
+  (one, other) = (each(Side.all), each(Side.all))
+  spans = List.filled_by(16, at => Span { up: 1 + at / 4, down: 1 + at % 4 })
+  for first in spans {
+    for second in spans {
+      if (one, first) == (other, second) { continue }  // That's one tie, through two ancestors.
+      (up, rival_up) = (one.height + first.up, other.height + second.up)
+      lead = (rival_up + second.down) - (up + first.down)
+      is_first = lead > 0 or (lead == 0 and min(up, first.down) <= min(rival_up, second.down))
+      expect terms_with([(one, first), (other, second)])
+        == terms_with([if is_first { (one, first) } else { (other, second) }])
+    }
+  }
+}
+
 // The generations that the term by marriage speaks of, on both sides together.
 fn distance_by_marriage(family: Family, from: Id, to: Id) -> Int? {
   match (try between(family, from, to).first_where(tie => tie.term is not :blood(_, _))).term {

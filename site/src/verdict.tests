@@ -54,19 +54,20 @@ fn check_cousins_by_marriage(family: Family, viewer: Id, target: Id, shown: Verd
   }
 
   expect shown.in_return.ends_with(" {shown.term}.")
-  var ways = List<(Int, Text, List<Text>)>()
+  var ways = List<((Int, Int), Text, List<Text>)>()
   for near in family.everyone() {
     for far in family.spouses(near) {
       mine = expected_tie(family, viewer, near) else continue
       theirs = expected_tie(family, far, target) else continue
       (up, down) = (mine.up + theirs.up, mine.down + theirs.down)
       if up < 2 or down < 2 { continue }
+      distance = (up + down, min(up, down))
       whole = Expected { up, down, ancestors: [], is_half: false, times: 1 }
       if (mine.up > 0 and mine.down == 0) or (theirs.up == 0 and theirs.down > 0) {
-        ways.push((up + down, "step-{whole.term(:unstated)}", whole.figures()))
+        ways.push((distance, "step-{whole.term(:unstated)}", whole.figures()))
       } else if near == viewer or far == target {
         cousin = Expected { ..whole, is_half: mine.is_half or theirs.is_half }.term(:unstated)
-        ways.push((up + down, cousin.replace("cousin", "cousin-in-law"), []))
+        ways.push((distance, cousin.replace("cousin", "cousin-in-law"), []))
       }
     }
   }
