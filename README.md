@@ -34,11 +34,11 @@ The proofs are about calls that return, and they stop at the values that a view 
 - Only tested: that each word and answer asks for the right ties, and that a merge under **Edit** keeps the details that were just entered there.
 
 **Cousin degree and removal follow from the generations to the nearest shared ancestor, and agree from either side** (`cousins.stet`, `route.stet`, `terms.stet`, `verdict.stet`, `drawing.stet`).
-- Proved: if two people share an ancestor, one is found, the two counts of generations are real, and no shared ancestor has a smaller total. The degree is the smaller count less one, and the removal is the difference. Both people get the same ancestor, degree and removal.
+- Proved: if two people share an ancestor, one is found, the two counts of generations are real, and no shared ancestor has a smaller total, or the same total and fewer generations on its shorter side. The degree is the smaller count less one, and the removal is the difference. Both people get the same ancestor, degree and removal. The same parents and children give the same degree and removal, whatever order they came up in.
 - Proved, for cousins by blood who aren't married to each other: the term and the sentence in return both end with that degree and removal.
 - Proved, for any blood relatives: cousins get those four numbers as their arithmetic, and closer kin get none. The gold cards are exactly the people who are that many generations above each of the two. A direct line has none.
 - Only tested: the English for the numbers, such as "second" and "twice removed", and for closer kin; half and double; the term for cousins who have married; step and in-law terms; the terms on the cards; the labels and reasons in the verdict; and which cards are gold where there's no blood tie.
-- The terms by blood, the step-cousins and cousins-in-law that are shown, the arithmetic and the gold cards are compared with a plain model in random, intermarried families. The other terms by marriage are tested by examples, and for agreeing from both sides. Chained terms and the highlighted lines are tested by examples.
+- The terms by blood, the step-cousins and cousins-in-law that are shown, the arithmetic and the gold cards are compared with a plain model in random, intermarried families. The choice between two ties by marriage is tested for each pair with up to four generations a side. The other terms by marriage are tested by examples, and for agreeing from both sides. Chained terms and the highlighted lines are tested by examples.
 
 **Two people are never merged without your say** (`interview.stet`, `prompts.stet`, `app.stet`).
 - Proved: an answer makes exactly the merges that it lists, and nothing else in an interview merges or removes anyone.
@@ -56,7 +56,7 @@ Which questions are asked, reading typed words, the layout, saving and undo are 
 
 ## What it decides where the brief is silent
 
-- **Nearest** means the fewest generations on both sides together. A tie goes to the ancestor who came up first. The page gives the nearest tie by blood and the nearest by marriage, and leaves out any that are more distant. If there's a tie by blood, the cousin arithmetic and the gold cards are about that one.
+- **Nearest** means the fewest generations on both sides together. Among equals, it's the ancestor who is fewest generations from either one of the two people, so 2 and 4 beats 3 and 3. Only then does the one who came up first count. Step and in-law terms go by the same rule, counting from the two people themselves, and if that's one ancestor, by the marriage that came up first. The page gives the nearest tie by blood and the nearest by marriage, and leaves out any that are more distant. If there's a tie by blood, the cousin arithmetic and the gold cards are about that one.
 - **Step** terms count a stepparent as a parent, so a great-uncle's stepdaughter is a step-first cousin once removed. **In-law** covers a spouse's kin, your kin's spouses, and a spouse's sibling's spouse. Where English has no word, terms are chained, as in "sister-in-law's mother".
 - **"Is this the same person?"** is asked about people in the same generation, or with the same partner. It isn't asked if a yes would make a couple of blood relatives, or give someone two mothers or two fathers who aren't known to be married and aren't likely to be one person themselves. Those merges can be made under Edit.
 - **A merge takes parents with it** where there would otherwise be more than two. If they could pair up in more than one way, you choose which.

@@ -27,7 +27,23 @@ pub fn between(parents: [List<Id>], from: Id, to: Id) -> Blood? {
   }
 
   span = (try nearest_ancestor(parents, from, to)).span
+  at_span(parents, generations_above(parents, from), generations_above(parents, to), span)
+}
+
+// The nearest tie, and any others that have as few generations in all.
+pub fn shortest(parents: [List<Id>], from: Id, to: Id) -> List<Blood> {
+  claim every tie in result { tie.span.up + tie.span.down > 0 or from == to }
+
+  nearest = nearest_ancestor(parents, from, to) else return []
+  total = nearest.span.up + nearest.span.down
   (ups, downs) = (generations_above(parents, from), generations_above(parents, to))
+  List
+    .filled_by(total + 1, up => Span { up, down: total - up })
+    .filter(span => generation(ups, span.up).any(id => downs[id] == span.down))
+    .map(span => at_span(parents, ups, downs, span))
+}
+
+fn at_span(parents: [List<Id>], ups: [Size?], downs: [Size?], span: Span) -> Blood {
   ancestors = generation(ups, span.up).filter(id => downs[id] == span.down)
   mine = descent(parents, ancestors, ups, span.up)
   theirs = descent(parents, ancestors, downs, span.down)

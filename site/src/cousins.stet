@@ -9,6 +9,9 @@ pub fn Span.reversed(self) -> Span { Span { up: @down, down: @up } }
 // Whether one of the two descends from the other.
 pub fn Span.is_direct(self) -> Bool { @up == 0 or @down == 0 }
 
+// What makes one span nearer than another: fewer generations in all, and then on its shorter side.
+pub fn Span.distance(self) -> (Int, Int) { (@up + @down, min(@up, @down)) }
+
 pub data Cousins { degree: Int, removal: Int }
 
 // It's none for closer kin: a direct line, siblings, and aunts and nieces of any generation.
@@ -30,8 +33,8 @@ pub fn Span.cousins(self) -> Cousins? {
 
 pub data Nearest { ancestor: Id, span: Span }
 
-// The shared ancestor who is fewest generations from the two people, counting both sides. In a
-// direct line that's the elder of the two. A tie goes to the lowest id, whichever of them asks.
+// The shared ancestor at the least distance from the two people. In a direct line that's the elder
+// of the two. A tie goes to the lowest id, whichever of them asks.
 pub fn nearest_ancestor(parents: [List<Id>], from: Id, to: Id) -> Nearest? {
   claim if result is some(nearest) {
     is_above(parents, nearest.ancestor, from, nearest.span.up)
@@ -65,8 +68,9 @@ fn nearest_in(ups: [Size?], downs: [Size?]) -> Nearest? {
   for id in 0..ups.size {
     up = ups[id] else continue
     down = downs[id] else continue
-    if best is some(nearest) and nearest.span.up + nearest.span.down <= up + down { continue }
-    best = Nearest { ancestor: id, span: Span { up, down } }
+    span = Span { up, down }
+    if best is some(nearest) and nearest.span.distance() <= span.distance() { continue }
+    best = Nearest { ancestor: id, span }
   }
 
   best
@@ -77,13 +81,14 @@ spec fn is_nearest(best: Nearest?, ups: [Size?], downs: [Size?], count: Int) -> 
   require 0 <= count <= ups.size and ups.size == downs.size
 
   nearest = best else return every id in 0..count { ups[id] is none or downs[id] is none }
-  least = nearest.span.up + nearest.span.down
   nearest.ancestor < count
     and ups[nearest.ancestor] == nearest.span.up
     and downs[nearest.ancestor] == nearest.span.down
     and every id in 0..count {
       if ups[id] is some(up) and downs[id] is some(down) {
-        least < up + down or (least == up + down and nearest.ancestor <= id)
+        is_as_near(nearest.span, up, down)
+          and (nearest.ancestor <= id
+            or not is_as_near(Span { up, down }, nearest.span.up, nearest.span.down))
       }
     }
 }
@@ -103,6 +108,10 @@ pub proof fn both_people_agree(parents: [List<Id>], one: Id, other: Id) {
 // The order in which people were entered only sets their ids, which don't affect degree or removal.
 pub proof fn any_order_agrees(was: [List<Id>], now: [List<Id>], ids: [Id], one: Id, other: Id) {
   require is_renumbered(was, now, ids) and one < was.size and other < was.size
+
+  require nearest_ancestor(was, one, other) returns _
+  require nearest_ancestor(now, ids[one], ids[other]) returns _
+
   spec first = nearest_ancestor(was, one, other)
   spec second = nearest_ancestor(now, ids[one], ids[other])
   claim (first is none) == (second is none)
@@ -110,14 +119,26 @@ pub proof fn any_order_agrees(was: [List<Id>], now: [List<Id>], ids: [Id], one: 
     mine.span.cousins() == theirs.span.cousins()
   }
 
-  prove every steps: Int {
-    every id in 0..was.size {
-      is_above(was, id, one, steps) == is_above(now, ids[id], ids[one], steps)
-        and is_above(was, id, other, steps) == is_above(now, ids[id], ids[other], steps)
-    }
-  } by {
-    keeps_ancestors(was, now, ids, one, steps)
-    keeps_ancestors(was, now, ids, other, steps)
+  // Each order's nearest ancestor is a shared ancestor in the other, so neither is nearer.
+  if first is some(mine) {
+    keeps_ancestors(was, now, ids, one, mine.span.up)
+    keeps_ancestors(was, now, ids, other, mine.span.down)
+    is_no_nearer(now, ids[mine.ancestor], ids[one], ids[other], mine.span)
+  }
+
+  if second is some(theirs) {
+    prove ids.has(theirs.ancestor)
+    ancestor = ids.find(theirs.ancestor) else return
+    keeps_ancestors(was, now, ids, one, theirs.span.up)
+    keeps_ancestors(was, now, ids, other, theirs.span.down)
+    is_no_nearer(was, ancestor, one, other, theirs.span)
+  }
+}
+
+proof fn is_no_nearer(parents: [List<Id>], ancestor: Id, from: Id, to: Id, span: Span) {
+  require is_above(parents, ancestor, from, span.up) and is_above(parents, ancestor, to, span.down)
+  claim if nearest_ancestor(parents, from, to) returns found {
+    found is some(nearest) and is_as_near(nearest.span, span.up, span.down)
   }
 }
 

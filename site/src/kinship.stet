@@ -62,35 +62,66 @@ fn by_marriage(family: Family, from: Id, to: Id) -> Kinship? {
     if from > to { ways.reverse() }
     for (near, far) in ways {
       if not (mine[near] and theirs[far]) { continue }
-      if across(family, from, near, far, to) is some(kinship) { found.push(kinship) }
+      found.append(across(family, from, near, far, to))
     }
   }
 
   if married_to_siblings(family, from, to) is some(kinship) { found.push(kinship) }
-  found.min_by(kinship => kinship.stretches.sum(part => part.blood.span.up + part.blood.span.down))
+  found.min_by(kinship => (kinship.span().distance(), kinship.ancestor() else Int.max_value()))
+}
+
+// The generations up and down over the whole way.
+fn Kinship.span(self) -> Span {
+  Span {
+    up: @stretches.sum(part => part.blood.span.up),
+    down: @stretches.sum(part => part.blood.span.down),
+  }
+}
+
+// The first to come up of the ancestors at the top of the way. Co-parents-in-law have none.
+fn Kinship.ancestor(self) -> Int? {
+  [first, second] = @stretches else return @stretches[0].blood.ancestors.min()
+  var top = List<Id>()
+  if second.blood.span.up == 0 and @span().down > 0 { top.extend(first.blood.ancestors) }
+  if first.blood.span.down == 0 and @span().up > 0 { top.extend(second.blood.ancestors) }
+  top.min()
 }
 
 spec fn is_by_marriage(family: Family, from: Id, to: Id, term: Term) -> Bool {
   term is not :blood(_, _) and (term != :spouse or family.are_married(from, to))
 }
 
-// The way that goes by blood to `near`, across a marriage to `far`, and on by blood.
-fn across(family: Family, from: Id, near: Id, far: Id, to: Id) -> Kinship? {
-  claim if result is some(kinship) {
+// The ways that go by blood to `near`, across a marriage to `far`, and on by blood. Each of a
+// stretch's shortest ties is tried, since the nearest from a stepparent may not be so from `from`.
+fn across(family: Family, from: Id, near: Id, far: Id, to: Id) -> List<Kinship> {
+  claim every kinship in result {
     kinship.term is not :blood(_, _) and (kinship.term != :spouse or (from == near and far == to))
   }
 
-  first = try stretch(family, from, near)
-  second = try stretch(family, far, to)
-  term = try joined(first.blood, second.blood)
+  var found = List<Kinship>()
+  for first in blood.shortest(family.pedigree.parents, from, near) {
+    for second in blood.shortest(family.pedigree.parents, far, to) {
+      term = joined(first, second) else continue
 
-  // Your father's wife is no stepmother if she's your mother.
-  if term != :spouse
-      and (family.pedigree.descends_from(from, far) or family.pedigree.descends_from(to, near)) {
-    return none
+      // Your father's wife is no stepmother if she's your mother.
+      if term != :spouse
+          and (family.pedigree.descends_from(from, far)
+            or family.pedigree.descends_from(to, near)) {
+        return []
+      }
+
+      found.push(Kinship {
+        term,
+        stretches: [
+          Stretch { from, to: near, blood: first },
+          Stretch { from: far, to, blood: second },
+        ],
+        marriages: [Fact(:married, near, far)],
+      })
+    }
   }
 
-  Kinship { term, stretches: [first, second], marriages: [Fact(:married, near, far)] }
+  found
 }
 
 // The term for two stretches with a marriage between them. It's a step relationship if one of the
@@ -112,7 +143,7 @@ fn married_to_siblings(family: Family, from: Id, to: Id) -> Kinship? {
   pairs = family.spouses(from)
     .flat_map(mine => family.spouses(to).filter_map(theirs => stretch(family, mine, theirs)))
   siblings = pairs.filter(pair => pair.blood.span == Span { up: 1, down: 1 })
-  closest = try siblings.min_by(pair => pair.blood.bond.is_half)
+  closest = try siblings.min_by(pair => (pair.blood.bond.is_half, pair.blood.ancestors[0]))
   Kinship {
     term: :in_law(closest.blood.span, closest.blood.bond.is_half),
     stretches: [closest],
