@@ -74,6 +74,6 @@ It's all in site/src, with the tests beside it.
 | Terms | `cousins`, `blood`, `kinship`, `route`, `terms`, `verdict` |
 | The interview | `words`, `phrase`, `links`, `doubts`, `interview`, `prompts`, `wording`, `sample` |
 | The drawing | `generations`, `seating`, `layout`, `drawing` |
-| State and views | `saving`, `session`, `app`, `masthead`, `link_picker`, `question_card`, `verdict_card`, `person_editor`, `stage`, `tree` |
+| State and views | `history`, `saving`, `session`, `app`, `masthead`, `link_picker`, `question_card`, `verdict_card`, `person_editor`, `stage`, `tree` |
 
-It uses Stet's look, icons, dialog, toasts, zoomable and undo. It leaves tree_view, which draws an outline where each item has one parent, and panes, since the drawing zooms and the interview has one comfortable width. It leaves combobox too, because a typed chain is a phrase and not a pick from a list.
+It uses Stet's look, icons, dialog, toasts and zoomable. It leaves undo, whose history has no way to be saved or to list its steps. It leaves tree_view, which draws an outline where each item has one parent, and panes, since the drawing zooms and the interview has one comfortable width. It leaves combobox too, because a typed chain is a phrase and not a pick from a list.

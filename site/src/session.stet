@@ -1,14 +1,14 @@
 // The page's state, and the changes that its controls make.
 import storage
-import extra/undo { History }
 import ./ancestry { Id }
 import ./family { you }
+import ./history { History }
 import ./interview { Answer, Interview }
 import ./prompts
 import ./saving
 import ./words { Sex, Word }
 
-pub var history = History<Interview>.new()
+pub var history = History {}
 pub var is_editing = false
 
 // Whose terms the page shows. It goes back to you whenever the family changes.
@@ -61,7 +61,7 @@ pub fn set_details(person: Id, name: Str, sex: Sex) {
 
 // Undo would erase the other tab's work, and the editor may now be about someone else.
 fn follow_other_tab() {
-  @history.clear()
+  @history = History {}
   close_editor()
   see_from(you)
 }
