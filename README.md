@@ -6,6 +6,7 @@ A page that tells you what to call a relative whom you can only describe the lon
 - Pick any card to see that person's term, or to go on from them. **Seen from** gives everyone's term from someone else's side.
 - **Edit** names a person, or says that two cards are one person.
 - The family is kept in your browser and sent nowhere. **Undo** goes back as far as the last reload.
+- **Start over** leaves nothing of the family in the browser's storage. It can be undone until the page is reloaded.
 
 It's written in Stet, whose pages are experimental. This one has only been tried in Chromium.
 

@@ -1,5 +1,5 @@
 import test_tabs { BrowserTab, css, open_tab, wait }
-import ./visitor { cards, follow, opened_with, pick_card, question, text_of }
+import ./visitor { cards, follow, give_name, opened_with, pick_card, question, text_of }
 
 with test_tabs
 
@@ -116,12 +116,6 @@ test "a merge by hand has a button for each way that the parents could pair up" 
   tab.click(css("#offer-{at} + footer button"))
   pick_card(tab, "uncle")
   expect text_of(tab, ".chain p") == chain
-}
-
-fn give_name(tab: BrowserTab, name: Str) {
-  tab.click("Edit")
-  tab.type("Name", name)
-  tab.click("Save")
 }
 
 test "two people with one name can be told apart when picking whom to merge" {

@@ -8,6 +8,8 @@ import ./prompts
 import ./saving
 import ./words { Sex, Word }
 
+const interview_key = "interview"
+
 pub var history = History {}
 pub var is_editing = false
 
@@ -15,7 +17,7 @@ pub var is_editing = false
 pub var viewer: Id = you
 
 live saved = storage.slot(
-  "interview",
+  interview_key,
   Interview(),
   from_text: saving.read,
   on.outside_change: follow_other_tab(),
@@ -73,7 +75,7 @@ pub fn undo() {
 
 pub fn redo() {
   var next = copy @state
-  if @history.redo(edit next) { save(next) }
+  if @history.redo(edit next) { step_forward(next) }
 }
 
 // The change is made to a copy, so one that fails leaves nothing half done.
@@ -82,10 +84,25 @@ fn change<E>(make: fn(edit Interview) fails E) {
   make(edit next)
   if next != @state {
     @history.record(@state)
-    save(next)
+    step_forward(next)
   }
 
   Window.focus(heading_id)
+}
+
+// The only step forward to an empty interview is Start over, whether it's new or redone.
+fn step_forward(next: Interview) {
+  save(next)
+  if next == Interview() { erase_leftovers() }
+}
+
+// The slot sets aside what it couldn't read, and keeps the old family if a save is refused.
+fn erase_leftovers() {
+  for key in Storage.keys(:local) {
+    if key.starts_with("{interview_key}.") or (key == interview_key and @saved.has_failed) {
+      _ = Storage.set(:local, key, none)
+    }
+  }
 }
 
 fn save(next: Interview) {

@@ -1,5 +1,5 @@
-import test_tabs { css, open_tab }
-import ./visitor { cards, choose, opened_with, question, text_of }
+import test_tabs { BrowserTab, TabStorageArea, css, open_tab }
+import ./visitor { cards, choose, give_name, opened_with, question, text_of }
 
 with test_tabs
 
@@ -30,6 +30,44 @@ test "starting over asks first, and can be undone" {
   tab.click("Start over")
   tab.click("Clear it")
   expect tab.is_visible("So what does that make her?")
+  tab.click("Undo")
+  expect cards(tab) == "mother"
+}
+
+fn clear_family(tab: BrowserTab) {
+  tab.click("Start over")
+  tab.click("Clear it")
+}
+
+fn is_stored(tab: BrowserTab, word: Str) -> Bool {
+  TabStorageArea.all.any(
+    area => tab.stored_keys(area).any(key => (tab.stored(area, key) else "").contains(word))
+  )
+}
+
+test "starting over erases the copies that were set aside" {
+  tab = opened_with("mother", [])
+  give_name(tab, "Ines")
+  text = tab.stored(:local, "interview") else ""
+  tab.store(
+    :local,
+    "interview",
+    each("{text} and damage", text.replace(`"chain"`, `"unknown":1,"chain"`)),
+  )
+  tab.reload()
+  tab.click(css(".words button", text: "father"))
+  expect tab.stored_keys(:local).any(key => key.starts_with("interview."))
+  clear_family(tab)
+  expect not is_stored(tab, "Ines")
+}
+
+test "starting over erases the family even if nothing more can be saved" {
+  tab = opened_with("mother", [])
+  give_name(tab, "Ines")
+  tab.set_storage_full(true)
+  expect is_stored(tab, "Ines")
+  clear_family(tab)
+  expect not is_stored(tab, "Ines")
   tab.click("Undo")
   expect cards(tab) == "mother"
 }

@@ -15,6 +15,12 @@ pub fn opened_with(chain: Str, answers: [Str]) -> BrowserTab {
 
 pub fn choose(tab: BrowserTab, label: Str) { tab.click(css(".choice-label", text: label)) }
 
+pub fn give_name(tab: BrowserTab, name: Str) {
+  tab.click("Edit")
+  tab.type("Name", name)
+  tab.click("Save")
+}
+
 pub fn pick_card(tab: BrowserTab, term: Str) { tab.click(css(".person .term", text: term)) }
 
 pub fn text_of(tab: BrowserTab, selector: Str) -> Text { tab.texts(css(selector)).join(" | ") }
