@@ -1,10 +1,13 @@
 // The interviews that Undo and Redo can bring back.
+import json { Json }
 import ./interview { Interview }
 
 const max_steps = 1000
+const max_saved_undos = 50
 
 // In each list, the last is the one that's a single step away.
 pub data History { past: List<Interview> = [], future: List<Interview> = [] }
+History is Json { is_saved = true }
 
 pub fn History.can_undo(self) -> Bool { not @past.is_empty() }
 
@@ -49,4 +52,25 @@ pub fn History.redo(edit self, edit current: Interview) -> Bool {
 // Whether both have the same interviews in the same order, with `earlier` just before `later`.
 spec fn is_step_back(from: History, later: Interview, to: History, earlier: Interview) -> Bool {
   from.past == to.past + [earlier] and to.future == from.future + [later]
+}
+
+// The steps that outlast a reload. Start over is what leaves an empty interview among them.
+pub fn History.lasting(self, current: Interview) -> History {
+  spec count = result.past.size
+  claim result.future == @future
+  claim count <= @past.size and result.past == @past[@past.size - count..]
+
+  // Nothing from before a Start over is kept, and nothing else cuts the latest 50 short.
+  claim if current == Interview() { count == 0 }
+  claim every at in 1..count { result.past[at] != Interview() }
+  claim count >= min(50, @past.size) or (result.past.first() else current) == Interview()
+
+  if current == Interview() { return History { future: @future } }
+  start = @past.find_last_where(step => step == Interview()) else 0
+  History { past: @past[max(start, @past.size - max_saved_undos)..], future: @future }
+}
+
+// The nearer half of the steps each way.
+pub fn History.halved(self) -> History {
+  History { past: @past[@past.size.ceil_div(2)..], future: @future[@future.size.ceil_div(2)..] }
 }

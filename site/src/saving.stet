@@ -1,13 +1,36 @@
-// Reads a saved interview, which may have been damaged or edited by hand.
+// Reads a saved interview and its steps, which may have been damaged or edited by hand.
 import json
+import xxh
 import ./family { Family }
 import ./generations
+import ./history { History }
 import ./interview { Interview }
 
 // Decoding tests the claims on Interview, Family and Pedigree. This adds what they leave out.
 pub fn read(text: Str) -> Interview? {
   interview = try json.try_decode<Interview>(text)
   if can_be_drawn(interview.family) { interview } else { none }
+}
+
+// The steps are saved apart from their interview, so a checksum of both goes in front of them.
+pub fn write_steps(steps: History, interview: Interview) -> Text {
+  body = json.encode(steps)
+  "{checksum(body, interview)} {body}"
+}
+
+pub fn read_steps(text: Str, interview: Interview) -> History? {
+  claim if result is some(steps) {
+    every step in steps.past + steps.future { can_be_drawn(step.family) }
+  }
+
+  (sum, some(body)) = text.cut(' ') else return none
+  if sum != checksum(body, interview) { return none }
+  steps = try json.try_decode<History>(body)
+  if (steps.past + steps.future).all(step => can_be_drawn(step.family)) { steps } else { none }
+}
+
+fn checksum(body: Str, interview: Interview) -> Text {
+  "{xxh.xxh32(body, seed: xxh.xxh32(json.encode(interview)))}"
 }
 
 fn can_be_drawn(family: Family) -> Bool {

@@ -81,3 +81,37 @@ test "any interview is read back as it was saved" (seed: u64) {
     expect read(json.encode(interview)) == interview
   }
 }
+
+test "any steps are read back as they were saved, but only with their own interview" (seed: u64) {
+  var rng = random.new(seed)
+  var interview = Interview(), steps = History {}
+  for _ in 0..12 {
+    steps.record(interview)
+    act_at_random(edit interview, edit rng)
+  }
+
+  for _ in 0..rng.below(13) { _ = steps.undo(edit interview) }
+  text = write_steps(steps, interview)
+  expect read_steps(text, interview) == steps
+  for other in steps.past + steps.future {
+    expect other == interview or read_steps(text, other) is none
+  }
+}
+
+test "damaged steps are refused, even if they'd be a possible family" {
+  (earlier, interview) = (told("wife", []), told("wife's son", []))
+  text = write_steps(History { past: [earlier] }, interview)
+  for damaged in with_a_number_changed(text) + with_a_part_changed(text) {
+    expect damaged == text or read_steps(damaged, interview) is none
+  }
+}
+
+test "a step that would be refused as a save is refused, even with the right checksum" {
+  interview = told("father's son's wife", ["Yes, that’s you"])
+  list = each("past", "future")
+  for step in with_a_number_changed(json.encode(interview)) {
+    body = "\{\"{list}\":[{step}]}"
+    expect (read_steps("{checksum(body, interview)} {body}", interview) is none)
+      == (read(step) is none)
+  }
+}

@@ -9,8 +9,8 @@ import ./saving
 import ./words { Sex, Word }
 
 const interview_key = "interview"
+const steps_key = "steps"
 
-pub var history = History {}
 pub var is_editing = false
 
 // Whose terms the page shows. It goes back to you whenever the family changes.
@@ -24,6 +24,7 @@ live saved = storage.slot(
 )
 
 pub live state = @saved.value
+pub var history = saved_steps(@state) else History {}
 pub live is_save_unreadable = @saved.is_unreadable
 pub live prompt = prompts.next(@state)
 pub live is_fresh = @state.family.people.size == 1 and @prompt is none
@@ -107,5 +108,17 @@ fn erase_leftovers() {
 
 fn save(next: Interview) {
   if next.family != @state.family or not next.words.is_empty() { see_from(you) }
+
+  // The family comes first, and the steps get whatever room it leaves.
+  _ = Storage.set(:local, steps_key, none)
   @saved.set(next)
+  var steps = @history.lasting(next)
+  while steps != History {}
+      and not Storage.set(:local, steps_key, saving.write_steps(steps, next)) {
+    steps = steps.halved()
+  }
+}
+
+fn saved_steps(interview: Interview) -> History? {
+  saving.read_steps(try Storage.get(:local, steps_key), interview)
 }

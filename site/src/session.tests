@@ -1,5 +1,5 @@
 import test_tabs { BrowserTab, TabStorageArea, css, open_tab }
-import ./visitor { cards, choose, give_name, opened_with, question, text_of }
+import ./visitor { cards, choose, follow, give_name, opened_with, question, text_of }
 
 with test_tabs
 
@@ -70,6 +70,103 @@ test "starting over erases the family even if nothing more can be saved" {
   expect not is_stored(tab, "Ines")
   tab.click("Undo")
   expect cards(tab) == "mother"
+}
+
+test "a cleared family can be brought back at once, but not after a reload" {
+  tab = opened_with("my mother", [])
+  clear_family(tab)
+  tab.click("Undo")
+  give_name(tab, "Ines")
+  clear_family(tab)
+  expect not is_stored(tab, "Ines")
+  tab.reload()
+  expect tab.is_visible("So what does that make her?") and not is_stored(tab, "Ines")
+  expect tab.is_disabled("Undo") and tab.is_disabled("Redo")
+}
+
+test "a cleared family is stored again only while the clearing is undone" {
+  tab = opened_with("my mother", [])
+  give_name(tab, "Ines")
+  clear_family(tab)
+  tab.click("wife")
+  expect not is_stored(tab, "Ines")
+  for (button, is_back) in [("Undo", false), ("Undo", true), ("Redo", false), ("Redo", false)] {
+    tab.click(button)
+    expect is_stored(tab, "Ines") == is_back
+    if is_back { tab.reload() }
+  }
+
+  tab.reload()
+  expect cards(tab) == "wife"
+  tab.click("Undo")
+  expect tab.is_disabled("Undo")
+}
+
+test "undo and redo outlast a reload" {
+  tab = opened_with("my brother", ["Only your mother"])
+  tab.reload()
+  tab.click("Undo")
+  expect question(tab) == "Do you and your brother share one parent or both?"
+  tab.reload()
+  expect tab.is_enabled("Redo")
+  choose(tab, "Both parents")
+  expect text_of(tab, ".verdict h2") == "He is your brother" and tab.is_disabled("Redo")
+}
+
+test "a later visit can undo the latest 50 steps, and another can redo them" {
+  set_time_limit(120s)
+  first = opened_with("my mother", [])
+  for number in 0..=50 { give_name(first, "No. {number}") }
+  first.close()
+  for (button, name) in [("Undo", "No. 0"), ("Redo", "No. 50")] {
+    tab = open_tab("/")
+    for _ in 0..50 { tab.click(button) }
+    expect text_of(tab, ".verdict h2") == "{name} is your mother"
+    tab.close()
+  }
+}
+
+test "steps that are damaged, or are another interview's, are dropped without the family" {
+  tab = opened_with("my mother", [])
+  stale = tab.stored(:local, "steps") else ""
+  follow(tab, "father", [])
+  text = tab.stored(:local, "steps") else ""
+  tab.store(
+    :local,
+    "steps",
+    each("damaged", text[..text.size - 1], text.replace("female", "male"), stale),
+  )
+  tab.reload()
+  expect cards(tab) == "mother | grandfather" and text_of(tab, ".alert") == ""
+  expect tab.is_disabled("Undo")
+  follow(tab, "father", [])
+  expect cards(tab) == "mother | grandfather | great-grandfather"
+  tab.click("Undo")
+  expect cards(tab) == "mother | grandfather"
+}
+
+test "as the storage fills up, the steps give way to the family" {
+  tab = open_tab("/")
+  (room, can_undo) = each((2500, true), (1200, false))
+  tab.store(:local, "filler", "x".repeat(5 * 1024 * 1024 - room))
+  for _ in 0..8 { tab.click(css(".words button", text: "mother")) }
+  tab.reload()
+  expect tab.count(css(".person")) == 9 and tab.is_enabled("Undo") == can_undo
+  if can_undo {
+    tab.click("Undo")
+    expect tab.count(css(".person")) == 8 and tab.is_disabled("Undo")
+  }
+}
+
+test "a tab can undo what was done before it loaded, but not what another has done since" {
+  first = opened_with("my mother", [])
+  first.click("father")
+  second = open_tab("/")
+  second.click("Undo")
+  expect cards(first) == "mother" and first.is_disabled("Undo") and first.is_disabled("Redo")
+  second.reload()
+  second.click("Redo")
+  expect cards(second) == "mother | grandfather"
 }
 
 test "two tabs build one family, and neither can undo the other's link" {
