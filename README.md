@@ -7,7 +7,7 @@ A page that tells you what to call a relative whom you can only describe the lon
 - **Edit** names a person, or says that two cards are one person.
 - The family is kept in your browser and sent nowhere.
 - **Undo** and **Redo** outlast a reload, for the latest 50 steps and any that you've undone. An open tab can't undo what another has done since it was loaded.
-- **Start over** leaves nothing of the family in the browser's storage. It can be undone until the page is reloaded.
+- **Start over** leaves nothing of the family in the browser's storage. It can be undone until the page is reloaded. On an empty page, it clears the steps that Redo would bring back.
 
 It's written in Stet, whose pages are experimental. This one has only been tried in Chromium.
 

@@ -22,7 +22,7 @@ pub view Masthead() {
     >
       <Icon name={icons.redo_2}/><span class="wide-only">"Redo"</span>
     </button>
-    <button class="ghost" disabled={session.is_fresh} on.click={ask_to_start_over()}>
+    <button class="ghost" disabled={not session.can_start_over} on.click={ask_to_start_over()}>
       "Start over"
     </button>
   </header>

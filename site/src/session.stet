@@ -29,6 +29,9 @@ pub live is_save_unreadable = @saved.is_unreadable
 pub live prompt = prompts.next(@state)
 pub live is_fresh = @state.family.people.size == 1 and @prompt is none
 
+// A family that's been undone to the start is still in storage, for Redo.
+pub live can_start_over = not @is_fresh or @history.can_redo()
+
 // The heading of whatever the page is asking or saying, which gets the focus after each step.
 pub const heading_id: Literal = "heading"
 
@@ -50,7 +53,11 @@ pub fn answer(chosen: Answer) {
 
 pub fn go_to(person: Id) { change((edit next) => next.go_to(person)) }
 
-pub fn start_over() { change((edit next) => next = Interview()) }
+pub fn start_over() {
+  if @state == Interview() { @history.future.clear() } else { @history.record(@state) }
+  step_forward(Interview())
+  Window.focus(heading_id)
+}
 
 pub fn see_from(person: Id) { @viewer = person }
 

@@ -102,6 +102,16 @@ test "a cleared family is stored again only while the clearing is undone" {
   expect tab.is_disabled("Undo")
 }
 
+test "a family that's been undone to the start can still be cleared" {
+  tab = opened_with("my mother", [])
+  give_name(tab, "Ines")
+  for _ in 0..2 { tab.click("Undo") }
+  tab.reload()
+  expect tab.is_visible("So what does that make her?") and tab.is_enabled("Redo")
+  clear_family(tab)
+  expect not is_stored(tab, "Ines") and tab.is_disabled("Redo") and tab.is_disabled("Start over")
+}
+
 test "undo and redo outlast a reload" {
   tab = opened_with("my brother", ["Only your mother"])
   tab.reload()
