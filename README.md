@@ -73,7 +73,7 @@ It's all in site/src, with the tests beside it.
 
 | Part | Files |
 |-|-|
-| The family | `ancestry`, `pedigree`, `family`, `merging` |
+| The family | `ancestry`, `pedigree`, `family`, `denials`, `merging` |
 | Terms | `cousins`, `blood`, `kinship`, `route`, `terms`, `verdict` |
 | The interview | `words`, `phrase`, `links`, `doubts`, `interview`, `prompts`, `wording`, `sample` |
 | The drawing | `generations`, `seating`, `layout`, `drawing` |

@@ -6,7 +6,7 @@ test "a father's son may be you, and if not, may be a half-brother" {
   expect first(family) is none
   son = child_of(edit family, [father], :male)
   expect first(family) == Doubt.same_person(son, [Match { other: you, merges: [Merge(you, son)] }])
-  family.record(:different_people, you, son)
+  family.record(each(:different_people, :someone_else), you, son)
   expect first(family) == Doubt.half_or_full(you, son)
 }
 

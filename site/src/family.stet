@@ -20,8 +20,9 @@ pub data Person {
 
 Person is Json
 
-// Only `not_parent` has a direction: `one` isn't a parent of `other`.
-pub type Tie = married | never_married | different_people | not_parent
+// Only `not_parent` has a direction: `one` isn't a parent of `other`. Two people are
+// `different_people` because of a link, as siblings are, and `someone_else` because of that answer.
+pub type Tie = married | never_married | different_people | not_parent | someone_else
 Tie is Json
 
 pub data Fact { tie: Tie, one: Id, other: Id }
@@ -246,6 +247,7 @@ pub fn Family.are_known_apart(self, one: Id, other: Id) -> Bool {
   (first, second) = (@people[one], @people[other])
   not (first.sex.fits(second.sex) or first.is_implied or second.is_implied)
     or @knows(:different_people, one, other)
+    or @knows(:someone_else, one, other)
 }
 
 spec fn keeps_details(now: Person, was: Person) -> Bool {
@@ -292,7 +294,7 @@ fn is_contradicted(fact: Fact, facts: [Fact], pedigree: Pedigree) -> Bool {
   match fact.tie {
     :not_parent => pedigree.parents[fact.other].has(fact.one)
     :never_married => facts.has(Fact { ..fact, tie: :married })
-    :married | :different_people => fact.one == fact.other
+    :married | :different_people | :someone_else => fact.one == fact.other
   }
 }
 

@@ -91,7 +91,7 @@ fn User.holds(self, fact: Fact) -> Bool {
   match fact.tie {
     :married => @real.knows(:married, one, other)
     :never_married => not @real.knows(:married, one, other)
-    :different_people => one != other
+    :different_people | :someone_else => one != other
     :not_parent => not @real.parents(other).has(one)
   }
 }

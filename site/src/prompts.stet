@@ -133,7 +133,7 @@ fn same_person(family: Family, person: Id, matches: [Match]) -> Prompt {
 
   no = Choice {
     label: "No, someone else",
-    answer: :facts(matches.map(found => Fact(:different_people, person, found.other))),
+    answer: :facts(matches.map(found => Fact(:someone_else, person, found.other))),
   }
 
   suspect = if matches.all(found => found.other == matches[0].other) {

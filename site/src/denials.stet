@@ -1,0 +1,51 @@
+// The answers "No, someone else", which are the only facts that can be taken back.
+import ./ancestry { Id }
+import ./family { Fact, Family, Merge, Origin }
+
+pub fn all(family: Family) -> List<Fact> {
+  claim every fact in result {
+    family.facts.has(fact) and fact.tie is :someone_else | :different_people
+  }
+
+  claim every fact in family.facts { fact.tie != :someone_else or result.has(fact) }
+
+  family.facts.filter(fact => fact.tie == :someone_else or is_from_older_save(family, fact))
+}
+
+// An older save has these answers as `different_people`. They're the ones that no link explains.
+fn is_from_older_save(family: Family, fact: Fact) -> Bool {
+  fact.tie == :different_people
+    and not family.pedigree.parents.any(both => both.has(fact.one) and both.has(fact.other))
+    and not may_be_entered_as_sibling(family, fact.one, fact.other)
+    and not may_be_entered_as_sibling(family, fact.other, fact.one)
+}
+
+// The cards that were merged into `person` count too, and they still have their origins.
+fn may_be_entered_as_sibling(family: Family, person: Id, sibling: Id) -> Bool {
+  if family.shared_parents(person, sibling).is_empty() { return false }
+  for id, card in family.people {
+    origin = card.origin else continue
+    if merged_into(id, family.merges) == person and siblings_by(family, origin).has(sibling) {
+      return true
+    }
+  }
+
+  false
+}
+
+// Those whose sibling a word could have meant.
+fn siblings_by(family: Family, origin: Origin) -> List<Id> {
+  match origin.kin {
+    :sibling | :half_sibling => [origin.of]
+    :aunt => family.parents(origin.of)
+    :great_aunt => family.parents(origin.of).flat_map(parent => family.parents(parent))
+    :sibling_in_law => family.spouses(origin.of)
+    else => []
+  }
+}
+
+fn merged_into(id: Id, merges: [Merge]) -> Id {
+  var kept = id
+  for merge in merges { kept = merge.rename(kept) }
+  kept
+}

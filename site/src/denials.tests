@@ -1,0 +1,39 @@
+import json
+import ./interview { Interview }
+import ./interviewee { finished, tell, told }
+import ./prompts
+import ./words { Kin, Word }
+
+fn as_older_save(family: Family) -> Family {
+  json.decode<Family>(json.encode(family).replace("someone_else", "different_people"))
+}
+
+fn pairs(facts: [Fact]) -> List<(Id, Id)> { facts.map(fact => (fact.one, fact.other)) }
+
+test "no reading of a word is taken for an answer" {
+  word = Word { kin: each(Kin.all), sex: :female }
+  for reading in word.readings() {
+    var interview = Interview()
+    interview.say([word])
+    if word.readings().size > 1 { interview.answer(:meaning(reading)) }
+    while prompts.next(interview) is some(prompt) { interview.answer(prompt.choices[0].answer) }
+    expect all(interview.family).is_empty()
+  }
+}
+
+test "in any interview, nothing that a link says is taken for an answer" (seed: u64) {
+  set_time_limit(120s)
+  family = finished(seed, 40).family
+  expect all(family) == family.facts.filter(fact => fact.tie == :someone_else)
+}
+
+test "an older save's answer is found between two people who are each someone else's sibling" {
+  (chain, first, again): (Str, List<Str>, List<Str>) = each(
+    ("brother", [], []),
+    ("aunt", ["Your mother’s sister"], ["Your mother’s sister", "Your mother"]),
+  )
+  var interview = told(chain, first + ["Both parents"])
+  one = interview.current()
+  tell(edit interview, chain, again + ["Both parents", "No, someone else"])
+  expect pairs(all(as_older_save(interview.family))) == [(one, interview.current())]
+}
