@@ -24,6 +24,9 @@ claim never uses Family.merge except [Interview.answer, merging.plans]
 claim never uses Pedigree.merge except [Family.merge]
 claim never uses sample.finished except [stage.SampleFamily]
 
+// The same goes for withdrawing an answer, and `merging.by_hand` works on a copy too.
+claim never uses Family.withdraw except [Interview.answer, merging.by_hand]
+
 const suggestions: List<Text> = [
   sample.chain,
   "my father’s wife’s son",

@@ -12,6 +12,11 @@ pub fn all(family: Family) -> List<Fact> {
   family.facts.filter(fact => fact.tie == :someone_else or is_from_older_save(family, fact))
 }
 
+// The answers about two people whom these merges would make one.
+pub fn overruled_by(family: Family, merges: [Merge]) -> List<Fact> {
+  all(family).filter(fact => merged_into(fact.one, merges) == merged_into(fact.other, merges))
+}
+
 // An older save has these answers as `different_people`. They're the ones that no link explains.
 fn is_from_older_save(family: Family, fact: Fact) -> Bool {
   fact.tie == :different_people

@@ -71,8 +71,8 @@ pub type Family {
       @parents(id) == if id < old @people.size { (old self).parents(id) } else { [] }
     }
   }
-  // Nothing that's been said is forgotten.
-  claim every method except [merge] { (old @facts).is_prefix_of(@facts) }
+  // Nothing that's been said is forgotten, unless it's withdrawn.
+  claim every method except [merge, withdraw] { (old @facts).is_prefix_of(@facts) }
   claim every method { @keeps_mentions(old self) }
 
 pub Family is Json
@@ -159,6 +159,12 @@ pub fn Family.record(edit self, tie: Tie, one: Id, other: Id) {
   claim @facts == old @facts or @facts == old @facts + [Fact(tie, one, other)]
 
   if not @knows(tie, one, other) { @facts.push(Fact(tie, one, other)) }
+}
+
+pub fn Family.withdraw(edit self, answers: [Fact]) {
+  claim @facts == (old @facts).filter(fact => not answers.has(fact))
+
+  @facts.retain(fact => not answers.has(fact))
 }
 
 pub fn Family.add(edit self, take person: Person) -> Id {

@@ -4,6 +4,7 @@ import ./ancestry { Id }
 import ./doubts { Doubt }
 import ./family { Fact, Family, Merge, Origin, Person, you }
 import ./links { add_relative, fitting_parents, imply_parent, unmentioned_parent }
+import ./merging { Proposal }
 import ./words { Kin, Link, Sex, Word }
 
 // A word of the chain, and the person that it led to.
@@ -22,6 +23,7 @@ pub type Answer =
   | new_parent
   | shared_parents(parents: List<Id>)
   | same_person(merges: List<Merge>)
+  | merge_by_hand(proposal: Proposal)
   | other_parent(child: Id, parent: Id)
   | siblings(one: Id, other: Id, share_both: Bool)
   | facts(facts: List<Fact>)
@@ -29,7 +31,11 @@ pub type Answer =
 
 // The merges to which the user agrees by giving this answer.
 pub fn Answer.merges(self) -> List<Merge> {
-  if self is :same_person(merges) { merges } else { [] }
+  match self {
+    :same_person(merges) => merges
+    :merge_by_hand(proposal) => proposal.merges
+    else => []
+  }
 }
 
 pub type Interview {
@@ -120,8 +126,13 @@ pub fn Interview.answer(edit self, answer: Answer) {
   // Nobody disappears from the family unless the answer says who they really are.
   claim every id: Id {
     if succeeds and (old @family).has(id) and not @family.has(id) {
-      answer is :same_person(agreed) and any merge in agreed { merge.gone == id }
+      any merge in answer.merges() { merge.gone == id }
     }
+  }
+
+  // An earlier answer is withdrawn only by a merge by hand that lists it.
+  claim before Family.withdraw(_, answers) {
+    answer is :merge_by_hand(proposal) and answers == proposal.withdrawn
   }
 
   // A word leads to someone who'd been mentioned only if this is the answer that picks them.
@@ -139,6 +150,10 @@ pub fn Interview.answer(edit self, answer: Answer) {
     :new_parent => @add_next([])
     :shared_parents(parents) => @add_next(parents)
     :same_person(merges) => @merge(merges)
+    :merge_by_hand(proposal) => {
+      @family.withdraw(proposal.withdrawn)
+      @merge(proposal.merges)
+    }
     :other_parent(child, parent) => @family.add_parent(child, parent)
     :siblings(one, other, share_both) => @settle_siblings(one, other, share_both)
     :facts(facts) => for fact in facts { @family.record(fact.tie, fact.one, fact.other) }

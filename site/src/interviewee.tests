@@ -39,8 +39,8 @@ pub fn act_at_random(edit interview: Interview, edit rng: random.Rng) {
     0 | 1 => interview.go_to(someone)
     2 => interview.set_details(someone, "", sex)
     3 | 4 => {
-      plans = merging.plans(interview.family, someone, interview.current()) catch _ { return }
-      interview.answer(:same_person(plans[rng.below(plans.size)].merges))
+      ways = merging.by_hand(interview.family, someone, interview.current()) catch _ { return }
+      interview.answer(:merge_by_hand(ways[rng.below(ways.size)]))
     }
     5 | 6 => interview.say([Word { kin: Kin.all[rng.below(Kin.all.size)], sex }])
     else => interview.say([Word { kin: Kin.all[rng.below(4)], sex }])

@@ -1,7 +1,8 @@
 // What follows from two people being one. Nobody has three parents, so some of their parents may
 // have to be one person too.
 import ./ancestry { Id }
-import ./family { Family, Merge }
+import ./denials
+import ./family { Fact, Family, Merge }
 import ./pedigree { Impossible }
 
 // The merges in the order to make them, which ends with the two people themselves.
@@ -50,6 +51,29 @@ pub fn possible_plans(family: Family, one: Id, other: Id) -> List<Plan> {
   claim every plan in result { ends_by_joining(plan.merges, one, other) }
 
   plans(family, one, other) catch _ { [] }
+}
+
+// The merges of a plan, and the answers that have to be withdrawn first.
+pub data Proposal { merges: List<Merge> = [], withdrawn: List<Fact> = [] }
+
+// The plans that are possible, and then those that only "No, someone else" stands in the way of.
+pub fn by_hand(family: Family, one: Id, other: Id) -> List<Proposal> fails Impossible {
+  claim if succeeds {
+    every proposal in result {
+      ends_by_joining(proposal.merges, one, other)
+        and every fact in proposal.withdrawn { fact.tie is :someone_else | :different_people }
+    }
+  }
+
+  var unanswered = copy family
+  unanswered.withdraw(denials.all(family))
+  overruling = plans(unanswered, one, other)
+    .map(plan => Proposal {
+      merges: plan.merges,
+      withdrawn: denials.overruled_by(family, plan.merges),
+    })
+    .filter(proposal => not proposal.withdrawn.is_empty())
+  possible_plans(family, one, other).map(plan => Proposal { merges: plan.merges }) + overruling
 }
 
 pub spec fn ends_by_joining(merges: [Merge], one: Id, other: Id) -> Bool {

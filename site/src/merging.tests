@@ -1,6 +1,7 @@
 import random
 import ./family { Person, you }
-import ./kin_builder { parent_of }
+import ./interviewee { finished }
+import ./kin_builder { child_of, parent_of }
 import ./tangled { tangled_family }
 
 test "when both people have two parents, mother is paired with mother" {
@@ -57,4 +58,68 @@ test "anyone who's drawn twice can be merged without joining two different peopl
   double = draw_again(edit family, edit who, person, edit rng)
   expect plans(family, person, double)
     .any(plan => plan.merges.all(merge => who[merge.kept] == who[merge.gone]))
+}
+
+test "a No about parents is overruled too, and a pairing that needs none stays on offer" {
+  var family = Family()
+  double = family.add(Person {})
+  mine = parent_of(edit family, you, :unstated)
+  (mother, father) =
+    (parent_of(edit family, double, :female), parent_of(edit family, double, :male))
+  family.record(:someone_else, mine, mother)
+  expect by_hand(family, you, double) == [
+    Proposal { merges: [Merge(mine, father), Merge(you, double)] },
+    Proposal {
+      merges: [Merge(mine, mother), Merge(you, double)],
+      withdrawn: [Fact(:someone_else, mine, mother)],
+    },
+  ]
+}
+
+type Obstacle = ancestor | sex | shared_child | marriage | other_parent
+
+test "a No isn't overruled if anything else stands in the way" {
+  var family = Family()
+  (one, other) = (family.add(Person { sex: :female }), family.add(Person {}))
+  family.record(:someone_else, one, other)
+  expect by_hand(family, one, other).size == 1
+  obstacle = each(Obstacle.all)
+  match obstacle {
+    :ancestor => family.add_parent(one, other)
+    :sex => family.set_details(other, "", :male)
+    :shared_child => _ = child_of(edit family, [one, other], :male)
+    :marriage => family.record(:married, one, other)
+    :other_parent => {
+      family.add_parent(one, you)
+      family.record(:not_parent, you, other)
+    }
+  }
+
+  if obstacle == :ancestor {
+    expect by_hand(family, one, other) fails Impossible.own_ancestor
+  } else {
+    expect by_hand(family, one, other) fails Impossible.contradiction
+  }
+}
+
+test "in any interview, a merge by hand withdraws just the Noes that it has to" (seed: u64) {
+  set_time_limit(120s)
+  interview = finished(seed, 25)
+  family = interview.family
+  for no in family.facts.filter(fact => fact.tie == :someone_else) {
+    for proposal in by_hand(family, no.one, no.other) catch _ { [] } {
+      expect proposal.withdrawn.has(no)
+      var merged = copy interview
+      merged.answer(:merge_by_hand(proposal))
+      for fact in family.facts {
+        var now = fact
+        for merge in proposal.merges {
+          now = Fact(now.tie, merge.rename(now.one), merge.rename(now.other))
+        }
+
+        expect proposal.withdrawn.has(fact) == (fact.tie == :someone_else and now.one == now.other)
+        expect proposal.withdrawn.has(fact) != merged.family.facts.has(now)
+      }
+    }
+  }
 }

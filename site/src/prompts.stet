@@ -29,7 +29,7 @@ pub fn next(interview: Interview) -> Prompt? {
 }
 
 // A choice that merges says "Yes", and joins the person in question with the card that it marks.
-// One that leads to a known parent marks that parent.
+// One that leads to a known parent marks that parent. None overrules an earlier answer.
 spec fn points_to_whom_it_picks(prompt: Prompt, choice: Choice) -> Bool {
   match choice.answer {
     :same_person(merges) => choice.label.starts_with("Yes, that’s ")
@@ -37,6 +37,7 @@ spec fn points_to_whom_it_picks(prompt: Prompt, choice: Choice) -> Bool {
       and choice.person is some(other)
       and ends_by_joining(merges, person, other)
     :known_parent(parent) => choice.person == parent
+    :merge_by_hand(_) => false
     else => true
   }
 }
