@@ -4,7 +4,7 @@ A page that tells you what to call a relative whom you can only describe the lon
 
 - Add a link with a button, or type several at once. Words that begin with "my" start a new chain in the same family.
 - Pick any card to see that person's term, or to go on from them. **Seen from** gives everyone's term from someone else's side.
-- **Edit** names a person, or says that two cards are one person.
+- **Edit** names a person, or says that two cards are one person, even if you had answered "No, someone else". It reminds you of each such answer first, and the merge withdraws just those.
 - The family is kept in your browser and sent nowhere.
 - **Undo** and **Redo** outlast a reload, for the latest 50 steps and any that you've undone. An open tab can't undo what another has done since it was loaded.
 - **Start over** leaves nothing of the family in the browser's storage. It can be undone until the page is reloaded. On an empty page, it clears the steps that Redo would bring back.
@@ -62,6 +62,8 @@ Which questions are asked, reading typed words, the layout, saving and undo are 
 - **Step** terms count a stepparent as a parent, so a great-uncle's stepdaughter is a step-first cousin once removed. **In-law** covers a spouse's kin, your kin's spouses, and a spouse's sibling's spouse. Where English has no word, terms are chained, as in "sister-in-law's mother".
 - **"Is this the same person?"** is asked about people in the same generation, or with the same partner. It isn't asked if a yes would make a couple of blood relatives, or give someone two mothers or two fathers who aren't known to be married and aren't likely to be one person themselves. Those merges can be made under Edit.
 - **A merge takes parents with it** where there would otherwise be more than two. If they could pair up in more than one way, you choose which.
+- **Only "No, someone else" can be taken back by a merge.** A loop of ancestors, two stated sexes, two people who were entered as one child's parents, a married couple, someone who was entered as the other's sibling, and any other answer still refuse it. Two cards that became a child's parents only through a merge can be one person, so a No about them can be taken back. If one pairing of the parents needs no answer withdrawn and another does, both are offered.
+- **An older save** doesn't say which of its facts came from that answer. It's taken to be all those that no pair of parents or siblings could explain.
 - **The family matters more than its steps.** Saved steps that are damaged, or that belong to another interview, are all dropped with no message. If they don't fit in the storage, the farther half is left out until they do.
 - **Names.** A merged card keeps both, as in "Peggy / Margaret", though yours is always shown as "You". Namesakes are told apart by the words that led to them, as in "John (your father)".
 - **Parents aren't assumed to be married.** That's asked when it would give you a term for the person at the end of the chain. **Seen from** asks nothing, but says which marriages a term would need. A marriage counts even if it has ended.

@@ -2,12 +2,12 @@
 import unicode
 import widgets/dialog
 import ./ancestry { Id }
-import ./family { Family, Merge, you }
-import ./merging { ends_by_joining }
+import ./family { Fact, Family, you }
+import ./merging { Proposal, ends_by_joining }
 import ./pedigree { Impossible }
 import ./prompts
 import ./session
-import ./wording { capitalized, describe }
+import ./wording { both, capitalized, describe }
 import ./words { Sex }
 
 pub view PersonEditor(family: Family, person: Id) {
@@ -63,14 +63,14 @@ view MergeForm(family: Family, person: Id) {
   live offers = offers_for(family, person, @other)
 
   claim before session.answer(given) {
-    any offer in @offers { given == :same_person(offer.merges) }
+    any offer in @offers { given == :merge_by_hand(offer.proposal) }
   }
 
   fn merge(at: Size) {
-    if @offers[at].merges.is_empty() { return }
+    if @offers[at].proposal.merges.is_empty() { return }
     details = family.people[person]
     if family != session.state.family { session.set_details(person, details.name, details.sex) }
-    session.answer(:same_person(@offers[at].merges))
+    session.answer(:merge_by_hand(@offers[at].proposal))
     session.close_editor()
   }
 
@@ -86,9 +86,11 @@ view MergeForm(family: Family, person: Id) {
     </label>
     for at, offer in @offers key at {
       <form on.submit={merge(at)}>
-        <p id="offer-{at}" role="status" class.danger={offer.merges.is_empty()}>{offer.note}</p>
+        <p id="offer-{at}" role="status" class.danger={offer.proposal.merges.is_empty()}>
+          {offer.note}
+        </p>
         <footer>
-          <button aria-describedby="offer-{at}" disabled={offer.merges.is_empty()}>
+          <button aria-describedby="offer-{at}" disabled={offer.proposal.merges.is_empty()}>
             if @offers.size > 1 { "Make them one person this way" } else { "Make them one person" }
           </button>
         </footer>
@@ -98,20 +100,40 @@ view MergeForm(family: Family, person: Id) {
 }
 
 // The merges that a button would make, if any, and what the user should know first.
-data Offer { merges: List<Merge> = [], note: Text = "" }
+data Offer { proposal: Proposal = Proposal {}, note: Text = "" }
 
 fn offers_for(family: Family, person: Id, chosen: Id?) -> List<Offer> {
   claim every offer in result {
-    offer.merges.is_empty()
-      or (chosen is some(other) and ends_by_joining(offer.merges, person, other))
+    offer.proposal.merges.is_empty()
+      or (chosen is some(other) and ends_by_joining(offer.proposal.merges, person, other))
+  }
+
+  claim every offer in result {
+    every answer in offer.proposal.withdrawn { offer.note.contains(reminder(family, answer)) }
   }
 
   other = chosen else return [Offer {}]
-  plans = merging.plans(family, person, other) catch reason {
+  proposals = merging.by_hand(family, person, other) catch reason {
     return [Offer { note: refusal(reason) }]
   }
 
-  plans.map(plan => Offer { merges: plan.merges, note: prompts.consequences(family, plan.merges) })
+  proposals.map(proposal => Offer { proposal, note: note_for(family, proposal) })
+}
+
+fn note_for(family: Family, proposal: Proposal) -> Text {
+  claim every answer in proposal.withdrawn { result.contains(reminder(family, answer)) }
+
+  var note = ""
+  for answer in proposal.withdrawn {
+    // Merges can leave one pair with both a new answer and an older save's.
+    if not note.contains(reminder(family, answer)) { note.add("{reminder(family, answer)} ") }
+  }
+
+  note + prompts.consequences(family, proposal.merges)
+}
+
+fn reminder(family: Family, answer: Fact) -> Text {
+  "You said earlier that {both(family, answer.one, answer.other)} are different people."
 }
 
 table refusal(reason: Impossible) -> Str {

@@ -148,3 +148,89 @@ test "a merge keeps the details that were just entered above it" {
   tab.click("Make them one person")
   expect text_of(tab, ".verdict h2") == "Peggy is your wife"
 }
+
+const no = "No, someone else"
+const refused = "That goes against something you’ve already said."
+
+const about_brothers =
+  "You said earlier that your brother and your mother’s son are different people."
+
+fn with_brother_drawn_twice() -> BrowserTab {
+  tab = opened_with("my brother", ["Both parents"])
+  follow(tab, "my mother's son", [no, "Your father"])
+  tab.reload()
+  tab
+}
+
+test "a No is taken back after a warning, and one Undo brings it back with the cards" {
+  tab = with_brother_drawn_twice()
+  expect propose_merge(tab, "your brother") == about_brothers
+  tab.click("Cancel")
+  expect cards(tab) == "mother | father | brother | brother"
+  expect propose_merge(tab, "your brother") == about_brothers
+  tab.click("Make them one person")
+  expect cards(tab) == "mother | father | brother"
+  tab.click("Undo")
+  expect cards(tab) == "mother | father | brother | brother" and question(tab) == ""
+  expect propose_merge(tab, "your brother") == about_brothers
+}
+
+test "you still can't be your own brother, once he has a No about you as well" {
+  tab = with_brother_drawn_twice()
+  _ = propose_merge(tab, "your brother")
+  tab.click("Make them one person")
+  expect propose_merge(tab, "you") == refused and tab.is_disabled("Make them one person")
+}
+
+test "your father's son can be you after all, but your father can't" {
+  tab = opened_with("my father's son", [no, "Both parents"])
+  expect propose_merge(tab, "you")
+    == "You said earlier that you and your father’s son are different people."
+  tab.click("Make them one person")
+  expect cards(tab) == "father | mother" and text_of(tab, ".verdict h2") == "That’s you"
+  pick_card(tab, "father")
+  expect propose_merge(tab, "you") == "That would make someone their own ancestor."
+}
+
+test "a merge warns of a No about the parents that it takes with it" {
+  tab = opened_with("my wife's sister's mother", ["Both parents"])
+  follow(tab, "my brother's wife's mother's daughter", [
+    "Both parents",
+    no,
+    no,
+    "Yes, that’s your brother’s wife",
+  ])
+  expect propose_merge(tab, "your wife")
+    == [
+      "You said earlier that your wife and your brother’s wife are different people.",
+      "You said earlier that your wife’s mother and your brother’s wife’s mother are different people.",
+      "Then your wife’s mother and your brother’s wife’s mother are one person too.",
+    ].join(" ")
+  expect tab.count(css(".person")) == 10
+  tab.click("Make them one person")
+  expect tab.count(css(".person")) == 8 and question(tab) == ""
+}
+
+// What the page saved for `with_brother_drawn_twice`, before the answer had a tie of its own.
+const older_save = `{"family":{"people":[{"name":"","sex":"unstated","is_implied":false},`
+  + `{"name":"","sex":"female","origin":{"of":0,"kin":"parent"},"is_implied":false},`
+  + `{"name":"","sex":"male","origin":{"of":0,"kin":"parent"},"is_implied":true},`
+  + `{"name":"","sex":"male","origin":{"of":0,"kin":"sibling"},"is_implied":false},`
+  + `{"name":"","sex":"male","origin":{"of":1,"kin":"child"},"is_implied":false}],`
+  + `"pedigree":{"parents":[[1,2],[],[],[1,2],[1,2]],"levels":[0,1,1,0,0]},`
+  + `"facts":[{"tie":"different_people","one":1,"other":2},`
+  + `{"tie":"different_people","one":0,"other":3},{"tie":"different_people","one":0,"other":4},`
+  + `{"tie":"different_people","one":3,"other":4}],"merges":[]},`
+  + `"chain":[{"kin":"parent","person":1},{"kin":"child","person":4}],`
+  + `"words":[],"links":[],"trail":[4]}`
+
+test "an older save loads as it is, and its No can be taken back, though not its sibling" {
+  tab = open_tab("/")
+  tab.store(:local, "interview", older_save)
+  tab.reload()
+  expect cards(tab) == "mother | father | brother | brother" and question(tab) == ""
+  expect tab.is_disabled("Undo") and tab.stored(:local, "interview") == older_save
+  expect propose_merge(tab, "your brother") == about_brothers
+  tab.click("Make them one person")
+  expect propose_merge(tab, "you") == refused
+}
