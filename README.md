@@ -32,7 +32,7 @@ The proofs are about calls that return, and they stop at the values that a view 
 - Only tested: that a possible merge is accepted.
 
 **No tie is dropped or invented** (`pedigree.stet`, `family.stet`).
-- Proved: adding a parent adds that one tie, and recording a marriage or another fact adds that one fact. A merge hands all of one person's parents, children and facts to the other, and changes no other tie. It keeps both names, and any sex that was stated. If the family refuses a parent or a merge, it stays as it was. No other change to a family alters anyone's parents or forgets a fact.
+- Proved: adding a parent adds that one tie, and recording a marriage or another fact adds that one fact. A merge hands all of one person's parents, children and facts to the other, and changes no other tie. It keeps both names, and any sex that was stated. If the family refuses a parent or a merge, it stays as it was. Withdrawing answers removes just those facts. No other change to a family alters anyone's parents or forgets a fact.
 - Only tested: that each word and answer asks for the right ties, and that a merge under **Edit** keeps the details that were just entered there.
 
 **Cousin degree and removal follow from the generations to the nearest shared ancestor, and agree from either side** (`cousins.stet`, `route.stet`, `terms.stet`, `verdict.stet`, `drawing.stet`).
@@ -47,14 +47,23 @@ The proofs are about calls that return, and they stop at the values that a view 
 - Proved: a word leads to someone who has been mentioned only by the answer that picks that parent. Otherwise it leads to a new person, or to an implied one, which is how a sibling's unmentioned parents start out. Someone counts as mentioned once a word has reached them, a chain has gone on from them or their details have been saved, and stays so through any merge.
 - Proved: a link that's followed without a question reaches an implied parent only if both parents are drawn, and the word doesn't fit the other one. Which words fit which sex is only tested.
 - Proved, on Stet's experimental model of pages: only the question card and the merge form under **Edit** give answers. The card gives only one of its choices. A choice that merges begins "Yes, that’s", and ends by joining the person in question with the one that it points to. The form ends by joining the person being edited with the one who's picked.
-- Only tested: that those two wait for a click, that each button gives its own answer and names the right person, which parents a merge takes with it, that it spells those out, and that the true way of pairing them is among those offered. **Undo** and **Redo** bring back whole interviews, with the merges that you'd made in them.
+- Only tested: that those two wait for a click, that each button gives its own answer and names the right person, which parents a merge takes with it, that it spells those out, and that the true way of pairing them is among those offered.
+
+**No answer is withdrawn unless you were shown it** (`denials.stet`, `merging.stet`, `interview.stet`, `person_editor.stet`).
+- Proved, partly on that model of pages: only a merge under **Edit** withdraws facts, and the note for its button has a reminder of each. No choice on the question card does. Only a fact that two people are different is ever withdrawn.
+- Only tested: the words of the reminder; that those facts are answers of "No, someone else", and not what a link said; that they're just the ones in the merge's way; that the merge is offered; that the other refusals stay; and that the interview doesn't ask about such a pair again.
+
+**Undo and Redo only bring back an interview as you had it** (`history.stet`, `saving.stet`).
+- Proved: each moves one place along the recorded interviews, and changes none of them. The steps that are picked for saving are all that can be redone, and at least the latest 50 that can be undone, but none from before the latest empty interview. Each step that's loaded passes the checks on a save, below.
+- Checked on loading: a checksum of the steps and their interview. It catches damage, but not steps that were forged along with it.
+- Only tested: that the page records, stores and loads those steps; that they give way to the family when the storage is full; that **Start over** leaves nothing stored; and what two tabs do.
 
 **A damaged save isn't loaded** (`saving.stet`). The page says so, and starts afresh.
 - Proved of every interview, and checked whenever one is loaded: the rule about ancestors above, and that the chain, the ties and the origins name only people who are still in the family.
 - Only checked on loading: that everyone is linked to you, no marriage is listed twice, and the pedigree's levels are in range.
 - Only tested: that whatever the page saves passes those last checks, and that a save which passes them all can be shown. One that's been edited into another possible family is loaded as that family.
 
-Which questions are asked, reading typed words, the layout, saving and undo are only tested. The questions are put to a simulated user who knows her real family, in which no couple are blood relatives (`honest.tests`). She must always have a true answer, reach whom she meant, and see nobody whom she has mentioned drawn twice.
+Which questions are asked, reading typed words, the layout and saving are only tested. The questions are put to a simulated user who knows her real family, in which no couple are blood relatives (`honest.tests`). She must always have a true answer, reach whom she meant, and see nobody whom she has mentioned drawn twice.
 
 ## What it decides where the brief is silent
 
