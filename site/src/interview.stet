@@ -126,7 +126,8 @@ pub fn Interview.answer(edit self, answer: Answer) {
   // Nobody disappears from the family unless the answer says who they really are.
   claim every id: Id {
     if succeeds and (old @family).has(id) and not @family.has(id) {
-      any merge in answer.merges() { merge.gone == id }
+      (answer is :same_person(agreed) and any merge in agreed { merge.gone == id })
+        or (answer is :merge_by_hand(made) and any merge in made.merges { merge.gone == id })
     }
   }
 
