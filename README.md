@@ -67,7 +67,7 @@ Which questions are asked, reading typed words, the layout and saving are only t
 
 ## What it decides where the brief is silent
 
-- **Nearest** means the fewest generations on both sides together. Among equals, it's the ancestor who is fewest generations from either one of the two people, so 2 and 4 beats 3 and 3. Only then does the one who came up first count. Step and in-law terms go by the same rule, counting from the two people themselves, and if that's one ancestor, by the marriage that came up first. The page gives the nearest tie by blood and the nearest by marriage, and leaves out any that are more distant. If there's a tie by blood, the cousin arithmetic and the gold cards are about that one.
+- **Nearest** means the fewest generations on both sides together. Among equals, it's the ancestor who is fewest generations from either one of the two people, so 2 and 4 beats 3 and 3. Only then does the one who came up first count. Step and in-law terms go by the same rule, counting from the two people themselves, and if that's one ancestor, by the marriage that came up first. Co-parents-in-law have no such ancestor, and so come last among equals. The page gives the nearest tie by blood and the nearest by marriage, and leaves out any that are more distant. If there's a tie by blood, the cousin arithmetic and the gold cards are about that one.
 - **Step** terms count a stepparent as a parent, so a great-uncle's stepdaughter is a step-first cousin once removed. **In-law** covers a spouse's kin, your kin's spouses, and a spouse's sibling's spouse. Where English has no word, terms are chained, as in "sister-in-law's mother".
 - **"Is this the same person?"** is asked about people in the same generation, or with the same partner. It isn't asked if a yes would make a couple of blood relatives, or give someone two mothers or two fathers who aren't known to be married and aren't likely to be one person themselves. Those merges can be made under Edit.
 - **A merge takes parents with it** where there would otherwise be more than two. If they could pair up in more than one way, you choose which.

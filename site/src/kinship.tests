@@ -171,3 +171,14 @@ test "one more marriage never makes a term by marriage more distant" (seed: u64)
     }
   }
 }
+
+test "in any family, both people settle on the same ties" (seed: u64) {
+  set_time_limit(120s)
+  var family = tangled_family(seed)
+  for (one, other) in family.couples() { family.record(:married, one, other) }
+  viewer = family.marriages()[0].one
+  for other in family.everyone() {
+    expect between(family, viewer, other).map(tie => tie.term)
+      == between(family, other, viewer).map(tie => tie.term.reversed())
+  }
+}
