@@ -3,6 +3,9 @@
 A page that tells you what to call a relative whom you can only describe the long way round, such as "my grandmother's brother's stepdaughter". It draws the family as you go, asks about each link that could mean more than one thing, and gives the English term from both sides, with the shared ancestors in gold.
 
 - Add a link with a button, or type several at once. Words that begin with "my" start a new chain in the same family.
+- A name may follow a word, as in "my aunt Rosa's son Tom". It begins with a capital, or a letter that has no case, and runs to the next "'s" or the end, for 40 characters at most. A chain may also begin with a name that's on a card, as in "Rosa's husband Al", even if that's a word too. Names match whole, ignoring case.
+- Before a word adds anyone, the page offers those whom you've mentioned and who already are that relative. It goes there unasked if just one of them has the name that you typed, or if "mother" or "father", with no name, can only mean one drawn parent. "Someone else" counts as "No, someone else" for each person who was offered.
+- **Who's who** lists everyone whom you've mentioned, with the terms both ways, and can be printed.
 - Pick any card to see that person's term, or to go on from them. **Seen from** gives everyone's term from someone else's side.
 - **Edit** names a person, or says that two cards are one person, even if you had answered "No, someone else". It reminds you of each such answer first, and the merge withdraws just those.
 - The family is kept in your browser and sent nowhere.
@@ -18,7 +21,7 @@ It's written in Stet, whose pages are experimental. This one has only been tried
 
 ## Limits
 
-- "Is this the same person?" isn't asked across generations, or where a yes would marry blood relatives. So "my cousin's husband" is never asked to be you. Those merges can be made under **Edit**.
+- "Is this the same person?" isn't asked across generations, about two people whose names differ, or where a yes would marry blood relatives. So "my cousin's husband" is never asked to be you. Those merges can be made under **Edit**.
 - Only the question about a word's side has "I'm not sure", and once both parents are drawn you have to pick one.
 - There's no divorce or adoption. Your father's former wife is your stepmother, and an adoptive parent counts as blood and takes one of the two places for parents.
 - No size is set for a family, but a large one is slow. With 65 people, a click takes about a second.
@@ -69,12 +72,16 @@ Which questions are asked, reading typed words, the layout and saving are only t
 
 - **Nearest** means the fewest generations on both sides together. Among equals, it's the ancestor who is fewest generations from either one of the two people, so 2 and 4 beats 3 and 3. Only then does the one who came up first count. Step and in-law terms go by the same rule, counting from the two people themselves, and if that's one ancestor, by the marriage that came up first. Co-parents-in-law have no such ancestor, and so come last among equals. The page gives the nearest tie by blood and the nearest by marriage, and leaves out any that are more distant. If there's a tie by blood, the cousin arithmetic and the gold cards are about that one.
 - **Step** terms count a stepparent as a parent, so a great-uncle's stepdaughter is a step-first cousin once removed. **In-law** covers a spouse's kin, your kin's spouses, and a spouse's sibling's spouse. Where English has no word, terms are chained, as in "sister-in-law's mother".
-- **"Is this the same person?"** is asked about people in the same generation, or with the same partner. It isn't asked if a yes would make a couple of blood relatives, or give someone two mothers or two fathers who aren't known to be married and aren't likely to be one person themselves. Those merges can be made under Edit.
+- **"Is this the same person?"** is asked about people in the same generation, or with the same partner. It isn't asked if a yes would make a couple of blood relatives, or give someone two mothers or two fathers who aren't known to be married and aren't likely to be one person themselves. Nor is it asked if a yes would join two named people with no name in common, even as parents that the merge takes with it. Those merges can be made under Edit.
 - **A merge takes parents with it** where there would otherwise be more than two. If they could pair up in more than one way, you choose which.
-- **Only "No, someone else" can be taken back by a merge.** A loop of ancestors, two stated sexes, two people who were entered as one child's parents, a married couple, someone who was entered as the other's sibling, and any other answer still refuse it. Two cards that became a child's parents only through a merge can be one person, so a No about them can be taken back. If one pairing of the parents needs no answer withdrawn and another does, both are offered.
+- **Only "No, someone else" can be taken back by a merge.** A loop of ancestors, two stated sexes, two people who were entered as one child's parents, a married couple, someone who was entered as the other's sibling, and any other answer still refuse it. Two cards that became a child's parents only through a merge can be one person, so a No about them can be taken back. So can the "Someone else" that added a second parent, until another link or answer makes the two a couple. If one pairing of the parents needs no answer withdrawn and another does, both are offered.
 - **An older save** doesn't say which of its facts came from that answer. It's taken to be all those that no pair of parents or siblings could explain.
 - **The family matters more than its steps.** Saved steps that are damaged, or that belong to another interview, are all dropped with no message. If they don't fit in the storage, the farther half is left out until they do.
-- **Names.** A merged card keeps both, as in "Peggy / Margaret", though yours is always shown as "You". Namesakes are told apart by the words that led to them, as in "John (your father)".
+- **Names.** A merged card keeps both, as in "Peggy / Margaret", and answers to either. It doesn't repeat a name that it has. Yours is always shown as "You", though it answers to any name that a chain gave you. Namesakes are told apart by the words that led to them, as in "John (your father)".
+- **A typed name** leaves out the punctuation that ends the phrase, except for the stop after an initial, "Jr" or "Sr". The "'S" of "O'Shea" doesn't end it. Straight and curly apostrophes match each other, and so does any spacing.
+- **Who fits a word.** A half-sister fits "sister", and so her children fit "niece". Nobody is their own relative. A question about a parent still offers those who are drawn but haven't been mentioned.
+- **Who's who** counts a sibling's parent as having come up when the card was drawn, though you may have mentioned them later.
+- **A save that's waiting on a question** which is no longer asked goes on with its chain.
 - **Parents aren't assumed to be married.** That's asked when it would give you a term for the person at the end of the chain. **Seen from** asks nothing, but says which marriages a term would need. A marriage counts even if it has ended.
 - **Siblings' parents** are drawn as a mother and a father until you say otherwise. An adoptive parent is entered as a parent.
 
