@@ -1,6 +1,7 @@
 // The people who have come up so far, and all that's been said about them.
 import json { Json }
 import ./ancestry { Id }
+import ./names
 import ./pedigree { Impossible, Pedigree, are_handed_over }
 import ./words { Kin, Sex }
 
@@ -212,8 +213,7 @@ pub fn Family.merge(edit self, merge: Merge) {
 
   // Neither card's name is lost, and nor is a sex that was stated.
   claim if succeeds {
-    keeps_details(@people[merge.kept], (old @people)[merge.kept])
-      and keeps_details(@people[merge.kept], (old @people)[merge.gone])
+    keeps_details(@people[merge.kept], (old @people)[merge.kept], (old @people)[merge.gone])
   }
 
   // Every tie is handed over, by birth or by what's been said, and none is made up.
@@ -256,9 +256,10 @@ pub fn Family.are_known_apart(self, one: Id, other: Id) -> Bool {
     or @knows(:someone_else, one, other)
 }
 
-spec fn keeps_details(now: Person, was: Person) -> Bool {
-  (now.name.starts_with(was.name) or now.name.ends_with(was.name))
-    and (now.sex == was.sex or was.sex == :unstated or was.is_implied)
+spec fn keeps_details(now: Person, first: Person, second: Person) -> Bool {
+  names.are_kept(now.name, first.name, second.name)
+    and (now.sex == first.sex or first.sex == :unstated or first.is_implied)
+    and (now.sex == second.sex or second.sex == :unstated or second.is_implied)
 }
 
 // Whether `now` has just the facts of `was`, with one of the merged people in place of the other.
@@ -318,14 +319,9 @@ fn merged_people(people: [Person], merge: Merge) -> List<Person> {
 fn combined(first: Person, second: Person) -> Person {
   knows_better = first.sex == :unstated or (first.is_implied and second.sex != :unstated)
   Person {
-    name: combined_name(first.name, second.name),
+    name: names.combined(first.name, second.name),
     sex: if knows_better { second.sex } else { first.sex },
     origin: first.origin,
     is_implied: first.is_implied and second.is_implied,
   }
-}
-
-fn combined_name(first: Str, second: Str) -> Text {
-  if first.is_empty() or first == second { return second }
-  if second.is_empty() { first } else { "{first} / {second}" }
 }

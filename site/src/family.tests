@@ -37,3 +37,11 @@ test "a merge can't go against what's been said" {
     expect family.merge(Merge(one, other)) fails Impossible.contradiction
   }
 }
+
+test "a merge doesn't repeat a name that both cards have" {
+  var family = Family()
+  one = family.add(Person { name: "Margaret / Peggy" })
+  other = family.add(Person { name: "PEGGY" })
+  family.merge(Merge(one, other))
+  expect family.people[one].name == "Margaret / Peggy"
+}
