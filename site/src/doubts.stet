@@ -5,6 +5,7 @@ import ./family { Fact, Family, Merge, you }
 import ./generations
 import ./kinship
 import ./merging { ends_by_joining }
+import ./names
 
 // Someone that a person might be, and every merge that saying so would make. They have more than
 // one match if their parents could pair up in more than one way.
@@ -58,12 +59,14 @@ fn are_alike(family: Family, one: Id, other: Id, shares_partner: Bool) -> Bool {
 }
 
 // Almost any two people could be one in some family. To keep the interview short, it doesn't
-// suggest a merge that would make a couple of blood relatives, or give someone a second mother or
-// father. The user can still make such a merge by hand.
+// suggest a merge that would join two different names, make a couple of blood relatives, or give
+// someone a second mother or father. The user can still make such a merge by hand.
 fn likely_matches(family: Family, person: Id, other: Id) -> List<Match> {
   claim every found in result { ends_by_joining(found.merges, person, found.other) }
+  claim every found in result { not joins_different_names(family, found.merges) }
 
   merging.possible_plans(family, person, other)
+    .filter(plan => not joins_different_names(family, plan.merges))
     .filter(
       plan => not has_parents_alike(plan.outcome, min(person, other))
         or has_parents_alike(family, person)
@@ -71,6 +74,10 @@ fn likely_matches(family: Family, person: Id, other: Id) -> List<Match> {
     )
     .filter(plan => related_couples(plan.outcome) <= related_couples(family))
     .map(plan => Match { other, merges: plan.merges })
+}
+
+fn joins_different_names(family: Family, merges: [Merge]) -> Bool {
+  merges.any(merge => names.differ(family.people[merge.kept].name, family.people[merge.gone].name))
 }
 
 // Whether someone has two mothers or two fathers who haven't been said to be married, and who

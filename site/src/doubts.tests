@@ -37,3 +37,25 @@ test "a marriage is asked about once, and only if it would give someone a term" 
   family.record(:never_married, you, his_mother)
   expect marriage(family, his_mother) is none
 }
+
+test "two named people may be the same person only if they have a name in common" {
+  var family = Family()
+  (one, other) = (child_of(edit family, [you], :male), child_of(edit family, [you], :male))
+  (name, is_asked) = each(("Max", false), ("Tom Lee", false), ("TOM", true), ("", true))
+  family.set_details(one, "Thomas / Tom", :male)
+  family.set_details(other, name, :male)
+  expect (first(family) is some(:same_person(_, _))) == is_asked
+}
+
+test "nobody is asked about a merge that would take two differently named parents with it" {
+  var family = Family()
+  (second, is_asked) = each(("Max", false), ("Tom", true))
+  var grandsons = List<Id>()
+  for name in ["Tom", second] {
+    son = child_of(edit family, [you], :male)
+    family.set_details(son, name, :male)
+    grandsons.push(child_of(edit family, [son, spouse_of(edit family, son, :female)], :male))
+  }
+
+  expect likely_matches(family, grandsons[1], grandsons[0]).is_empty() != is_asked
+}
