@@ -79,7 +79,7 @@ Which questions are asked, reading typed words, the layout and saving are only t
 - **The family matters more than its steps.** Saved steps that are damaged, or that belong to another interview, are all dropped with no message. If they don't fit in the storage, the farther half is left out until they do.
 - **Names.** A merged card keeps both, as in "Peggy / Margaret", and answers to either. It doesn't repeat a name that it has. Yours is always shown as "You", though it answers to any name that a chain gave you. Namesakes are told apart by the words that led to them, as in "John (your father)".
 - **A typed name** leaves out the punctuation that ends the phrase, except for the stop after an initial, "Jr" or "Sr". The "'S" of "O'Shea" doesn't end it. Straight and curly apostrophes match each other, and so does any spacing.
-- **Who fits a word.** A half-sister fits "sister", and so her children fit "niece". Nobody is their own relative. A question about a parent still offers those who are drawn but haven't been mentioned.
+- **Who fits a word** goes by the meanings that the page offers for it, so your wife's aunt doesn't fit "my aunt". A half-sister fits "sister", and so her children fit "niece". Nobody is their own relative. A question about a parent still offers those who are drawn but haven't been mentioned.
 - **Who's who** counts a sibling's parent as having come up when the card was drawn, though you may have mentioned them later.
 - **A save that's waiting on a question** which is no longer asked goes on with its chain.
 - **Parents aren't assumed to be married.** That's asked when it would give you a term for the person at the end of the chain. **Seen from** asks nothing, but says which marriages a term would need. A marriage counts even if it has ended.

@@ -75,7 +75,7 @@ Link is Json
 
 pub fn Link.word(self) -> Word { Word { kin: @step.kin, sex: @sex } }
 
-table routes(kin: Kin) -> List<List<Step>> {
+pub table routes(kin: Kin) -> List<List<Step>> {
   :parent            => [[:parent]]
   :sibling           => [[:sibling]]
   :child             => [[:child]]

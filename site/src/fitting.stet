@@ -1,0 +1,43 @@
+// Finds the people whom a word could mean, among those who have been mentioned.
+import ./ancestry { Id }
+import ./family { Family }
+import ./words { Sex, Step }
+
+// Those at the end of any of the routes, in the order that they came up. `trail` has the people
+// passed so far, and the routes go on from the last of them.
+pub fn people(family: Family, trail: [Id], routes: [List<Step>], sex: Sex) -> List<Id> {
+  from = trail[trail.size - 1]
+  reached = routes.flat_map(route => ends(family, trail, route))
+  family.everyone().filter(id => {
+    person = family.people[id]
+    id != from and reached.has(id) and not person.is_implied and person.sex.fits(sex)
+  })
+}
+
+fn ends(family: Family, trail: [Id], route: [Step]) -> List<Id> {
+  var trails: List<List<Id>> = [trail]
+  for step in route {
+    trails = trails.flat_map(way => one_step_on(family, way, step).map(next => way + [next]))
+  }
+
+  trails.map(way => way[way.size - 1])
+}
+
+fn one_step_on(family: Family, trail: [Id], step: Step) -> List<Id> {
+  from = trail[trail.size - 1]
+  match step {
+    :parent => family.parents(from)
+    :child => family.children(from)
+    :spouse => family.spouses(from)
+    :sibling => siblings(family, from)
+    :half_sibling => siblings(family, from).filter(id => family.shared_parents(from, id).size == 1)
+    :other_spouse =>
+      family.spouses(from).filter(id => not family.parents(trail[trail.size - 2]).has(id))
+    :other_child =>
+      family.children(from).filter(id => not family.parents(id).has(trail[trail.size - 2]))
+  }
+}
+
+fn siblings(family: Family, person: Id) -> List<Id> {
+  family.everyone().filter(id => id != person and not family.shared_parents(person, id).is_empty())
+}
