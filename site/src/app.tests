@@ -1,5 +1,5 @@
 import test_tabs { css, open_blank_tab, open_tab, wait }
-import ./visitor { cards, choose, follow, opened_with, pick_card, question, text_of }
+import ./visitor { cards, choices, choose, follow, opened_with, pick_card, question, text_of }
 
 with test_tabs
 
@@ -47,13 +47,25 @@ test "two ways of being the same person share that person's letter" {
 }
 
 test "two people stay apart until the visitor says that they're one" {
-  tab = opened_with("my brother's father's son", ["Both parents"])
-  expect question(tab) == "Is your father’s son the same person as one of these?"
+  tab = opened_with("my brother's father's wife", ["Both parents"])
+  expect question(tab) == "Is your father’s wife the same person as your mother?"
   wait(1m)
   tab.reload()
   pick_card(tab, "brother")
-  expect cards(tab) == "mother | father | brother | your father’s son"
-  choose(tab, "Yes, that’s your brother")
+  expect cards(tab) == "mother | father | brother | your father’s wife"
+  choose(tab, "Yes, that’s your mother")
+  expect cards(tab) == "mother | father | brother"
+}
+
+test "a word waits for the visitor to pick among those who fit" {
+  tab = opened_with("my brother's father's son", ["Both parents"])
+  wait(1m)
+  tab.reload()
+  pick_card(tab, "brother")
+  expect question(tab) == "Who is your father’s son?"
+  expect choices(tab) == "You | Your brother | Someone else"
+  choose(tab, "Your brother")
+  expect text_of(tab, ".verdict h2") == "He is your brother"
   expect cards(tab) == "mother | father | brother"
 }
 

@@ -34,6 +34,6 @@ test "an older save's answer is found between two people who are each someone el
   )
   var interview = told(chain, first + ["Both parents"])
   one = interview.current()
-  tell(edit interview, chain, again + ["Both parents", "No, someone else"])
+  tell(edit interview, chain, ["Someone else"] + again + ["Both parents"])
   expect pairs(all(as_older_save(interview.family))) == [(one, interview.current())]
 }

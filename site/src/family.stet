@@ -176,7 +176,8 @@ pub fn Family.add(edit self, take person: Person) -> Id {
   @people.size - 1
 }
 
-pub fn Family.add_parent(edit self, child: Id, parent: Id) {
+// `apart` is the fact that says a second parent isn't the first.
+pub fn Family.add_parent(edit self, child: Id, parent: Id, apart: Tie = :different_people) {
   require @has(child) and @has(parent)
   claim @people.size == old @people.size
   claim if fails { identical(self, old self) }
@@ -189,7 +190,7 @@ pub fn Family.add_parent(edit self, child: Id, parent: Id) {
 
   if @knows(:not_parent, parent, child) { fail Impossible.contradiction }
   @pedigree.add_parent(child, parent)
-  if @parents(child) is [one, other] { @record(:different_people, one, other) }
+  if @parents(child) is [one, other] { @record(apart, one, other) }
 }
 
 pub fn Family.set_details(edit self, id: Id, name: Str, sex: Sex) {

@@ -73,8 +73,8 @@ fn User.recognize_new_cards(edit self, meant: Id) {
 fn User.is_true(self, answer: Answer, meant: Id) -> Bool {
   here = @interview.current()
   match answer {
-    :known_parent(parent) => @who[parent] == meant
-    :new_parent => @interview.family.parents(here).all(parent => @who[parent] != meant)
+    :known(person) => @who[person] == meant
+    :someone_else(offered) => offered.all(person => @who[person] != meant)
     :shared_parents(parents) => parents.map(parent => @who[parent]).sorted()
       == @real.shared_parents(@who[here], meant).sorted()
     :same_person(merges) => merges.all(merge => @who[merge.kept] == @who[merge.gone])

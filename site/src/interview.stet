@@ -3,24 +3,31 @@ import json { Json }
 import ./ancestry { Id }
 import ./doubts { Doubt }
 import ./family { Fact, Family, Merge, Origin, Person, you }
-import ./links { add_relative, fitting_parents, imply_parent, unmentioned_parent }
+import ./fitting
+import ./links { add_relative, imply_parent, unmentioned_parent }
 import ./merging { Proposal }
-import ./words { Kin, Link, Sex, Word }
+import ./words { Kin, Link, Sex, Step, Word, routes }
 
 // A word of the chain, and the person that it led to.
 pub data Mention { kin: Kin, person: Id }
 Mention is Json
 
+// Those who were offered for the word that's being followed, or for its next link, and got the
+// answer "Someone else". That becomes a fact once there's a second person for it to be about.
+data Declined { for_word: List<Id> = [], for_link: List<Id> = [] }
+Declined is Json
+
 pub type Question =
+  | offer(word: Word, people: List<Id>)
   | meaning(word: Word)
-  | which_parent(link: Link)
+  | which_parent(word: Word, parents: List<Id>)
   | shared_parents(link: Link)
   | doubt(doubt: Doubt)
 
 pub type Answer =
   | meaning(links: List<Link>)
-  | known_parent(parent: Id)
-  | new_parent
+  | known(person: Id)
+  | someone_else(offered: List<Id>)
   | shared_parents(parents: List<Id>)
   | same_person(merges: List<Merge>)
   | merge_by_hand(proposal: Proposal)
@@ -46,11 +53,17 @@ pub type Interview {
   pub readonly links: List<Link> = [],
   // The person that word started from, and those it has passed since.
   trail: List<Id> = [you],
+  // A none isn't written, so an older save's text stays as its steps' checksum has it.
+  declined: Declined? = none,
 }
   // The chain only names people who are in the family. A saved interview is tested against these as
   // it's read.
   claim @trail.size > 0 and every id in @trail { @family.has(id) }
   claim every mention in @chain { @family.has(mention.person) }
+  claim if @declined is some(declined) {
+    (every id in declined.for_word { @family.has(id) })
+      and (every id in declined.for_link { @family.has(id) })
+  }
   // The links are part of a word, and one that looks a step back has someone there.
   claim if @links.size > 0 {
     @words.size > 0 and (@trail.size > 1 or not @links[0].step.looks_back())
@@ -92,23 +105,48 @@ pub fn Interview.current(self) -> Id { @trail[@trail.size - 1] }
 
 pub fn Interview.question(self) -> Question? {
   if doubts.first(@family) is some(doubt) { return :doubt(doubt) }
+  if @words.is_empty() { return :doubt(try doubts.marriage(@family, @current())) }
+  (word, offered) = (@sought(), @fitting())
+  if word.kin != :parent and not offered.is_empty() { return :offer(word, offered) }
   if @links.first() is some(link) { return @question_about(link) }
-  if @words.first() is some(word) {
-    return if word.readings().size > 1 { :meaning(word) } else { none }
-  }
-
-  :doubt(try doubts.marriage(@family, @current()))
+  if word.readings().size > 1 { :meaning(word) } else { none }
 }
 
 fn Interview.question_about(self, link: Link) -> Question? {
   person = @current()
+  parents = @family.parents(person).filter(parent => not @ruled_out().has(parent))
   match link.step {
     :sibling | :half_sibling if @family.parents(person).size == 2 => :shared_parents(link)
     :parent if unmentioned_parent(@family, person, link.sex) is not none => none
-    :parent if @family.parents(person).size == 2 => :which_parent(link)
-    :parent if not fitting_parents(@family, person, link.sex).is_empty() => :which_parent(link)
+    :parent
+      if @family.parents(person).size == 2
+        or parents.any(parent => @family.people[parent].sex.fits(link.sex)) =>
+          :which_parent(@sought(), parents)
     else => none
   }
+}
+
+// Whom the interview is looking for. That's the next word until it's been begun, and then each of
+// its links.
+fn Interview.sought(self) -> Word {
+  link = @links.first() else return @words[0]
+  link.word()
+}
+
+fn Interview.fitting(self) -> List<Id> {
+  ways: List<List<Step>> = if @links.is_empty() {
+    routes(@words[0].kin)
+  } else {
+    [[@links[0].step]]
+  }
+
+  fitting.people(@family, @trail, ways, @sought().sex).filter(id => not @ruled_out().has(id))
+}
+
+// The aunt who wasn't meant may still be on the way to the one who was, who is her wife.
+fn Interview.ruled_out(self) -> List<Id> {
+  declined = @declined else return []
+  if @links.size > 1 { declined.for_link } else { declined.for_word }
 }
 
 pub fn Interview.say(edit self, chain: [Word]) {
@@ -139,16 +177,16 @@ pub fn Interview.answer(edit self, answer: Answer) {
   // A word leads to someone who'd been mentioned only if this is the answer that picks them.
   claim every at in old @chain.size..@chain.size {
     is_first_mention(old self, self, at)
-      or (at == old @chain.size and answer == :known_parent(@chain[at].person))
+      or (at == old @chain.size and answer == :known(@chain[at].person))
   }
 
-  claim if answer is :known_parent(parent) { @family.is_mentioned(parent) }
+  claim if answer is :known(person) { @family.is_mentioned(person) }
   claim @family.keeps_mentions(old @family)
 
   match answer {
     :meaning(reading) => @begin_word(reading)
-    :known_parent(parent) => @arrive(parent)
-    :new_parent => @add_next([])
+    :known(person) => @arrive(person)
+    :someone_else(offered) => @decline(offered)
     :shared_parents(parents) => @add_next(parents)
     :same_person(merges) => @merge(merges)
     :merge_by_hand(proposal) => {
@@ -186,6 +224,20 @@ fn Interview.stand_at(edit self, person: Id) {
   @words.clear()
   @links.clear()
   @trail = [person]
+  @declined = none
+}
+
+fn Interview.decline(edit self, offered: [Id]) {
+  require offered.all(id => @family.has(id))
+
+  var declined = @declined else Declined {}
+  if @links.size > 1 {
+    declined.for_link.extend(offered)
+  } else {
+    declined.for_word.extend(offered)
+  }
+
+  @declined = declined
 }
 
 fn Interview.advance(edit self) {
@@ -236,7 +288,7 @@ fn Interview.add_next(edit self, shared_parents: [Id]) {
   }
 
   person = Person { sex: link.sex, origin }
-  added = add_relative(edit @family, @trail, link.step, person, shared_parents)
+  added = add_relative(edit @family, @trail, link.step, person, shared_parents, @ruled_out())
   @arrive(added)
 }
 
@@ -244,12 +296,18 @@ fn Interview.arrive(edit self, person: Id) {
   require @family.has(person)
   claim @current() == person and @family.is_mentioned(person)
 
-  link = @links.remove(0)
-  @family.mention(person, link.sex)
-  @trail.push(person)
-  if @links.is_empty() {
+  (word, others) = (@sought(), @ruled_out())
+  @family.mention(person, word.sex)
+  for other in others { @family.record(:someone_else, person, other) }
+  if @links.size > 1 {
+    _ = @links.remove(0)
+    @trail.push(person)
+    if edit @declined is some(declined) { declined.for_link.clear() }
+  } else {
+    @links.clear()
     @chain.push(Mention { kin: @words.remove(0).kin, person })
     @trail = [person]
+    @declined = none
   }
 }
 
@@ -263,6 +321,10 @@ fn Interview.merge(edit self, merges: [Merge]) {
     @family.merge(merge)
     for edit id in @trail { id = merge.rename(id) }
     for edit mention in @chain { mention.person = merge.rename(mention.person) }
+    @declined = @declined.map(declined => Declined {
+      for_word: declined.for_word.map(id => merge.rename(id)),
+      for_link: declined.for_link.map(id => merge.rename(id)),
+    })
   }
 }
 

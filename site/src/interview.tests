@@ -1,5 +1,5 @@
 import ./cousins { Span }
-import ./interviewee { finished }
+import ./interviewee { finished, told }
 import ./kinship
 import ./prompts
 import ./phrase
@@ -31,7 +31,7 @@ test "a second mention of a mother waits for the user" {
   var interview = started("mother")
   interview.go_to(you)
   interview.say(phrase.read("mother's father"))
-  expect interview.question() is some(:which_parent(_)) and interview.current() == you
+  expect interview.question() is some(:which_parent(_, _)) and interview.current() == you
   interview.answer(:stop)
   expect interview.question() is none and interview.family.everyone().size == 2
 }
@@ -48,16 +48,16 @@ test "an implied mother is reached once without a question, even inside a word" 
   expect interview.question() is none and interview.family.parents(mother) == [interview.current()]
   interview.go_to(each(you, brother))
   interview.say(phrase.read("mother"))
-  expect interview.question() is some(:which_parent(_))
+  expect interview.question() is some(:which_parent(_, _))
 }
 
 test "after a merge, the chain goes on from the person who's kept" {
-  var interview = started("father's son's wife")
-  some(:doubt(:same_person(_, matches))) = interview.question() else panic("the son may be you")
-  expect interview.family.everyone().size == 3
+  var interview = told("son's mother's husband's father", ["Someone else"])
+  some(:doubt(:same_person(_, matches))) = interview.question() else panic("he may be you")
+  expect interview.family.everyone().size == 4
   interview.answer(:same_person(matches[0].merges))
-  expect term(interview) == "wife"
-  expect interview.chain.map(mention => mention.person) == [1, you, 3]
+  expect term(interview) == "father"
+  expect interview.chain.map(mention => mention.person) == [1, 2, you, 4]
 }
 
 test "each word, taken the usual way, leads to someone who is called that" {

@@ -11,6 +11,10 @@ import ./words { Kin, Sex, Word }
 pub fn tell(edit interview: Interview, chain: Str, labels: [Str]) {
   interview.go_to(you)
   interview.say(phrase.read(chain))
+  pick(edit interview, labels)
+}
+
+pub fn pick(edit interview: Interview, labels: [Str]) {
   for label in labels {
     prompt = prompts.next(interview) else panic("nothing was asked before {label}")
     choice = prompt.choices.first_where(choice => choice.label == label)

@@ -1,16 +1,17 @@
 // Adds the person at the end of a link. They always start as someone new.
 import ./ancestry { Id }
-import ./family { Family, Origin, Person }
+import ./family { Family, Origin, Person, Tie }
 import ./words { Sex, Step }
 
 // `trail` has the people passed so far, and the step goes on from the last of them. A sibling gets
-// just the parents in `shared`.
+// just the parents in `shared`. `declined` has those who were offered in the newcomer's place.
 pub fn add_relative(
   edit family: Family,
   trail: [Id],
   step: Step,
   take person: Person,
   shared: [Id],
+  declined: [Id],
 ) -> Id {
   claim family.merges == old family.merges and family.people.size >= old family.people.size
   claim if succeeds { result == old family.people.size }
@@ -19,7 +20,12 @@ pub fn add_relative(
   from = trail[trail.size - 1]
   added = family.add(person)
   match step {
-    :parent => family.add_parent(from, added)
+    :parent => {
+      // If only "Someone else" makes this a second parent, Edit has to be able to take that back.
+      is_by_answer = family.parents(from).any(parent => declined.has(parent))
+      apart: Tie = if is_by_answer { :someone_else } else { :different_people }
+      family.add_parent(from, added, apart)
+    }
     :child | :other_child => family.add_parent(added, from)
     :spouse | :other_spouse => family.record(:married, from, added)
     :sibling | :half_sibling => make_siblings(edit family, from, added, shared)
@@ -58,7 +64,7 @@ pub fn imply_parent(edit family: Family, child: Id) -> Id {
 }
 
 // The parents who "mother", "father" or "parent" could mean.
-pub fn fitting_parents(family: Family, child: Id, sex: Sex) -> List<Id> {
+fn fitting_parents(family: Family, child: Id, sex: Sex) -> List<Id> {
   family.parents(child).filter(parent => family.people[parent].sex.fits(sex))
 }
 

@@ -157,7 +157,7 @@ const about_brothers =
 
 fn with_brother_drawn_twice() -> BrowserTab {
   tab = opened_with("my brother", ["Both parents"])
-  follow(tab, "my mother's son", [no, "Your father"])
+  follow(tab, "my mother's son", ["Someone else", "Your father"])
   tab.reload()
   tab
 }
@@ -183,7 +183,7 @@ test "you still can't be your own brother, once he has a No about you as well" {
 }
 
 test "your father's son can be you after all, but your father can't" {
-  tab = opened_with("my father's son", [no, "Both parents"])
+  tab = opened_with("my father's son", ["Someone else", "Both parents"])
   expect propose_merge(tab, "you")
     == "You said earlier that you and your father’s son are different people."
   tab.click("Make them one person")
@@ -198,7 +198,7 @@ test "a merge warns of a No about the parents that it takes with it" {
     "Both parents",
     no,
     no,
-    "Yes, that’s your brother’s wife",
+    "Your brother’s wife",
   ])
   expect propose_merge(tab, "your wife")
     == [
@@ -233,4 +233,17 @@ test "an older save loads as it is, and its No can be taken back, though not its
   expect propose_merge(tab, "your brother") == about_brothers
   tab.click("Make them one person")
   expect propose_merge(tab, "you") == refused
+}
+
+test "the Someone else that added a second parent can be taken back, until they're a couple" {
+  tab = opened_with("my parent", [])
+  follow(tab, "my mother", ["Someone else"])
+  expect propose_merge(tab, "your parent")
+    == "You said earlier that your parent and your mother are different people."
+  tab.click("Make them one person")
+  expect cards(tab) == "mother"
+  tab.click("Undo")
+  follow(tab, "my brother", ["Both parents"])
+  pick_card(tab, "mother")
+  expect propose_merge(tab, "your parent") == refused
 }

@@ -18,8 +18,9 @@ pub fn next(interview: Interview) -> Prompt? {
 
   (family, person) = (interview.family, interview.current())
   match try interview.question() {
+    :offer(word, people) => offer(family, person, word, people)
     :meaning(word) => meaning(family, person, word)
-    :which_parent(link) => which_parent(family, person, link)
+    :which_parent(word, parents) => which_parent(family, person, word, parents)
     :shared_parents(link) => shared_parents(family, person, link)
     :doubt(:same_person(newcomer, matches)) => same_person(family, newcomer, matches)
     :doubt(:other_parent(child, partners)) => other_parent(family, child, partners)
@@ -29,14 +30,14 @@ pub fn next(interview: Interview) -> Prompt? {
 }
 
 // A choice that merges says "Yes", and joins the person in question with the card that it marks.
-// One that leads to a known parent marks that parent. None overrules an earlier answer.
+// One that leads to a known person marks that person. None overrules an earlier answer.
 spec fn points_to_whom_it_picks(prompt: Prompt, choice: Choice) -> Bool {
   match choice.answer {
     :same_person(merges) => choice.label.starts_with("Yes, that’s ")
       and prompt.about is [person]
       and choice.person is some(other)
       and ends_by_joining(merges, person, other)
-    :known_parent(parent) => choice.person == parent
+    :known(person) => choice.person == person
     :merge_by_hand(_) => false
     else => true
   }
@@ -59,30 +60,34 @@ fn meaning(family: Family, person: Id, word: Word) -> Prompt {
   }
 }
 
-fn which_parent(family: Family, child: Id, link: Link) -> Prompt {
-  var choices = List<Choice>()
-  for parent in family.parents(child) {
-    known = Choice {
-      label: capitalized(describe(family, parent)),
-      person: parent,
-      answer: :known_parent(parent),
-    }
+fn offer(family: Family, person: Id, word: Word, people: [Id]) -> Prompt {
+  nobody = Choice { label: "Someone else", answer: :someone_else(people) }
+  who_is(family, person, word, people.map(id => known_person(family, id)) + [nobody])
+}
 
-    if family.people[parent].sex.fits(link.sex) {
+fn known_person(family: Family, person: Id) -> Choice {
+  Choice { label: capitalized(describe(family, person)), person, answer: :known(person) }
+}
+
+fn which_parent(family: Family, child: Id, word: Word, parents: [Id]) -> Prompt {
+  var choices = List<Choice>()
+  for parent in parents {
+    known = known_person(family, parent)
+    if family.people[parent].sex.fits(word.sex) {
       choices.push(known)
     } else if family.people[parent].is_implied {
-      is_second = family.parents(child).any(other => family.people[other].sex == link.sex)
+      is_second = family.parents(child).any(other => family.people[other].sex == word.sex)
       choices.push(Choice {
         ..known,
         label: "The other parent",
-        detail: if is_second { "There are two {link.word().text()}s." } else { "" },
+        detail: if is_second { "There are two {word.text()}s." } else { "" },
       })
     }
   }
 
   choices.push(
     if family.parents(child).size < 2 {
-      Choice { label: "Someone else", detail: "A second parent.", answer: :new_parent }
+      Choice { label: "Someone else", detail: "A second parent.", answer: :someone_else(parents) }
     } else {
       Choice {
         label: "Neither parent",
@@ -92,10 +97,14 @@ fn which_parent(family: Family, child: Id, link: Link) -> Prompt {
     }
   )
 
+  who_is(family, child, word, choices)
+}
+
+fn who_is(family: Family, person: Id, word: Word, take choices: List<Choice>) -> Prompt {
   Prompt {
-    title: "Who is {whose(family, child)} {link.word().text()}?",
+    title: "Who is {whose(family, person)} {word.text()}?",
     hint: "It may be someone who is already in the drawing.",
-    about: [child],
+    about: [person],
     choices,
   }
 }

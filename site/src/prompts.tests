@@ -1,5 +1,6 @@
 import random
-import ./interviewee { act_at_random, tell, told }
+import ./denials
+import ./interviewee { act_at_random, pick, tell, told }
 import ./route
 import ./words { Sex }
 
@@ -9,13 +10,17 @@ fn outcome(interview: Interview) -> Text {
   route.text(interview.family, route.between(interview.family, you, interview.current()))
 }
 
-fn after(chain: Str, labels: [Str]) -> Text { outcome(told(chain, labels)) }
+fn after(chain: Str, answers: [Str]) -> Text { outcome(told(chain, answers)) }
+
+fn labels(interview: Interview) -> List<Text> {
+  (next(interview)?.choices else []).map(choice => choice.label)
+}
 
 const no = "No, someone else"
 
-expect after("father's son", []) == "Is your father’s son the same person as you?"
-expect after("father's son", [no, "Both parents"]) == "brother"
-expect after("father's son", [no, "Only your father"]) == "half-brother"
+expect after("father's son", []) == "Who is your father’s son?"
+expect after("father's son", ["Someone else", "Both parents"]) == "brother"
+expect after("father's son", ["Someone else", "Only your father"]) == "half-brother"
 expect after("father's wife", ["Your father’s wife"]) == "mother"
 expect after("father's wife", ["Someone else"]) == "stepmother"
 expect after("father's wife's son", ["Someone else", "Your father"]) == "half-brother"
@@ -85,8 +90,9 @@ test "a cousin on both sides is a double cousin" {
 
 test "a second brother is told from the first by a number" {
   var interview = told("brother", ["Both parents"])
-  tell(edit interview, "brother", ["Both parents"])
-  expect outcome(interview) == "Is your brother (no. 2) the same person as your brother?"
+  tell(edit interview, "brother", ["Someone else", "Both parents"])
+  tell(edit interview, "brother", [])
+  expect labels(interview) == ["Your brother", "Your brother (no. 2)", "Someone else"]
 }
 
 test "a merge that takes others with it says so" {
@@ -130,7 +136,8 @@ test "going on from an implied parent counts as mentioning her" {
   var interview = told("brother", ["Both parents"])
   interview.go_to(interview.family.parents(you)[0])
   interview.say([Word { kin: :parent, sex: :male }, Word { kin: :child, sex: :female }])
-  expect outcome(interview) == "Is your mother’s father’s daughter the same person as your mother?"
+  expect outcome(interview) == "Who is your mother’s father’s daughter?"
+  expect labels(interview) == ["Your mother", "Someone else"]
 }
 
 test "in any interview, a choice names everyone whose card it takes away" (seed: u64) {
@@ -151,4 +158,38 @@ test "in any interview, a choice names everyone whose card it takes away" (seed:
       }
     }
   }
+}
+
+test "a word's offer comes before its meaning, and then each link has one of its own" {
+  var interview = told("mother's sister's son", ["Both parents"])
+  tell(edit interview, "cousin", [])
+  expect outcome(interview) == "Who is your cousin?"
+  expect labels(interview) == ["Your mother’s sister’s son", "Someone else"]
+  pick(edit interview, ["Someone else", "Your mother’s sibling’s child", "Your mother"])
+  expect outcome(interview) == "Who is your mother’s sibling?"
+  expect labels(interview) == ["Your mother’s sister", "Someone else"]
+
+  // Nobody who was declined is asked about again.
+  (answer, noes): (Str, List<(Id, Id)>) =
+    each(("Your mother’s sister", [(5, 6)]), ("Someone else", [(4, 6), (5, 7)]))
+  pick(edit interview, [answer, "Both parents"])
+  expect outcome(interview) == "first cousin"
+  expect denials.all(interview.family).map(fact => (fact.one, fact.other)) == noes
+}
+
+test "an aunt who was declined is still offered on the way to her wife" {
+  var interview = told("mother's sister", ["Both parents"])
+  tell(edit interview, "aunt", ["Someone else", "Your mother’s sibling’s wife", "Your mother"])
+  pick(edit interview, ["Your mother’s sister"])
+  expect outcome(interview) == "aunt by marriage"
+}
+
+test "a grandmother who was declined isn't offered as a mother, until the next chain" {
+  var interview = told("mother's brother's mother", ["Both parents"])
+  before = copy interview.family
+  tell(edit interview, "grandmother", ["Someone else", "Your mother’s mother", "Your mother"])
+  expect labels(interview) == ["The other parent", "Neither parent"]
+  pick(edit interview, ["Neither parent"])
+  tell(edit interview, "grandmother", ["Your mother’s mother"])
+  expect outcome(interview) == "grandmother" and interview.family == before
 }

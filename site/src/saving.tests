@@ -6,12 +6,14 @@ import ./interviewee { act_at_random, told }
 import ./prompts
 import ./verdict
 
-// Between them these have a merge, a marriage, implied parents and a word that's half followed.
+// Between them these have a merge, a marriage, implied parents, a word that's half followed and an
+// offer that's been declined.
 fn samples() -> List<Interview> {
   [
-    told("father's son's wife's daughter", ["Yes, that’s you", "You"]),
+    told("son's mother's husband", ["Someone else", "Yes, that’s you"]),
     told("wife's cousin", ["I’m not sure"]),
-    told("mother's son's stepbrother", ["No, someone else", "Both parents", "I’m not sure"]),
+    told("mother's son's stepbrother", ["Someone else", "Both parents", "I’m not sure"]),
+    told("brother's brother", ["Both parents", "Someone else"]),
   ]
 }
 
@@ -66,7 +68,7 @@ fn carry_on(interview: Interview) {
 
 test "a damaged save is refused, or else can be shown and answered" {
   set_time_limit(120s)
-  text = json.encode(samples()[each(0..3)])
+  text = json.encode(samples()[each(0..4)])
   damaged = with_a_number_changed(text) + with_a_part_changed(text)
   loaded = damaged.filter_map(version => read(version))
   expect loaded.size > 20
@@ -107,7 +109,7 @@ test "damaged steps are refused, even if they'd be a possible family" {
 }
 
 test "a step that would be refused as a save is refused, even with the right checksum" {
-  interview = told("father's son's wife", ["Yes, that’s you"])
+  interview = told("son's mother's husband", ["Someone else", "Yes, that’s you"])
   list = each("past", "future")
   for step in with_a_number_changed(json.encode(interview)) {
     body = "\{\"{list}\":[{step}]}"

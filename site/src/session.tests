@@ -4,12 +4,12 @@ import ./visitor { cards, choose, follow, give_name, opened_with, question, text
 with test_tabs
 
 test "undo takes back a merge, and redo makes it again" {
-  tab = opened_with("father's son", ["Yes, that’s you"])
-  expect cards(tab) == "father"
+  tab = opened_with("son's mother's husband", ["Someone else", "Yes, that’s you"])
+  expect cards(tab) == "son | wife"
   tab.click("Undo")
-  expect question(tab) == "Is your father’s son the same person as you?"
+  expect question(tab) == "Is your son’s mother’s husband the same person as you?"
   tab.click("Redo")
-  expect cards(tab) == "father"
+  expect cards(tab) == "son | wife"
   tab.click("Undo")
   choose(tab, "No, someone else")
   expect tab.is_disabled("Redo")
@@ -198,11 +198,11 @@ test "a saved family in which someone is their own ancestor isn't loaded" {
 }
 
 test "a saved interview that names someone who isn't in the family isn't loaded" {
-  // The son, who is 2, has been merged into you.
-  tab = opened_with("father's son's wife", ["Yes, that’s you"])
+  // The husband, who is 3, has been merged into you.
+  tab = opened_with("son's mother's husband's father", ["Someone else", "Yes, that’s you"])
   text = tab.stored(:local, "interview") else ""
-  stranger = each(2, 7)
-  (field, id) = each((`"trail":[`, 3), (`"person":`, 1), (`"other":`, 3), (`"of":`, 0))
+  stranger = each(3, 7)
+  (field, id) = each((`"trail":[`, 4), (`"person":`, 1), (`"other":`, 2), (`"of":`, 0))
   expect text.contains("{field}{id}")
   tab.store(:local, "interview", text.replace("{field}{id}", "{field}{stranger}"))
   tab.reload()

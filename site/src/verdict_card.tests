@@ -54,7 +54,7 @@ test "from someone else's side, a term may wait on a marriage that hasn't come u
 }
 
 test "a chain can lead back to you" {
-  tab = opened_with("my father's daughter", ["Yes, that’s you"])
+  tab = opened_with("my father's daughter", ["You"])
   expect text_of(tab, ".verdict h2") == "That’s you"
   follow(tab, "son", [])
   expect text_of(tab, ".in-return") == "You are his mother."

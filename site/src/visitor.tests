@@ -28,3 +28,5 @@ pub fn text_of(tab: BrowserTab, selector: Str) -> Text { tab.texts(css(selector)
 pub fn question(tab: BrowserTab) -> Text { text_of(tab, ".question h2") }
 
 pub fn cards(tab: BrowserTab) -> Text { text_of(tab, ".person .term") }
+
+pub fn choices(tab: BrowserTab) -> Text { text_of(tab, ".choice-label") }
