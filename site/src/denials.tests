@@ -28,12 +28,9 @@ test "in any interview, nothing that a link says is taken for an answer" (seed: 
 }
 
 test "an older save's answer is found between two people who are each someone else's sibling" {
-  (chain, first, again): (Str, List<Str>, List<Str>) = each(
-    ("brother", [], []),
-    ("aunt", ["Your mother’s sister"], ["Your mother’s sister", "Your mother"]),
-  )
-  var interview = told(chain, first + ["Both parents"])
+  (chain, meaning): (Str, List<Str>) = each(("brother", []), ("aunt", ["Your mother’s sister"]))
+  var interview = told(chain, meaning + ["Both parents"])
   one = interview.current()
-  tell(edit interview, chain, ["Someone else"] + again + ["Both parents"])
+  tell(edit interview, chain, ["Someone else"] + meaning + ["Both parents"])
   expect pairs(all(as_older_save(interview.family))) == [(one, interview.current())]
 }

@@ -1,7 +1,8 @@
 // Finds the people whom a word could mean, among those who have been mentioned.
 import ./ancestry { Id }
 import ./family { Family }
-import ./words { Sex, Step }
+import ./links { fitting_parents }
+import ./words { Sex, Step, Word }
 
 // Those at the end of any of the routes, in the order that they came up. `trail` has the people
 // passed so far, and the routes go on from the last of them.
@@ -12,6 +13,13 @@ pub fn people(family: Family, trail: [Id], routes: [List<Step>], sex: Sex) -> Li
     person = family.people[id]
     id != from and reached.has(id) and not person.is_implied and person.sex.fits(sex)
   })
+}
+
+// The one among those who fit whom `from`'s word reaches without a question.
+pub fn obvious(family: Family, from: Id, word: Word, fits: [Id]) -> Id? {
+  if word.kin != :parent or word.sex == :unstated { return none }
+  [only] = fitting_parents(family, from, word.sex) else return none
+  if fits.has(only) and family.people[only].sex == word.sex { only } else { none }
 }
 
 fn ends(family: Family, trail: [Id], route: [Step]) -> List<Id> {

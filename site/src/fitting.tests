@@ -5,7 +5,7 @@ import ./kin_builder { child_of, parent_of, spouse_of }
 import ./kinship
 import ./prompts
 import ./tangled { tangled_family }
-import ./words { Kin, Word, routes }
+import ./words { Kin, routes }
 
 fn yours(family: Family, kin: Kin, sex: Sex) -> List<Id> { people(family, [you], routes(kin), sex) }
 

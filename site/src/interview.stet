@@ -106,6 +106,7 @@ pub fn Interview.current(self) -> Id { @trail[@trail.size - 1] }
 pub fn Interview.question(self) -> Question? {
   if doubts.first(@family) is some(doubt) { return :doubt(doubt) }
   if @words.is_empty() { return :doubt(try doubts.marriage(@family, @current())) }
+  if @obvious() is not none { return none }
   (word, offered) = (@sought(), @fitting())
   if word.kin != :parent and not offered.is_empty() { return :offer(word, offered) }
   if @links.first() is some(link) { return @question_about(link) }
@@ -142,6 +143,8 @@ fn Interview.fitting(self) -> List<Id> {
 
   fitting.people(@family, @trail, ways, @sought().sex).filter(id => not @ruled_out().has(id))
 }
+
+fn Interview.obvious(self) -> Id? { fitting.obvious(@family, @current(), @sought(), @fitting()) }
 
 // The aunt who wasn't meant may still be on the way to the one who was, who is her wife.
 fn Interview.ruled_out(self) -> List<Id> {
@@ -240,9 +243,16 @@ fn Interview.decline(edit self, offered: [Id]) {
   @declined = declined
 }
 
-fn Interview.advance(edit self) {
+// Follows the words as far as the next question.
+pub fn Interview.advance(edit self) {
   while not @words.is_empty() and @question() is none {
-    if @links.is_empty() { @begin_word(@words[0].readings()[0]) } else { @follow_link() }
+    if @obvious() is some(person) {
+      @arrive(person)
+    } else if @links.is_empty() {
+      @begin_word(@words[0].readings()[0])
+    } else {
+      @follow_link()
+    }
   }
 }
 

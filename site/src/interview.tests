@@ -1,5 +1,5 @@
 import ./cousins { Span }
-import ./interviewee { finished, told }
+import ./interviewee { finished, tell, told }
 import ./kinship
 import ./prompts
 import ./phrase
@@ -27,16 +27,32 @@ test "a chain waits at a sibling, and goes on once the parents are settled" {
   expect interview.question() is none and term(interview) == "half-niece"
 }
 
-test "a second mention of a mother waits for the user" {
+test "a second mention of a mother goes to her" {
   var interview = started("mother")
-  interview.go_to(you)
-  interview.say(phrase.read("mother's father"))
+  before = copy interview.family
+  tell(edit interview, "mother", [])
+  expect interview.question() is none and interview.current() == 1 and interview.family == before
+}
+
+test "a mother is asked about if the other parent could be one too" {
+  var interview = started("mother")
+  tell(edit interview, "parent", ["Someone else"])
+  sex = each(Sex.all)
+  interview.set_details(interview.current(), "", sex)
+  tell(edit interview, "mother", [])
+  expect (interview.question() is none) == (sex == :male)
+}
+
+test "a second mention of a parent waits for the user, unless both give the sex" {
+  (first, second) = each(("parent", "mother"), ("mother", "parent"), ("parent", "parent"))
+  var interview = started(first)
+  tell(edit interview, "{second}'s father", [])
   expect interview.question() is some(:which_parent(_, _)) and interview.current() == you
   interview.answer(:stop)
   expect interview.question() is none and interview.family.everyone().size == 2
 }
 
-test "an implied mother is reached once without a question, even inside a word" {
+test "an implied mother is reached without a question, even inside a word" {
   var interview = started("brother")
   interview.answer(:shared_parents(interview.family.parents(you)))
   (brother, mother) = (interview.current(), interview.family.parents(you)[0])
@@ -48,7 +64,7 @@ test "an implied mother is reached once without a question, even inside a word" 
   expect interview.question() is none and interview.family.parents(mother) == [interview.current()]
   interview.go_to(each(you, brother))
   interview.say(phrase.read("mother"))
-  expect interview.question() is some(:which_parent(_, _))
+  expect interview.question() is none and interview.current() == mother
 }
 
 test "after a merge, the chain goes on from the person who's kept" {

@@ -64,7 +64,7 @@ pub fn imply_parent(edit family: Family, child: Id) -> Id {
 }
 
 // The parents who "mother", "father" or "parent" could mean.
-fn fitting_parents(family: Family, child: Id, sex: Sex) -> List<Id> {
+pub fn fitting_parents(family: Family, child: Id, sex: Sex) -> List<Id> {
   family.parents(child).filter(parent => family.people[parent].sex.fits(sex))
 }
 

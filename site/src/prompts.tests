@@ -165,7 +165,7 @@ test "a word's offer comes before its meaning, and then each link has one of its
   tell(edit interview, "cousin", [])
   expect outcome(interview) == "Who is your cousin?"
   expect labels(interview) == ["Your mother’s sister’s son", "Someone else"]
-  pick(edit interview, ["Someone else", "Your mother’s sibling’s child", "Your mother"])
+  pick(edit interview, ["Someone else", "Your mother’s sibling’s child"])
   expect outcome(interview) == "Who is your mother’s sibling?"
   expect labels(interview) == ["Your mother’s sister", "Someone else"]
 
@@ -179,15 +179,18 @@ test "a word's offer comes before its meaning, and then each link has one of its
 
 test "an aunt who was declined is still offered on the way to her wife" {
   var interview = told("mother's sister", ["Both parents"])
-  tell(edit interview, "aunt", ["Someone else", "Your mother’s sibling’s wife", "Your mother"])
-  pick(edit interview, ["Your mother’s sister"])
+  tell(edit interview, "aunt", [
+    "Someone else",
+    "Your mother’s sibling’s wife",
+    "Your mother’s sister",
+  ])
   expect outcome(interview) == "aunt by marriage"
 }
 
 test "a grandmother who was declined isn't offered as a mother, until the next chain" {
   var interview = told("mother's brother's mother", ["Both parents"])
   before = copy interview.family
-  tell(edit interview, "grandmother", ["Someone else", "Your mother’s mother", "Your mother"])
+  tell(edit interview, "grandmother", ["Someone else", "Your mother’s mother"])
   expect labels(interview) == ["The other parent", "Neither parent"]
   pick(edit interview, ["Neither parent"])
   tell(edit interview, "grandmother", ["Your mother’s mother"])

@@ -12,6 +12,13 @@ pub fn read(text: Str) -> Interview? {
   if can_be_drawn(interview.family) { interview } else { none }
 }
 
+// An older save, or one of its steps, may be waiting on a question that's no longer asked.
+pub fn resumed(saved: Interview) -> Interview {
+  var interview = copy saved
+  interview.advance() catch _ { panic("a link that needs no question is always possible") }
+  interview
+}
+
 // The steps are saved apart from their interview, so a checksum of both goes in front of them.
 pub fn write_steps(steps: History, interview: Interview) -> Text {
   body = json.encode(steps)

@@ -72,7 +72,7 @@ test "a damaged save is refused, or else can be shown and answered" {
   damaged = with_a_number_changed(text) + with_a_part_changed(text)
   loaded = damaged.filter_map(version => read(version))
   expect loaded.size > 20
-  for interview in loaded { carry_on(interview) }
+  for interview in loaded { carry_on(resumed(interview)) }
 }
 
 test "any interview is read back as it was saved" (seed: u64) {
@@ -80,7 +80,7 @@ test "any interview is read back as it was saved" (seed: u64) {
   var interview = Interview()
   for _ in 0..25 {
     act_at_random(edit interview, edit rng)
-    expect read(json.encode(interview)) == interview
+    expect read(json.encode(interview)) == interview and resumed(interview) == interview
   }
 }
 

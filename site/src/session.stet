@@ -13,7 +13,7 @@ const steps_key = "steps"
 
 pub var is_editing = false
 
-// Whose terms the page shows. It goes back to you whenever the family changes.
+// Whose terms the page shows. It goes back to you whenever the family changes, or a word is said.
 pub var viewer: Id = you
 
 live saved = storage.slot(
@@ -23,8 +23,8 @@ live saved = storage.slot(
   on.outside_change: follow_other_tab(),
 )
 
-pub live state = @saved.value
-pub var history = saved_steps(@state) else History {}
+pub live state = saving.resumed(@saved.value)
+pub var history = saved_steps(@saved.value) else History {}
 pub live is_save_unreadable = @saved.is_unreadable
 pub live prompt = prompts.next(@state)
 pub live is_fresh = @state.family.people.size == 1 and @prompt is none
@@ -35,7 +35,10 @@ pub live can_start_over = not @is_fresh or @history.can_redo()
 // The heading of whatever the page is asking or saying, which gets the focus after each step.
 pub const heading_id: Literal = "heading"
 
-pub fn say(chain: [Word]) { change((edit next) => next.say(chain)) }
+pub fn say(chain: [Word]) {
+  see_from(you)
+  change((edit next) => next.say(chain))
+}
 
 pub fn start_chain(chain: [Word]) {
   see_from(you)

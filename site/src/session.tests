@@ -229,3 +229,40 @@ test "the page says when it can't read what was saved, and sets the text aside" 
   tab.click(css(".words button", text: "father"))
   expect text_of(tab, ".alert") == "" and tab.stored(:local, "interview.unread") == "damaged"
 }
+
+// What the page saved for "my mother" and then "my mother's father", when it still asked who she
+// is.
+const older_save = `{"family":{"people":[{"name":"","sex":"unstated",`
+  + `"is_implied":false},{"name":"","sex":"female","origin":{"of":0,"kin":"parent"},`
+  + `"is_implied":false}],"pedigree":{"parents":[[1],[]],"levels":[0,1]},"facts":[],"merges":[]},`
+  + `"chain":[],"words":[{"kin":"parent","sex":"female"},{"kin":"parent","sex":"male"}],`
+  + `"links":[{"step":"parent","sex":"female"}],"trail":[0]}`
+
+const older_steps = `3889323559 {"past":[{"family":{"people":[{"name":"",`
+  + `"sex":"unstated","is_implied":false}],"pedigree":{"parents":[[]],"levels":[0]},"facts":[],`
+  + `"merges":[]},"chain":[],"words":[],"links":[],"trail":[0]},{"family":{"people":[{"name":"",`
+  + `"sex":"unstated","is_implied":false},{"name":"","sex":"female","origin":{"of":0,`
+  + `"kin":"parent"},"is_implied":false}],"pedigree":{"parents":[[1],[]],"levels":[0,1]},`
+  + `"facts":[],"merges":[]},"chain":[{"kin":"parent","person":1}],"words":[],"links":[],`
+  + `"trail":[1]}],"future":[]}`
+
+test "an older save keeps its steps, and goes on past a question that's no longer asked" {
+  tab = open_tab("/")
+  tab.store(:local, "interview", older_save)
+  tab.store(:local, "steps", older_steps)
+  tab.reload()
+  expect cards(tab) == "mother | grandfather" and question(tab) == ""
+  tab.click("Undo")
+  expect cards(tab) == "mother" and tab.is_enabled("Undo")
+  tab.reload()
+  tab.click("Redo")
+  expect text_of(tab, ".verdict h2") == "He is your grandfather"
+}
+
+test "a word gives its term from your side, even if it changes nothing" {
+  tab = opened_with("my mother's father", [])
+  tab.click("New chain")
+  tab.type("Seen from", "your mother’s father")
+  follow(tab, "mother", [])
+  expect text_of(tab, ".verdict h2") == "She is your mother"
+}
