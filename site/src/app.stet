@@ -96,7 +96,9 @@ view Chain() {
       for at, word in whole key at {
         " "
         <span class.waiting={at >= followed.size}>
-          {word.text()} if at + 1 < whole.size { "’s" }
+          {word.text()}
+          if not word.name.is_empty() { " {word.name}" }
+          if at + 1 < whole.size { "’s" }
         </span>
       }
     </p>

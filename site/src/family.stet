@@ -199,11 +199,11 @@ pub fn Family.set_details(edit self, id: Id, name: Str, sex: Sex) {
   @people[id] = Person { name, sex, origin: @people[id].origin }
 }
 
-// Notes that the chain has reached someone, by a word that may give their sex.
-pub fn Family.mention(edit self, id: Id, sex: Sex) {
+// Notes that the chain has reached someone, by a word that may give their sex and a name.
+pub fn Family.mention(edit self, id: Id, sex: Sex, name: Str = "") {
   claim @is_mentioned(id)
 
-  @people[id] = combined(@people[id], Person { sex })
+  @people[id] = combined(@people[id], Person { name, sex })
 }
 
 pub fn Family.merge(edit self, merge: Merge) {

@@ -2,6 +2,7 @@
 import ./ancestry { Id }
 import ./family { Family }
 import ./links { fitting_parents }
+import ./names
 import ./words { Sex, Step, Word }
 
 // Those at the end of any of the routes, in the order that they came up. `trail` has the people
@@ -17,9 +18,22 @@ pub fn people(family: Family, trail: [Id], routes: [List<Step>], sex: Sex) -> Li
 
 // The one among those who fit whom `from`'s word reaches without a question.
 pub fn obvious(family: Family, from: Id, word: Word, fits: [Id]) -> Id? {
+  if not word.name.is_empty() {
+    [named] = fits.filter(id => names.answers_to(family.people[id].name, word.name)) else return none
+    return named
+  }
+
   if word.kin != :parent or word.sex == :unstated { return none }
   [only] = fitting_parents(family, from, word.sex) else return none
   if fits.has(only) and family.people[only].sex == word.sex { only } else { none }
+}
+
+// Those among them whom the word's name doesn't rule out.
+pub fn offered(family: Family, word: Word, fits: [Id]) -> List<Id> {
+  fits.filter(id => {
+    card = family.people[id].name
+    word.name.is_empty() or card.is_empty() or names.answers_to(card, word.name)
+  })
 }
 
 fn ends(family: Family, trail: [Id], route: [Step]) -> List<Id> {

@@ -107,7 +107,8 @@ pub fn Interview.question(self) -> Question? {
   if doubts.first(@family) is some(doubt) { return :doubt(doubt) }
   if @words.is_empty() { return :doubt(try doubts.marriage(@family, @current())) }
   if @obvious() is not none { return none }
-  (word, offered) = (@sought(), @fitting())
+  word = @sought()
+  offered = fitting.offered(@family, word, @fitting())
   if word.kin != :parent and not offered.is_empty() { return :offer(word, offered) }
   if @links.first() is some(link) { return @question_about(link) }
   if word.readings().size > 1 { :meaning(word) } else { none }
@@ -128,10 +129,10 @@ fn Interview.question_about(self, link: Link) -> Question? {
 }
 
 // Whom the interview is looking for. That's the next word until it's been begun, and then each of
-// its links.
+// its links, the last of which has the name.
 fn Interview.sought(self) -> Word {
   link = @links.first() else return @words[0]
-  link.word()
+  Word { ..link.word(), name: if @links.size == 1 { @words[0].name } else { "" } }
 }
 
 fn Interview.fitting(self) -> List<Id> {
@@ -307,7 +308,7 @@ fn Interview.arrive(edit self, person: Id) {
   claim @current() == person and @family.is_mentioned(person)
 
   (word, others) = (@sought(), @ruled_out())
-  @family.mention(person, word.sex)
+  @family.mention(person, word.sex, word.name)
   for other in others { @family.record(:someone_else, person, other) }
   if @links.size > 1 {
     _ = @links.remove(0)

@@ -1,6 +1,6 @@
 // Asks for the next link, by a button or in words.
 import ./family { you }
-import ./phrase
+import ./phrase { Refusal, max_name_length }
 import ./session
 import ./words { Kin, Sex, Word }
 
@@ -23,7 +23,7 @@ pub view LinkPicker() {
     </details>
     <PhraseForm
       key={person}
-      example={if person == you { "my mom’s cousin’s wife" } else { "husband’s niece" }}
+      example={if person == you { "my aunt Rosa’s son Tom" } else { "husband’s niece" }}
     />
   </section>
 }
@@ -56,8 +56,8 @@ view PhraseForm(example: Str) {
   var problem = ""
 
   fn follow() {
-    chain = phrase.read(@typed) catch unknown {
-      @problem = "I don’t know “{unknown.text}”. Try words like mother, cousin or stepson."
+    chain = phrase.read(@typed) catch refusal {
+      @problem = explained(refusal)
       return
     }
 
@@ -85,4 +85,12 @@ view PhraseForm(example: Str) {
     <button class="primary">"Follow"</button>
     if not @problem.is_empty() { <p class="danger" role="alert">{@problem}</p> }
   </form>
+}
+
+fn explained(refusal: Refusal) -> Text {
+  match refusal {
+    :unknown_word(text) => "I don’t know “{text}”. Try words like mother, cousin or stepson. "
+      + "Names need a capital, as in “my aunt Rosa”."
+    :long_name => "A name can have {max_name_length} characters at most."
+  }
 }

@@ -1,41 +1,97 @@
-// Reads a chain that someone has typed, such as "my mom's step-brother".
+// Reads a chain that someone has typed, such as "my mom's step-brother Al".
 import unicode
 import ./words { Kin, Sex, Word }
 
-pub data UnknownWord { text: Text }
+pub type Refusal = unknown_word(text: Text) | long_name
+
+pub const max_name_length = 40
 
 // "Great aunt or uncle" is the longest word, in pieces between spaces.
 const most_pieces = 4
 
+// What's between two pauses, and where that is in the phrase. `plain` is for looking it up.
+data Piece { from: Int, to: Int, plain: Text }
+
 // A chain that begins with "my" starts from the user, wherever the last one had got to.
-pub fn starts_from_me(phrase: Str) -> Bool { plain(phrase).words().list().first() == "my" }
+pub fn starts_from_me(phrase: Str) -> Bool { pieces_of(phrase).first()?.plain == "my" }
 
 pub fn read(phrase: Str) -> List<Word> {
-  text = plain(phrase)
-  pieces = text.words().list()
+  pieces = pieces_of(phrase)
   var chain = List<Word>()
   var at = if starts_from_me(phrase) { 1 } else { 0 }
   while at < pieces.size {
-    (word, length) = longest_word(pieces[at..]) else fail UnknownWord { text: pieces[at] }
-    chain.push(word)
+    (word, length) = longest_word(phrase, pieces[at..])
+      else fail Refusal.unknown_word(phrase[pieces[at].from..pieces[at].to])
     at += length
+
+    // No word ends in "s" unless it's a possessive, with or without its apostrophe.
+    may_be_named = at < pieces.size and not pieces[at - 1].plain.ends_with("s")
+    (name, name_length) = if may_be_named and begins_a_name(phrase[pieces[at].from..]) {
+      read_name(phrase, pieces[at..])
+    } else {
+      (Text(""), 0)
+    }
+
+    if unicode.grapheme_count(name) > max_name_length { fail Refusal.long_name }
+    chain.push(Word { ..word, name })
+    at += name_length
   }
 
   chain
 }
 
-fn plain(phrase: Str) -> Text {
-  unicode.lower(unicode.trim(phrase))
-    .replace("’", "'")
-    .replace("?", " ")
-    .replace(".", " ")
-    .replace(",", " ")
+fn pieces_of(phrase: Str) -> List<Piece> {
+  var pieces = List<Piece>()
+  var from = 0
+  for (to, char) in unicode.char_indices("{phrase} ") {
+    if not (char.is_space() or char is '?' | '.' | ',' | '\u{feff}') { continue }
+    plain = unicode.lower(phrase[from..to]).replace("’", "'")
+    if not plain.is_empty() { pieces.push(Piece { from, to, plain }) }
+    from = to + "{char}".size
+  }
+
+  pieces
+}
+
+// Unicode counts Georgian letters as lower case, though no name there has a capital.
+fn begins_a_name(text: Str) -> Bool {
+  for first in text.chars {
+    return unicode.is_letter(first)
+      and (not unicode.is_lower(first) or unicode.script(first) == :georgian)
+  }
+
+  false
+}
+
+// The text up to the next "'s" or the end, and how many pieces that takes.
+fn read_name(phrase: Str, pieces: [Piece]) -> (Text, Int) {
+  last = pieces.find_where(piece => piece.plain.ends_with("'s")) else (pieces.size - 1)
+  (as_typed(phrase, pieces[..last + 1]), last + 1)
+}
+
+// A stop at the end belongs to the sentence, unless it follows an abbreviation.
+fn as_typed(phrase: Str, pieces: [Piece]) -> Text {
+  last = pieces[pieces.size - 1]
+  text = phrase[pieces[0].from..last.to]
+  for ending in ["'s", "'S", "’s", "’S"] {
+    if text.strip_suffix(ending) is some(name) { return unicode.trim(name) }
+  }
+
+  is_abbreviation = last.plain is "jr" | "sr" or is_initial(phrase, last)
+  if is_abbreviation and phrase[last.to..].starts_with(".") { "{text}." } else { text }
+}
+
+fn is_initial(phrase: Str, piece: Piece) -> Bool {
+  (capitals, _) = unicode.split_prefix_where(phrase[piece.from..], unicode.is_upper)
+  not capitals.is_empty() and (piece.plain.strip_suffix("'s") else piece.plain).char_count() == 1
 }
 
 // The word that the pieces start with and how many it takes, so that "son in law" isn't a "son".
-fn longest_word(pieces: [Str]) -> (Word, Int)? {
+fn longest_word(phrase: Str, pieces: [Piece]) -> (Word, Int)? {
   for length in reverse 1..=min(most_pieces, pieces.size) {
-    joined = squeezed(pieces[..length].join(""))
+    // "Aunt Y. Chen" isn't "aunty Chen".
+    if is_initial(phrase, pieces[length - 1]) { continue }
+    joined = squeezed(pieces[..length].map(piece => piece.plain).join(""))
     bare = joined.strip_suffix("'s") else joined.strip_suffix("s") else joined
     if look_up(formal(bare)) is some(word) { return (word, length) }
   }

@@ -7,8 +7,8 @@ expect spoken(read("  moms step dad's SON IN LAW? ")) == "mother’s stepfather�
 expect spoken(read("my kid sister's kid's brother")) == "sister’s child’s brother"
 expect read("cousin") == [Word { kin: :cousin, sex: :unstated }]
 expect read(each("", "  ", "my")).is_empty()
-expect read("my mother's dentist's son") fails UnknownWord { text: "dentist's" }
-expect read("my half") fails UnknownWord { text: "half" }
+expect read("my mother's dentist's son") fails Refusal.unknown_word("dentist's")
+expect read("my half") fails Refusal.unknown_word("half")
 
 test "whatever the page writes, it can read" (chain: List<Word>) {
   expect spoken(read("my {spoken(chain)}")) == spoken(chain)
@@ -26,4 +26,53 @@ test "a word that describes a sibling is never read as a link of its own" {
   sibling = each("sister", "brother", "sibling")
   chain = read("{each("kid", "baby", "little", "big", "twin")} {sibling}") catch _ { return }
   expect spoken(chain) == sibling
+}
+
+fn with_names(phrase: Str) -> Text {
+  read(phrase).map(word => "{word.text()}={word.name}").join("|")
+}
+
+expect with_names("my aunt Rosa's son Tom") == "aunt=Rosa|son=Tom"
+expect with_names("MY AUNT ROSA’S SON IN LAW") == "aunt=ROSA|son-in-law="
+
+expect with_names(each("My Mother's Sister", "My Moms Sister", "mother sister"))
+  == "mother=|sister="
+
+expect with_names("my aunt, Rosa{each(".", "?", "... ", "'s", " 's")}") == "aunt=Rosa"
+expect read("my aunt rosa") fails Refusal.unknown_word("rosa")
+expect read("my aunt's Rosa") fails Refusal.unknown_word("Rosa")
+expect read("my aunt 2") fails Refusal.unknown_word("2")
+expect read("my cousin once removed") fails Refusal.unknown_word("once")
+
+test "a name is kept as it was typed, in the middle of a chain or at its end" {
+  name = each(
+    "Nan",
+    "James",
+    "Mary Ann O'Neil",
+    "O’Shea",
+    "D'souza",
+    "Maria de la Cruz",
+    "Jean-Luc",
+    "Élise",
+    "John Smith, Jr.",
+    "J.R.",
+    "S. Kumar",
+    "Y",
+    "李娜",
+    "مريم",
+    "ნინო",
+  )
+  expect with_names("my aunt {name}'s son {name}") == "aunt={name}|son={name}"
+}
+
+test "a name has 40 characters at most" {
+  letter = each("A", "É", "E\u{301}", "𠮷")
+  expect read("aunt {letter.repeat(40)}'s son")[0].name == letter.repeat(40)
+  expect read("aunt {letter.repeat(41)}") fails Refusal.long_name
+}
+
+test "whatever is typed after a word, a name is only ever a part of it" (text: Text) {
+  phrase = "my aunt {each("", "A")}{text}"
+  chain = read(phrase) catch _ { return }
+  expect chain.all(word => phrase.contains(word.name))
 }

@@ -48,8 +48,10 @@ pub table Kin       | female: Str           | male: Str           | unstated: St
 
 Kin is Json
 
-pub data Word { kin: Kin, sex: Sex }
-Word is Json
+// `name` is the one that was typed after it. An empty one isn't written, so an older save's text
+// stays as its steps' checksum has it.
+pub data Word { kin: Kin, sex: Sex, name: Text = "" }
+Word is Json { omits_defaults = true }
 
 pub fn Word.text(self) -> Text { @sex.pick(@kin.female, @kin.male, @kin.unstated) }
 

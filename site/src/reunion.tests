@@ -1,0 +1,88 @@
+// A family that's entered by name, on the page.
+import test_tabs { BrowserTab, css }
+import ./visitor { cards, choices, choose, follow, give_name, opened_with, question, text_of }
+
+with test_tabs
+
+fn verdict(tab: BrowserTab) -> Text { text_of(tab, ".verdict h2") }
+
+fn names(tab: BrowserTab) -> Text { text_of(tab, ".person strong") }
+
+test "a name goes to the brother who's picked, or else to a new one" {
+  tab = opened_with("my brother", ["Both parents"])
+  follow(tab, "my brother Ben", [])
+  expect question(tab) == "Who is your brother?" and text_of(tab, ".waiting") == "brother Ben"
+  choose(tab, "Your brother")
+  expect verdict(tab) == "Ben is your brother" and cards(tab) == "mother | father | brother"
+  tab.click("Undo")
+  for answer in ["Someone else", "Both parents"] {
+    tab.reload()
+    choose(tab, answer)
+  }
+
+  expect cards(tab) == "mother | father | brother | brother" and names(tab) == "You | Ben"
+  tab.click("Edit")
+  tab.type("The same person as", "your brother")
+  expect text_of(tab, ".merge-form [role=status]")
+    == "You said earlier that your brother and Ben are different people."
+  expect tab.is_enabled("Make them one person")
+}
+
+test "a shared name merges nobody" {
+  tab = opened_with("my father Carl", [])
+  follow(tab, "my mother's husband Carl", [])
+  expect question(tab) == "Is Carl (your mother’s husband) the same person as Carl (your father)?"
+  choose(tab, "Yes, that’s Carl (your father)")
+  expect verdict(tab) == "Carl is your father" and names(tab) == "You | Carl"
+  tab.click("Undo")
+  choose(tab, "No, someone else")
+  expect cards(tab) == "father | mother | stepfather" and names(tab) == "You | Carl | Carl"
+}
+
+test "a mother is offered whatever her name, and keeps both" {
+  tab = opened_with("my mother Margaret", [])
+  follow(tab, "my mother", [])
+  expect verdict(tab) == "Margaret is your mother" and cards(tab) == "mother"
+  follow(tab, "my mother Peggy", [])
+  expect choices(tab) == "Margaret | Someone else"
+  if each(true, false) {
+    choose(tab, "Margaret")
+    expect names(tab) == "You | Margaret / Peggy"
+  } else {
+    choose(tab, "Someone else")
+    expect cards(tab) == "mother | mother"
+    follow(tab, "my mother", [])
+    expect choices(tab) == "Margaret | Peggy | Neither parent"
+  }
+}
+
+test "two who fit and share the name are offered, with those who have none" {
+  tab = opened_with("my wife Ann", [])
+  follow(tab, "my wife Bea", [])
+  follow(tab, "my wife", ["Someone else"])
+  follow(tab, "my wife ANN", [])
+  expect verdict(tab) == "Ann is your wife" and tab.count(css(".person")) == 4
+  follow(tab, "my wife", ["Someone else"])
+  give_name(tab, "Ann")
+  follow(tab, "my wife Ann", [])
+  expect choices(tab)
+    == "Ann (your wife) | Your wife (no. 3) | Ann (your wife (no. 4)) | Someone else"
+}
+
+test "a chain that's refused changes nothing" {
+  (chain, hint) = each(
+    ("my aunt rosa", "Names need a capital"),
+    ("my cousin once removed", "I don’t know “once”."),
+    ("my mother Ines's son Wolfeschlegelsteinhausenbergerdorff the Younger", "40 characters"),
+  )
+  tab = opened_with(chain, [])
+  expect tab.has_text(css(".phrase [role=alert]"), hint)
+  expect tab.is_visible("So what does that make her?") and tab.is_disabled("Undo")
+}
+
+test "a word with a capital is a name only where a name can stand" {
+  tab = opened_with("My Mother's Sister", ["Both parents"])
+  expect verdict(tab) == "She is your aunt" and names(tab) == "You"
+  follow(tab, "my aunt Nan", ["Your mother’s sister"])
+  expect verdict(tab) == "Nan is your aunt"
+}
