@@ -109,6 +109,10 @@ pub fn Family.everyone(self) -> List<Id> {
   List.filled_by(@people.size, id => Id(id)).filter(id => @has(id))
 }
 
+pub fn Family.called(self, name: Str) -> List<Id> {
+  @everyone().filter(id => names.answers_to(@people[id].name, name))
+}
+
 pub fn Family.parents(self, id: Id) -> [Id] { @pedigree.parents[id] }
 
 pub fn Family.children(self, id: Id) -> List<Id> {

@@ -82,7 +82,7 @@ fn User.is_true(self, answer: Answer, meant: Id) -> Bool {
     :siblings(one, other, share_both) =>
       share_both == (@real.shared_parents(@who[one], @who[other]).size == 2)
     :facts(facts) => facts.all(fact => @holds(fact))
-    :meaning(_) | :merge_by_hand(_) | :stop => false
+    :namesake(_) | :meaning(_) | :merge_by_hand(_) | :stop => false
   }
 }
 

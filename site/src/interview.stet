@@ -18,6 +18,7 @@ data Declined { for_word: List<Id> = [], for_link: List<Id> = [] }
 Declined is Json
 
 pub type Question =
+  | which_namesake(name: Text)
   | offer(word: Word, people: List<Id>)
   | meaning(word: Word)
   | which_parent(word: Word, parents: List<Id>)
@@ -25,6 +26,7 @@ pub type Question =
   | doubt(doubt: Doubt)
 
 pub type Answer =
+  | namesake(person: Id)
   | meaning(links: List<Link>)
   | known(person: Id)
   | someone_else(offered: List<Id>)
@@ -53,6 +55,8 @@ pub type Interview {
   pub readonly links: List<Link> = [],
   // The person that word started from, and those it has passed since.
   trail: List<Id> = [you],
+  // The name that the chain begins with, while it's being asked who is meant.
+  pub readonly opening_name: Text? = none,
   // A none isn't written, so an older save's text stays as its steps' checksum has it.
   declined: Declined? = none,
 }
@@ -104,6 +108,7 @@ pub fn Interview.new() -> Interview { Interview { family: Family() } }
 pub fn Interview.current(self) -> Id { @trail[@trail.size - 1] }
 
 pub fn Interview.question(self) -> Question? {
+  if @opening_name is some(name) { return :which_namesake(name) }
   if doubts.first(@family) is some(doubt) { return :doubt(doubt) }
   if @words.is_empty() { return :doubt(try doubts.marriage(@family, @current())) }
   if @obvious() is not none { return none }
@@ -162,6 +167,18 @@ pub fn Interview.say(edit self, chain: [Word]) {
   @advance()
 }
 
+// Starts a new chain from whoever has that name, or else asks which of them is meant.
+pub fn Interview.start_from(edit self, name: Str, chain: [Word]) {
+  if @family.called(name) is [only] {
+    @go_to(only)
+    @say(chain)
+  } else {
+    @go_to(you)
+    @opening_name = name
+    @words = chain
+  }
+}
+
 pub fn Interview.answer(edit self, answer: Answer) {
   claim if succeeds { @family.merges == old @family.merges + answer.merges() }
 
@@ -188,6 +205,11 @@ pub fn Interview.answer(edit self, answer: Answer) {
   claim @family.keeps_mentions(old @family)
 
   match answer {
+    :namesake(person) => {
+      chain = copy @words
+      @go_to(person)
+      @say(chain)
+    }
     :meaning(reading) => @begin_word(reading)
     :known(person) => @arrive(person)
     :someone_else(offered) => @decline(offered)
@@ -228,6 +250,7 @@ fn Interview.stand_at(edit self, person: Id) {
   @words.clear()
   @links.clear()
   @trail = [person]
+  @opening_name = none
   @declined = none
 }
 

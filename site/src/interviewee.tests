@@ -9,8 +9,14 @@ import ./words { Kin, Sex, Word }
 
 // Starts a new chain, and picks each of the answers by its label.
 pub fn tell(edit interview: Interview, chain: Str, labels: [Str]) {
-  interview.go_to(you)
-  interview.say(phrase.read(chain))
+  (opening_name, words) = phrase.read_in(interview.family, chain)
+  if opening_name is some(name) {
+    interview.start_from(name, words)
+  } else {
+    interview.go_to(you)
+    interview.say(words)
+  }
+
   pick(edit interview, labels)
 }
 

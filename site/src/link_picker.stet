@@ -56,17 +56,22 @@ view PhraseForm(example: Str) {
   var problem = ""
 
   fn follow() {
-    chain = phrase.read(@typed) catch refusal {
+    (opening_name, chain) = phrase.read_in(session.state.family, @typed) catch refusal {
       @problem = explained(refusal)
       return
     }
 
-    if chain.is_empty() {
+    if opening_name is none and chain.is_empty() {
       @problem = "Type at least one relative, such as “{example}”."
       return
     }
 
-    if phrase.starts_from_me(@typed) { session.start_chain(chain) } else { session.say(chain) }
+    match opening_name {
+      some(name) => session.start_from(name, chain)
+      none if phrase.starts_from_me(@typed) => session.start_chain(chain)
+      none => session.say(chain)
+    }
+
     @typed = ""
   }
 
@@ -91,6 +96,7 @@ fn explained(refusal: Refusal) -> Text {
   match refusal {
     :unknown_word(text) => "I don’t know “{text}”. Try words like mother, cousin or stepson. "
       + "Names need a capital, as in “my aunt Rosa”."
+    :unknown_name(name) => "Nobody is called {name} yet."
     :long_name => "A name can have {max_name_length} characters at most."
   }
 }

@@ -1,8 +1,9 @@
 // Reads a chain that someone has typed, such as "my mom's step-brother Al".
 import unicode
+import ./family { Family }
 import ./words { Kin, Sex, Word }
 
-pub type Refusal = unknown_word(text: Text) | long_name
+pub type Refusal = unknown_word(text: Text) | unknown_name(name: Text) | long_name
 
 pub const max_name_length = 40
 
@@ -16,9 +17,32 @@ data Piece { from: Int, to: Int, plain: Text }
 pub fn starts_from_me(phrase: Str) -> Bool { pieces_of(phrase).first()?.plain == "my" }
 
 pub fn read(phrase: Str) -> List<Word> {
+  words_in(phrase, pieces_of(phrase)[if starts_from_me(phrase) { 1 } else { 0 }..])
+}
+
+// The name that the phrase begins with, if any, and then its words. A name that's on a card comes
+// before any other reading, and one that was given under Edit may have an "'s" in it.
+pub fn read_in(family: Family, phrase: Str) -> (Text?, List<Word>) {
   pieces = pieces_of(phrase)
+  for at, piece in reverse pieces {
+    if at + 1 < pieces.size and not piece.plain.ends_with("'s") { continue }
+    name = as_typed(phrase, pieces[..at + 1])
+    if not family.called(name).is_empty() { return (name, words_in(phrase, pieces[at + 1..])) }
+  }
+
+  if pieces.first() is some(first)
+      and begins_a_name(phrase[first.from..])
+      and not starts_from_me(phrase)
+      and longest_word(phrase, pieces) is none {
+    fail Refusal.unknown_name(read_name(phrase, pieces).0)
+  }
+
+  (none, read(phrase))
+}
+
+fn words_in(phrase: Str, pieces: [Piece]) -> List<Word> {
   var chain = List<Word>()
-  var at = if starts_from_me(phrase) { 1 } else { 0 }
+  var at = 0
   while at < pieces.size {
     (word, length) = longest_word(phrase, pieces[at..])
       else fail Refusal.unknown_word(phrase[pieces[at].from..pieces[at].to])

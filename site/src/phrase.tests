@@ -1,3 +1,4 @@
+import ./family { Person }
 import ./words { spoken }
 
 expect spoken(read("My grandmother's brother’s stepdaughter"))
@@ -75,4 +76,25 @@ test "whatever is typed after a word, a name is only ever a part of it" (text: T
   phrase = "my aunt {each("", "A")}{text}"
   chain = read(phrase) catch _ { return }
   expect chain.all(word => phrase.contains(word.name))
+}
+
+fn with_card(card: Str, phrase: Str) -> Text {
+  var family = Family()
+  _ = family.add(Person { name: card })
+  (name, chain) = read_in(family, phrase)
+  "{name else "-"}: {spoken(chain)}"
+}
+
+expect with_card("Rosa", each("rosa", "rosa's?")) == "rosa: "
+expect with_card("Rosa", "Nan's son") == "-: grandmother’s son"
+expect with_card("Nan", "My Nan's son") == "-: grandmother’s son"
+expect with_card("Mary Ann", "Mary's son") fails Refusal.unknown_name("Mary")
+expect with_card("Mary", "Mary Ann's son") fails Refusal.unknown_name("Mary Ann")
+expect with_card("Rosa", "zed's son") fails Refusal.unknown_word("zed's")
+expect with_card("Rosa", "Rosa's my son") fails Refusal.unknown_word("my")
+
+test "a chain can begin with any name that's on a card" {
+  name =
+    each("Nan", "My Linh", "O'Shea", "John Jr.", "Margaret / Peggy", "Bob's girl", "mom", "李娜")
+  expect with_card(name, "{name}’s son") == "{name}: son"
 }

@@ -18,6 +18,7 @@ pub fn next(interview: Interview) -> Prompt? {
 
   (family, person) = (interview.family, interview.current())
   match try interview.question() {
+    :which_namesake(name) => which_namesake(family, name)
     :offer(word, people) => offer(family, person, word, people)
     :meaning(word) => meaning(family, person, word)
     :which_parent(word, parents) => which_parent(family, person, word, parents)
@@ -37,9 +38,18 @@ spec fn points_to_whom_it_picks(prompt: Prompt, choice: Choice) -> Bool {
       and prompt.about is [person]
       and choice.person is some(other)
       and ends_by_joining(merges, person, other)
-    :known(person) => choice.person == person
+    :known(person) | :namesake(person) => choice.person == person
     :merge_by_hand(_) => false
     else => true
+  }
+}
+
+fn which_namesake(family: Family, name: Str) -> Prompt {
+  Prompt {
+    title: "Which {name} do you mean?",
+    hint: "More than one person has that name.",
+    about: [],
+    choices: family.called(name).map(id => Choice { ..known_person(family, id), answer: :namesake(id) }),
   }
 }
 

@@ -1,5 +1,6 @@
 // A family that's entered by name, on the page.
-import test_tabs { BrowserTab, css }
+import test_tabs { BrowserTab, css, open_tab }
+import ./saving
 import ./visitor { cards, choices, choose, follow, give_name, opened_with, question, text_of }
 
 with test_tabs
@@ -48,6 +49,8 @@ test "a mother is offered whatever her name, and keeps both" {
   if each(true, false) {
     choose(tab, "Margaret")
     expect names(tab) == "You | Margaret / Peggy"
+    follow(tab, "Peggy's father", [])
+    expect verdict(tab) == "He is your grandfather"
   } else {
     choose(tab, "Someone else")
     expect cards(tab) == "mother | mother"
@@ -71,6 +74,7 @@ test "two who fit and share the name are offered, with those who have none" {
 
 test "a chain that's refused changes nothing" {
   (chain, hint) = each(
+    ("Zed's son", "Nobody is called Zed yet."),
     ("my aunt rosa", "Names need a capital"),
     ("my cousin once removed", "I don’t know “once”."),
     ("my mother Ines's son Wolfeschlegelsteinhausenbergerdorff the Younger", "40 characters"),
@@ -85,4 +89,73 @@ test "a word with a capital is a name only where a name can stand" {
   expect verdict(tab) == "She is your aunt" and names(tab) == "You"
   follow(tab, "my aunt Nan", ["Your mother’s sister"])
   expect verdict(tab) == "Nan is your aunt"
+  follow(tab, "Nan's son", [])
+  expect verdict(tab) == "He is your first cousin"
+}
+
+fn with_ten_chains() -> BrowserTab {
+  chains: List<(Str, List<Str>, Str)> = [
+    ("my mother Ines's sister Rosa", ["Both parents"], "Rosa is your aunt"),
+    ("Rosa's husband Al", [], "Al is your uncle by marriage"),
+    ("Rosa's son Tom", ["Al"], "Tom is your first cousin"),
+    ("Rosa's daughter Eva", ["Al"], "Eva is your first cousin"),
+    ("my father Carl's brother Dan", ["Both parents"], "Dan is your uncle"),
+    ("Dan's wife Joy", [], "Joy is your aunt by marriage"),
+    ("Dan's son Max", ["Joy"], "Max is your first cousin"),
+    ("my sister Liz", ["Both parents"], "Liz is your sister"),
+    ("Liz's daughter Amy", [], "Amy is your niece"),
+    ("Ines's mother Vera's brother Otto", ["Both parents"], "Otto is your great-uncle"),
+  ]
+
+  tab = open_tab("/")
+  for (chain, answers, expected) in chains {
+    follow(tab, chain, answers)
+    expect verdict(tab) == expected
+  }
+
+  tab
+}
+
+test "ten chains take seven questions, and coming back to anyone changes nothing" {
+  set_time_limit(120s)
+  tab = with_ten_chains()
+
+  // There are 14 people, three more grandparents, and Vera's parents.
+  expect tab.count(css(".person")) == 19
+  before = saving.read(tab.stored(:local, "interview") else "") else panic("it's been saved")
+
+  follow(tab, "my aunt ROSA's son Tom", [])
+  expect verdict(tab) == "Tom is your first cousin"
+  follow(tab, "Tom's cousin Liz", [])
+  expect verdict(tab) == "Liz is your sister"
+  tab.click("Undo")
+  expect verdict(tab) == "Tom is your first cousin"
+
+  for (chain, title, offered, picked) in [
+    ("my mother's sister", "Who is Ines’s sister?", "Rosa", "Rosa"),
+    ("my aunt", "Who is your aunt?", "Rosa | Joy", "Joy"),
+    ("my cousin", "Who is your cousin?", "Tom | Eva | Max", "Max"),
+  ] {
+    follow(tab, chain, [])
+    expect question(tab) == title and choices(tab) == "{offered} | Someone else"
+    choose(tab, picked)
+    expect verdict(tab).starts_with("{picked} is your ")
+  }
+
+  expect saving.read(tab.stored(:local, "interview") else "")?.family == before.family
+}
+
+test "a chain that begins with a shared name asks who is meant" {
+  tab = opened_with("my father John's father John", [])
+  expect question(tab) == "" and names(tab) == "You | John | John"
+  follow(tab, "John's sister Mary Ann O'Neil", [])
+  tab.reload()
+  expect text_of(tab, ".chain p") == "John’s sister Mary Ann O'Neil"
+  expect question(tab) == "Which John do you mean?"
+  expect choices(tab) == "John (your father) | John (your father’s father)"
+  choose(tab, "John (your father’s father)")
+  choose(tab, "Both parents")
+  expect verdict(tab) == "Mary Ann O'Neil is your great-aunt"
+  for _ in 0..3 { tab.click("Undo") }
+  expect verdict(tab) == "John is your grandfather"
 }

@@ -1,7 +1,6 @@
 // Reads a saved interview and its steps, which may have been damaged or edited by hand.
 import json
 import xxh
-import ./family { Family }
 import ./generations
 import ./history { History }
 import ./interview { Interview }
@@ -9,7 +8,7 @@ import ./interview { Interview }
 // Decoding tests the claims on Interview, Family and Pedigree. This adds what they leave out.
 pub fn read(text: Str) -> Interview? {
   interview = try json.try_decode<Interview>(text)
-  if can_be_drawn(interview.family) { interview } else { none }
+  if can_be_shown(interview) { interview } else { none }
 }
 
 // An older save, or one of its steps, may be waiting on a question that's no longer asked.
@@ -27,22 +26,24 @@ pub fn write_steps(steps: History, interview: Interview) -> Text {
 
 pub fn read_steps(text: Str, interview: Interview) -> History? {
   claim if result is some(steps) {
-    every step in steps.past + steps.future { can_be_drawn(step.family) }
+    every step in steps.past + steps.future { can_be_shown(step) }
   }
 
   (sum, some(body)) = text.cut(' ') else return none
   if sum != checksum(body, interview) { return none }
   steps = try json.try_decode<History>(body)
-  if (steps.past + steps.future).all(step => can_be_drawn(step.family)) { steps } else { none }
+  if (steps.past + steps.future).all(step => can_be_shown(step)) { steps } else { none }
 }
 
 fn checksum(body: Str, interview: Interview) -> Text {
   "{xxh.xxh32(body, seed: xxh.xxh32(json.encode(interview)))}"
 }
 
-fn can_be_drawn(family: Family) -> Bool {
+fn can_be_shown(interview: Interview) -> Bool {
+  family = interview.family
   (offsets, marriages) = (generations.offsets(family), family.marriages())
   family.everyone().all(id => offsets[id] is not none)
     and Set.of(marriages).size == marriages.size
     and family.pedigree.has_room()
+    and not (interview.opening_name is some(name) and family.called(name).is_empty())
 }

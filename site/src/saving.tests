@@ -2,7 +2,7 @@
 import random
 import ./drawing
 import ./family { you }
-import ./interviewee { act_at_random, told }
+import ./interviewee { act_at_random, tell, told }
 import ./prompts
 import ./verdict
 
@@ -116,4 +116,11 @@ test "a step that would be refused as a save is refused, even with the right che
     expect (read_steps("{checksum(body, interview)} {body}", interview) is none)
       == (read(step) is none)
   }
+}
+
+test "a save that asks about a name which nobody has is refused" {
+  var interview = told("father John's father John", [])
+  tell(edit interview, "JOHN's son", [])
+  text = json.encode(interview)
+  expect read(text) == interview and read(text.replace("JOHN", "Zed")) is none
 }

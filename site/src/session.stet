@@ -48,6 +48,11 @@ pub fn start_chain(chain: [Word]) {
   })
 }
 
+pub fn start_from(name: Str, chain: [Word]) {
+  see_from(you)
+  change((edit next) => next.start_from(name, chain))
+}
+
 pub fn answer(chosen: Answer) {
   claim before Interview.answer(_, given) { given == chosen }
 
