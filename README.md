@@ -24,6 +24,7 @@ It's written in Stet, whose pages are experimental. This one has only been tried
 - "Is this the same person?" isn't asked across generations, about two people whose names differ, or where a yes would marry blood relatives. So "my cousin's husband" is never asked to be you. Those merges can be made under **Edit**.
 - Only the question about a word's side has "I'm not sure", and once both parents are drawn you have to pick one.
 - There's no divorce or adoption. Your father's former wife is your stepmother, and an adoptive parent counts as blood and takes one of the two places for parents.
+- "My cousin Tom" always means the cousin Tom whom you've mentioned. To add a second, go by his parent, as in "Dan's son Tom", or leave the name off and give it under **Edit**.
 - No size is set for a family, but a large one is slow. With 65 people, a click takes about a second.
 
 ## The rules that it keeps

@@ -93,8 +93,14 @@ view Chain() {
   <div class="chain">
     <p>
       if state.opening_name is some(name) {
-        <span class="waiting">{name} if not whole.is_empty() { "’s" }</span>
-      } else if whole.is_empty() { "Me" } else { "My" }
+        <span class="waiting">
+          {name} if not whole.is_empty() { "’s" }
+        </span>
+      } else if whole.is_empty() {
+        "Me"
+      } else {
+        "My"
+      }
       for at, word in whole key at {
         " "
         <span class.waiting={at >= followed.size}>

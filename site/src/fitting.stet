@@ -19,7 +19,8 @@ pub fn people(family: Family, trail: [Id], routes: [List<Step>], sex: Sex) -> Li
 // The one among those who fit whom `from`'s word reaches without a question.
 pub fn obvious(family: Family, from: Id, word: Word, fits: [Id]) -> Id? {
   if not word.name.is_empty() {
-    [named] = fits.filter(id => names.answers_to(family.people[id].name, word.name)) else return none
+    [named] =
+      fits.filter(id => names.answers_to(family.people[id].name, word.name)) else return none
     return named
   }
 

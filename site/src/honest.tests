@@ -103,6 +103,7 @@ fn User.check_drawing(self) {
     parents = drawn.parents(card).map(parent => @who[parent])
     expect parents.sorted() == @real.parents(@who[card]).filter(id => parents.has(id)).sorted()
     expect drawn.people[card].sex.fits(@real.people[@who[card]].sex)
+    expect drawn.people[card].name.is_empty() or drawn.people[card].name == name_of(@who[card])
   }
 
   // Nobody whom she has mentioned is drawn twice.
@@ -110,7 +111,10 @@ fn User.check_drawing(self) {
   expect Set.of(mentioned.map(card => @who[card])).size == mentioned.size
 }
 
-fn walk_at_random(edit rng: random.Rng) {
+// Families reuse names.
+fn name_of(person: Id) -> Text { ["Ann", "Bo", "Cy", "Di"][person % 4] }
+
+fn walk_at_random(edit rng: random.Rng, uses_names: Bool) {
   real = real_family(edit rng)
   born = real.everyone().filter(id => not real.parents(id).is_empty())
   var user = User { who: [born[rng.below(born.size)]], real, interview: Interview() }
@@ -121,7 +125,11 @@ fn walk_at_random(edit rng: random.Rng) {
     if relatives.is_empty() { continue }
     meant = relatives[rng.below(relatives.size)]
     sex = if rng.below(2) == 0 { Sex.unstated } else { user.real.people[meant].sex }
-    user.speak_of(meant, Word { kin, sex })
+
+    // With two brothers called Bo, "brother Bo" has to mean the one who's been mentioned.
+    is_clear = relatives.count(id => name_of(id) == name_of(meant)) == 1
+    name = if uses_names and is_clear and rng.below(2) == 0 { name_of(meant) } else { "" }
+    user.speak_of(meant, Word { kin, sex, name })
     user.check_drawing()
   }
 }
@@ -129,7 +137,8 @@ fn walk_at_random(edit rng: random.Rng) {
 test "true answers lead to the person who was meant, in a true drawing" (seed: u64) {
   set_time_limit(120s)
   var rng = random.new(seed)
+  uses_names = each(false, true)
 
   // Few walks come back to someone from another side of the family, so each case takes several.
-  for _ in 0..10 { walk_at_random(edit rng) }
+  for _ in 0..10 { walk_at_random(edit rng, uses_names) }
 }

@@ -1,3 +1,4 @@
+import random
 import ./cousins { Span }
 import ./interviewee { finished, tell, told }
 import ./kinship
@@ -141,4 +142,56 @@ test "nobody is called a half-sibling for want of asking" (seed: u64) {
       )
     }
   }
+}
+
+test "in any interview, a word offers those who fit, and reaching one changes no tie" (seed: u64) {
+  set_time_limit(120s)
+  var rng = random.new(seed)
+  start = finished(seed, 20)
+  (was, from) = (start.family, start.current())
+  for kin in Kin.all {
+    word = Word { kin, sex: Sex.all[rng.below(3)], name: ["", "", "Ann", "Bo"][rng.below(4)] }
+    fits = fitting.people(was, [from], routes(kin), word.sex)
+    if fits.is_empty() { continue }
+    (is_asked, expected) = expected_offer(was, from, word, fits)
+    var said = copy start
+    said.say([word])
+    for person in expected {
+      var reached = copy said
+      if is_asked {
+        offered = (prompts.next(said)?.choices else []).filter_map(choice => choice.person)
+        expect offered.filter(id => not was.people[id].is_implied).sorted() == expected
+        reached.answer(:known(person))
+      }
+
+      now = reached.family
+      expect reached.current() == person and reached.words.is_empty()
+      expect now.pedigree == was.pedigree and now.facts == was.facts
+      expect was.everyone()
+        .all(id => id == person or id == from or now.people[id] == was.people[id])
+      expect now.people[from] == Person { ..was.people[from], is_implied: false }
+      expect now.people[person].name.starts_with(was.people[person].name)
+      expect word.name.is_empty() or is_called(now, person, word.name)
+      expect word.sex == :unstated or now.people[person].sex == word.sex
+    }
+  }
+}
+
+// A plain model: whether the page asks, and whom it offers or goes to.
+fn expected_offer(family: Family, from: Id, word: Word, fits: [Id]) -> (Bool, List<Id>) {
+  if word.name.is_empty() {
+    is_plain = word.kin == :parent
+      and word.sex != :unstated
+      and family.people[fits[0]].sex == word.sex
+      and family.parents(from).count(id => family.people[id].sex.fits(word.sex)) == 1
+    return (not is_plain, fits)
+  }
+
+  named = fits.filter(id => is_called(family, id, word.name))
+  if named.size == 1 { return (false, named) }
+  (true, fits.filter(id => named.has(id) or family.people[id].name == "" or word.kin == :parent))
+}
+
+fn is_called(family: Family, id: Id, name: Str) -> Bool {
+  family.people[id].name.lower_ascii().contains(name.lower_ascii())
 }

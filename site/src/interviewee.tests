@@ -45,15 +45,17 @@ pub fn act_at_random(edit interview: Interview, edit rng: random.Rng) {
   everyone = interview.family.everyone()
   someone = everyone[rng.below(everyone.size)]
   sex = Sex.all[rng.below(3)]
+  name = ["", "", "", "", "Ann", "ANN", "Bo", "Cy"][rng.below(8)]
   match rng.below(10) {
+    0 if not interview.family.called(name).is_empty() => interview.start_from(name, [])
     0 | 1 => interview.go_to(someone)
-    2 => interview.set_details(someone, "", sex)
+    2 => interview.set_details(someone, name, sex)
     3 | 4 => {
       ways = merging.by_hand(interview.family, someone, interview.current()) catch _ { return }
       interview.answer(:merge_by_hand(ways[rng.below(ways.size)]))
     }
-    5 | 6 => interview.say([Word { kin: Kin.all[rng.below(Kin.all.size)], sex }])
-    else => interview.say([Word { kin: Kin.all[rng.below(4)], sex }])
+    5 | 6 => interview.say([Word { kin: Kin.all[rng.below(Kin.all.size)], sex, name }])
+    else => interview.say([Word { kin: Kin.all[rng.below(4)], sex, name }])
   }
 }
 

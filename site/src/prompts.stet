@@ -49,7 +49,8 @@ fn which_namesake(family: Family, name: Str) -> Prompt {
     title: "Which {name} do you mean?",
     hint: "More than one person has that name.",
     about: [],
-    choices: family.called(name).map(id => Choice { ..known_person(family, id), answer: :namesake(id) }),
+    choices: family.called(name)
+      .map(id => Choice { ..known_person(family, id), answer: :namesake(id) }),
   }
 }
 
