@@ -92,10 +92,10 @@ It's all in site/src, with the tests beside it.
 
 | Part | Files |
 |-|-|
-| The family | `ancestry`, `pedigree`, `family`, `denials`, `merging` |
-| Terms | `cousins`, `blood`, `kinship`, `route`, `terms`, `verdict` |
-| The interview | `words`, `phrase`, `links`, `doubts`, `interview`, `prompts`, `wording`, `sample` |
+| The family | `ancestry`, `pedigree`, `names`, `family`, `denials`, `merging` |
+| Terms | `cousins`, `blood`, `kinship`, `route`, `terms`, `verdict`, `roster` |
+| The interview | `words`, `phrase`, `links`, `fitting`, `doubts`, `interview`, `prompts`, `wording`, `sample` |
 | The drawing | `generations`, `seating`, `layout`, `drawing` |
-| State and views | `history`, `saving`, `session`, `app`, `masthead`, `link_picker`, `question_card`, `verdict_card`, `person_editor`, `stage`, `tree` |
+| State and views | `history`, `saving`, `session`, `app`, `masthead`, `link_picker`, `question_card`, `verdict_card`, `person_editor`, `whos_who`, `stage`, `tree` |
 
-It uses Stet's look, icons, dialog, toasts and zoomable. It leaves undo, whose history has no way to be saved or to list its steps. It leaves tree_view, which draws an outline where each item has one parent, and panes, since the drawing zooms and the interview has one comfortable width. It leaves combobox too, because a typed chain is a phrase and not a pick from a list.
+It uses Stet's look, icons, dialog, data_table, toasts and zoomable. It leaves undo, whose history has no way to be saved or to list its steps. It leaves tree_view, which draws an outline where each item has one parent, and panes, since the drawing zooms and the interview has one comfortable width. It leaves combobox too, because a typed chain is a phrase and not a pick from a list.

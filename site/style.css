@@ -57,7 +57,8 @@
   padding: 0.75rem 1.25rem 0.25rem;
   color: var(--muted-foreground);
 }
-.stage > header p { margin: 0; }
+.stage > header p { flex: 1 1 11rem; margin: 0; }
+.stage > header button { border: 1px solid var(--twig); background: var(--card); }
 .viewer { display: flex; align-items: center; gap: 0.5rem; white-space: nowrap; }
 .viewer select { width: 13rem; text-overflow: ellipsis; }
 .canvas .zoomable-frame { border: 0; border-radius: 0; background: none; }
@@ -122,6 +123,20 @@ dialog form footer { margin: 0; padding-top: 0; border: 0; }
 .merge-form p { margin: 0; }
 .merge-form { margin-top: 1.25rem; padding-top: 1.25rem; border-top: 1px solid var(--border); }
 
+/* Who's who */
+
+.whos-who td { overflow-wrap: anywhere; }
+.whos-who th { white-space: normal; }
+
+@media screen {
+  .whos-who { width: 48rem; }
+}
+
+@media print {
+  /* The look only covers the page with the dialog, which would leave its text in a PDF. */
+  .page:has(.whos-who) > :not(.whos-who), .whos-who button { display: none; }
+}
+
 /* On a phone, the drawing stays in sight above the interview. */
 @media (max-width: 52rem) and (orientation: portrait) {
   .page > main { grid-template: 50% minmax(0, 1fr) / minmax(0, 1fr); }
@@ -131,4 +146,6 @@ dialog form footer { margin: 0; padding-top: 0; border: 0; }
   .welcome h2 { margin-top: 0; font-size: 1.75rem; }
   .stage { order: -1; }
   .stage > header { min-height: 2.4rem; padding: 0.4rem 1rem 0; font-size: 0.8rem; }
+  .viewer { flex: 1; }
+  .viewer select { flex: 1; width: 0; }
 }

@@ -13,6 +13,7 @@ import ./sample
 import ./session
 import ./stage { Stage }
 import ./verdict_card { VerdictCard }
+import ./whos_who { WhosWho }
 import ./words { Word }
 
 // Only two controls can merge people: a choice on the question card, and "Make them one person".
@@ -56,6 +57,9 @@ view Page() {
     </main>
     if session.is_editing {
       <PersonEditor family={session.state.family} person={session.state.current()}/>
+    }
+    if session.is_listing {
+      <WhosWho family={session.state.family} viewer={session.viewer}/>
     }
     <dialog.ConfirmDialog/>
     <toasts.ToastList/>

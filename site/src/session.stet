@@ -12,6 +12,7 @@ const interview_key = "interview"
 const steps_key = "steps"
 
 pub var is_editing = false
+pub var is_listing = false
 
 // Whose terms the page shows. It goes back to you whenever the family changes, or a word is said.
 pub var viewer: Id = you
@@ -73,14 +74,20 @@ pub fn open_editor() { @is_editing = true }
 
 pub fn close_editor() { @is_editing = false }
 
+pub fn open_list() { @is_listing = true }
+
+pub fn close_list() { @is_listing = false }
+
 pub fn set_details(person: Id, name: Str, sex: Sex) {
   change((edit next) => next.set_details(person, name, sex))
 }
 
-// Undo would erase the other tab's work, and the editor may now be about someone else.
+// Undo would erase the other tab's work, the editor may now be about someone else, and a question
+// may be open.
 fn follow_other_tab() {
   @history = History {}
   close_editor()
+  close_list()
   see_from(you)
 }
 

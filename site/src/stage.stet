@@ -19,7 +19,7 @@ pub view Stage() {
 view SampleFamily() {
   live example = sample.finished()
 
-  <header><p>"An example: “{sample.chain}”"</p></header>
+  <header><p>"An example: “{sample.chain}”"</p><ListButton/></header>
   <div class="canvas" inert>
     <Tree drawing={drawing.of(@example, you)}/>
   </div>
@@ -36,6 +36,7 @@ view OwnFamily() {
     } else {
       <p>"The question is about the marked people."</p>
     }
+    <ListButton/>
   </header>
   <div class="canvas">
     <Zoomable label="Family tree" fills={true}>
@@ -55,6 +56,12 @@ view ViewerPicker() {
       }
     </select>
   </label>
+}
+
+view ListButton() {
+  <button disabled={session.is_fresh or session.prompt is not none} on.click={session.open_list()}>
+    "Who’s who"
+  </button>
 }
 
 fn pick(person: Id) {

@@ -60,7 +60,7 @@ spec fn work_out(shown: [Figure], span: Span) -> Bool {
     and removal.value == removed((span.up - span.down).abs())
 }
 
-fn terms_both_ways(family: Family, viewer: Id, target: Id) -> (Text, Text) {
+pub fn terms_both_ways(family: Family, viewer: Id, target: Id) -> (Text, Text) {
   require viewer != target
   spec nearest = nearest_ancestor(family.pedigree.parents, viewer, target)?.span
   claim if nearest is some(span) and are_cousins(span) and not family.are_married(viewer, target) {
@@ -71,7 +71,7 @@ fn terms_both_ways(family: Family, viewer: Id, target: Id) -> (Text, Text) {
   (route.term(family, viewer, target), route.term(family, target, viewer))
 }
 
-fn to_be(id: Id) -> Text {
+pub fn to_be(id: Id) -> Text {
   if id == you { "are" } else { "is" }
 }
 
