@@ -65,6 +65,8 @@ fn likely_matches(family: Family, person: Id, other: Id) -> List<Match> {
   claim every found in result { ends_by_joining(found.merges, person, found.other) }
   claim every found in result { not joins_different_names(family, found.merges) }
 
+  // Most pairs in a named family end here, which saves planning their merge at every step.
+  if joins_different_names(family, [Merge(person, other)]) { return [] }
   merging.possible_plans(family, person, other)
     .filter(plan => not joins_different_names(family, plan.merges))
     .filter(
