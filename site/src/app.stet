@@ -28,6 +28,16 @@ claim never uses sample.finished except [stage.SampleFamily]
 // The same goes for withdrawing an answer, and `merging.by_hand` works on a copy too.
 claim never uses Family.withdraw except [Interview.answer, merging.by_hand]
 
+// Every word and link ends in one of these ways, and each has a claim about whom it reaches.
+claim never uses Interview.arrive except [
+  Interview.pick,
+  Interview.go_unasked,
+  Interview.follow_link,
+  Interview.add_next,
+]
+
+claim never uses Interview.pick except [Interview.answer]
+
 const suggestions: List<Text> = [
   sample.chain,
   "my father’s wife’s son",

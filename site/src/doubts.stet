@@ -28,7 +28,10 @@ pub fn first(family: Family) -> Doubt? {
 
 fn same_person(family: Family) -> Doubt? {
   claim if result is some(:same_person(person, matches)) {
-    every found in matches { ends_by_joining(found.merges, person, found.other) }
+    every found in matches {
+      ends_by_joining(found.merges, person, found.other)
+        and not joins_different_names(family, found.merges)
+    }
   }
 
   rows = generations.rows(family)

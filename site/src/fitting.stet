@@ -8,6 +8,10 @@ import ./words { Sex, Step, Word }
 // Those at the end of any of the routes, in the order that they came up. `trail` has the people
 // passed so far, and the routes go on from the last of them.
 pub fn people(family: Family, trail: [Id], routes: [List<Step>], sex: Sex) -> List<Id> {
+  claim every id in result {
+    family.has(id) and family.is_mentioned(id) and family.people[id].sex.fits(sex)
+  }
+
   from = trail[trail.size - 1]
   reached = routes.flat_map(route => ends(family, trail, route))
   family.everyone().filter(id => {
@@ -18,6 +22,8 @@ pub fn people(family: Family, trail: [Id], routes: [List<Step>], sex: Sex) -> Li
 
 // The one among those who fit whom `from`'s word reaches without a question.
 pub fn obvious(family: Family, from: Id, word: Word, fits: [Id]) -> Id? {
+  claim if result is some(person) { is_beyond_doubt(family, from, word, fits, person) }
+
   if not word.name.is_empty() {
     [named] =
       fits.filter(id => names.answers_to(family.people[id].name, word.name)) else return none
@@ -27,6 +33,21 @@ pub fn obvious(family: Family, from: Id, word: Word, fits: [Id]) -> Id? {
   if word.kin != :parent or word.sex == :unstated { return none }
   [only] = fitting_parents(family, from, word.sex) else return none
   if fits.has(only) and family.people[only].sex == word.sex { only } else { none }
+}
+
+// They fit, and either nobody else who fits has the word's name, or it's a plain "mother" or
+// "father" and every other parent is drawn with the other sex.
+pub spec fn is_beyond_doubt(family: Family, from: Id, word: Word, fits: [Id], person: Id) -> Bool {
+  if not fits.has(person) { return false }
+  if word.name != "" {
+    return every id in fits {
+      names.answers_to(family.people[id].name, word.name) == (id == person)
+    }
+  }
+
+  word.kin == :parent and family.parents(from).has(person) and every id in family.parents(from) {
+    family.people[id].sex != :unstated and (family.people[id].sex == word.sex) == (id == person)
+  }
 }
 
 // Those among them whom the word's name doesn't rule out.

@@ -6,6 +6,7 @@ import ./family { Fact, Family, Merge, Origin, Person, you }
 import ./fitting
 import ./links { add_relative, imply_parent, unmentioned_parent }
 import ./merging { Proposal }
+import ./names
 import ./words { Kin, Link, Sex, Step, Word, routes }
 
 // A word of the chain, and the person that it led to.
@@ -76,12 +77,13 @@ pub type Interview {
   claim every method except [answer, merge] {
     @family.merges == old @family.merges and @family.people.size >= old @family.people.size
   }
-  // A word that led to someone who'd been mentioned would be a merge too. Of the exceptions,
-  // `go_to` follows no word, `answer` has its own claim, and the rest move to whoever their caller
-  // names.
-  claim every method except [answer, go_to, arrive, stand_at, merge] {
-    reaches_only_newcomers(old self, self)
+  // A word that led to someone who'd been mentioned would be a merge too, so only `go_unasked` may
+  // do that. Of the exceptions, `go_to` and `start_from` begin a new chain, `answer` has its own
+  // claim, and the rest move to whoever their caller names.
+  claim every method except [answer, go_to, start_from, pick, go_unasked, arrive, stand_at, merge] {
+    if Interview.go_unasked never called { reaches_only_newcomers(old self, self) }
   }
+  claim every method { @family.keeps_mentions(old @family) }
 
 pub Interview is Json
 
@@ -195,14 +197,17 @@ pub fn Interview.answer(edit self, answer: Answer) {
     answer is :merge_by_hand(proposal) and answers == proposal.withdrawn
   }
 
-  // A word leads to someone who'd been mentioned only if this is the answer that picks them.
-  claim every at in old @chain.size..@chain.size {
-    is_first_mention(old self, self, at)
-      or (at == old @chain.size and answer == :known(@chain[at].person))
+  // Apart from `go_unasked`, a word leads to someone who'd been mentioned only if this is the
+  // answer that picks them.
+  claim before Interview.pick(_, person) { answer == :known(person) }
+  claim if Interview.go_unasked never called and answer is not :namesake(_) {
+    every at in old @chain.size..@chain.size {
+      is_first_mention(old self, self, at)
+        or (at == old @chain.size and answer == :known(@chain[at].person))
+    }
   }
 
   claim if answer is :known(person) { @family.is_mentioned(person) }
-  claim @family.keeps_mentions(old @family)
 
   match answer {
     :namesake(person) => {
@@ -211,7 +216,7 @@ pub fn Interview.answer(edit self, answer: Answer) {
       @say(chain)
     }
     :meaning(reading) => @begin_word(reading)
-    :known(person) => @arrive(person)
+    :known(person) => @pick(person)
     :someone_else(offered) => @decline(offered)
     :shared_parents(parents) => @add_next(parents)
     :same_person(merges) => @merge(merges)
@@ -223,6 +228,12 @@ pub fn Interview.answer(edit self, answer: Answer) {
     :siblings(one, other, share_both) => @settle_siblings(one, other, share_both)
     :facts(facts) => for fact in facts { @family.record(fact.tie, fact.one, fact.other) }
     :stop => @stand_at(@trail[0])
+  }
+
+  prove answer is :namesake(_) or old @chain.size <= @chain.size <= old @chain.size + 1
+  prove answer is :namesake(_) or every at in old @chain.size..@chain.size {
+    @family.is_mentioned(@chain[at].person)
+      and (not (old @family).is_mentioned(@chain[at].person) or answer == :known(@chain[at].person))
   }
 
   @advance()
@@ -271,13 +282,27 @@ fn Interview.decline(edit self, offered: [Id]) {
 pub fn Interview.advance(edit self) {
   while not @words.is_empty() and @question() is none {
     if @obvious() is some(person) {
-      @arrive(person)
+      @go_unasked(person)
     } else if @links.is_empty() {
       @begin_word(@words[0].readings()[0])
     } else {
       @follow_link()
     }
   }
+}
+
+fn Interview.pick(edit self, person: Id) {
+  claim @current() == person and @family.is_mentioned(person)
+  claim @chain == old @chain
+    or @chain == old @chain + [Mention { kin: (old @words)[0].kin, person }]
+
+  @arrive(person)
+}
+
+fn Interview.go_unasked(edit self, person: Id) {
+  proved require fitting.is_beyond_doubt(@family, @current(), @sought(), @fitting(), person)
+
+  @arrive(person)
 }
 
 fn Interview.begin_word(edit self, reading: [Link]) {
@@ -314,6 +339,8 @@ fn Interview.follow_link(edit self) {
 }
 
 fn Interview.add_next(edit self, shared_parents: [Id]) {
+  claim if succeeds { @current() == old @family.people.size }
+
   link = @links[0]
   origin = if @links.size == 1 {
     Origin { of: @trail[0], kin: @words[0].kin }
@@ -329,6 +356,20 @@ fn Interview.add_next(edit self, shared_parents: [Id]) {
 fn Interview.arrive(edit self, person: Id) {
   require @family.has(person)
   claim @current() == person and @family.is_mentioned(person)
+
+  // It adds nobody and changes no tie. The only facts that it adds are answers of "Someone else".
+  claim @family.pedigree == old @family.pedigree and (old @family.facts).is_prefix_of(@family.facts)
+  claim every fact in @family.facts[old @family.facts.size..] { fact.tie == :someone_else }
+  claim if old @declined is none { @family.facts == old @family.facts }
+  claim every other in (old self).ruled_out() { @family.knows(:someone_else, person, other) }
+
+  // No name is lost.
+  claim every id, card in old @family.people { id == person or @family.people[id] == card }
+  claim names.are_kept(
+    @family.people[person].name,
+    (old @family).people[person].name,
+    (old self).sought().name,
+  )
 
   (word, others) = (@sought(), @ruled_out())
   @family.mention(person, word.sex, word.name)
@@ -349,7 +390,6 @@ fn Interview.merge(edit self, merges: [Merge]) {
   claim if succeeds { @family.merges == old @family.merges + merges }
   claim @family.people.size == old @family.people.size
   claim @chain.size == old @chain.size
-  claim @family.keeps_mentions(old @family)
 
   for merge in merges {
     @family.merge(merge)

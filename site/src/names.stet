@@ -26,6 +26,7 @@ pub fn differ(one: Str, other: Str) -> Bool {
 
 // Whether `now` has all of `first` as it was written, and each name of `second` that's new to it.
 pub spec fn are_kept(now: Str, first: Str, second: Str) -> Bool {
+  if first.is_empty() { return now == second }
   now.starts_with(first)
     and every name in each_of(second) { has(first, name) or now.contains(name) }
 }
@@ -35,8 +36,16 @@ pub fn combined(first: Str, second: Str) -> Text {
 
   if first.is_empty() { return second }
   var all = Text(first)
-  for name in each_of(second) {
-    if not has(first, name) { all.add("{divider}{name}") }
+  added = each_of(second)
+  for at, name in added {
+    invariant all.starts_with(first)
+    invariant every done in added[..at] { has(first, done) or all.contains(done) }
+
+    if has(first, name) { continue }
+    spec before = all
+    all.add("{divider}{name}")
+    prove all.ends_with(name) and all.starts_with(before)
+    prove all.contains(name)
   }
 
   all

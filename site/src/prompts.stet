@@ -45,6 +45,8 @@ spec fn points_to_whom_it_picks(prompt: Prompt, choice: Choice) -> Bool {
 }
 
 fn which_namesake(family: Family, name: Str) -> Prompt {
+  claim every choice in result.choices { points_to_whom_it_picks(result, choice) }
+
   Prompt {
     title: "Which {name} do you mean?",
     hint: "More than one person has that name.",
@@ -72,11 +74,15 @@ fn meaning(family: Family, person: Id, word: Word) -> Prompt {
 }
 
 fn offer(family: Family, person: Id, word: Word, people: [Id]) -> Prompt {
+  claim every choice in result.choices { points_to_whom_it_picks(result, choice) }
+
   nobody = Choice { label: "Someone else", answer: :someone_else(people) }
   who_is(family, person, word, people.map(id => known_person(family, id)) + [nobody])
 }
 
 fn known_person(family: Family, person: Id) -> Choice {
+  claim result.person == person and result.answer == :known(person)
+
   Choice { label: capitalized(describe(family, person)), person, answer: :known(person) }
 }
 
