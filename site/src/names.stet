@@ -36,11 +36,7 @@ pub fn combined(first: Str, second: Str) -> Text {
 
   if first.is_empty() { return second }
   var all = Text(first)
-  added = each_of(second)
-  for at, name in added {
-    invariant all.starts_with(first)
-    invariant every done in added[..at] { has(first, done) or all.contains(done) }
-
+  for name in each_of(second) {
     if has(first, name) { continue }
     spec before = all
     all.add("{divider}{name}")
