@@ -25,7 +25,7 @@ It's written in Stet, whose pages are experimental. This one has only been tried
 - Only the question about a word's side has "I'm not sure", and once both parents are drawn you have to pick one.
 - There's no divorce or adoption. Your father's former wife is your stepmother, and an adoptive parent counts as blood and takes one of the two places for parents.
 - "My cousin Tom" always means the cousin Tom whom you've mentioned. To add a second, go by his parent, as in "Dan's son Tom", or leave the name off and give it under **Edit**.
-- No size is set for a family, but a large one is slow. With 65 people, a click takes about a second.
+- No size is set for a family, but a large one is slow. In the built page, a click takes about a quarter of a second with 60 people, and two seconds with 145.
 
 ## The rules that it keeps
 
@@ -36,7 +36,7 @@ The proofs are about calls that return, and they stop at the values that a view 
 - Only tested: that a possible merge is accepted.
 
 **No tie is dropped or invented** (`pedigree.stet`, `family.stet`).
-- Proved: adding a parent adds that one tie, and recording a marriage or another fact adds that one fact. A merge hands all of one person's parents, children and facts to the other, and changes no other tie. It keeps both names, and any sex that was stated. If the family refuses a parent or a merge, it stays as it was. Withdrawing answers removes just those facts. No other change to a family alters anyone's parents or forgets a fact.
+- Proved: adding a parent adds that one tie, and recording a marriage or another fact adds that one fact. A merge hands all of one person's parents, children and facts to the other, and changes no other tie. It keeps the earlier card's name, each name of the other's that doesn't match it, and any sex that was stated. If the family refuses a parent or a merge, it stays as it was. Withdrawing answers removes just those facts. No other change to a family alters anyone's parents or forgets a fact.
 - Only tested: that each word and answer asks for the right ties, and that a merge under **Edit** keeps the details that were just entered there.
 
 **Cousin degree and removal follow from the generations to the nearest shared ancestor, and agree from either side** (`cousins.stet`, `route.stet`, `terms.stet`, `verdict.stet`, `drawing.stet`).
@@ -46,12 +46,22 @@ The proofs are about calls that return, and they stop at the values that a view 
 - Only tested: the English for the numbers, such as "second" and "twice removed", and for closer kin; half and double; the term for cousins who have married; step and in-law terms; the terms on the cards; the labels and reasons in the verdict; and which cards are gold where there's no blood tie.
 - The terms by blood, the step-cousins and cousins-in-law that are shown, the arithmetic and the gold cards are compared with a plain model in random, intermarried families. The choice between two ties by marriage is tested for each pair with up to four generations a side. The other terms by marriage are tested by examples, and for agreeing from both sides. Chained terms and the highlighted lines are tested by examples.
 
-**Two people are never merged without your say** (`interview.stet`, `prompts.stet`, `app.stet`).
+**Two people are never merged without your say** (`interview.stet`, `fitting.stet`, `doubts.stet`, `prompts.stet`, `app.stet`).
 - Proved: an answer makes exactly the merges that it lists, and nothing else in an interview merges or removes anyone.
-- Proved: a word leads to someone who has been mentioned only by the answer that picks that parent. Otherwise it leads to a new person, or to an implied one, which is how a sibling's unmentioned parents start out. Someone counts as mentioned once a word has reached them, a chain has gone on from them or their details have been saved, and stays so through any merge.
+- Proved: a word, or a link inside one, leads to someone who has been mentioned only by the answer that picks them, or in two unasked ways. Either they alone have the typed name, among those who were found to fit and haven't been declined, or it's "mother" or "father" with no name, they're a parent of that sex, and any other parent is drawn with the other sex. Otherwise it leads to a new person, or to an implied one, which is how a sibling's unmentioned parents start out. Someone counts as mentioned once a word has reached them, a chain has gone on from them or their details have been saved, and stays so through any merge.
 - Proved: a link that's followed without a question reaches an implied parent only if both parents are drawn, and the word doesn't fit the other one. Which words fit which sex is only tested.
 - Proved, on Stet's experimental model of pages: only the question card and the merge form under **Edit** give answers. The card gives only one of its choices. A choice that merges begins "Yes, that’s", and ends by joining the person in question with the one that it points to. The form ends by joining the person being edited with the one who's picked.
-- Only tested: that those two wait for a click, that each button gives its own answer and names the right person, which parents a merge takes with it, that it spells those out, and that the true way of pairing them is among those offered.
+- Proved: "Same person?" offers no merge of two cards whose names were found to differ.
+- Only tested: splitting and matching names; finding who fits; whom the page offers, which is compared with a plain model; that it does go unasked where it may; and where a chain that begins with a name starts.
+- Only tested: that the card and the form wait for a click, that each button gives its own answer and names the right person, which parents a merge takes with it, that it spells those out, and that the true way of pairing them is among those offered.
+
+**Reaching someone who fits adds nobody, changes no tie and loses no name** (`interview.stet`, `names.stet`).
+- Proved, of the step that reaches them: everyone's parents stay as they were, and so does every other card. Their card keeps its name, and gains the typed one unless that matches it. Each person who was declined on the way gets a "No, someone else", and no other kind of fact is added, nor any if nobody was declined.
+- Only tested: that picking them or going there unasked does nothing besides that step, and that they take the word's sex.
+
+**Who's who lists each person once, with the term on their card** (`roster.stet`).
+- Proved: it has one row for each mentioned person but the one it's seen from, and no others. Its two terms are those that `route.term` gives each way. For cousins by blood who aren't married to each other, both end with the same degree and removal.
+- Only tested: that the cards show those same terms, the order, the names, and the list on a phone and in print styles. That **Print** starts a printout, and that a long one runs on over the sheets, was only tried by hand.
 
 **No answer is withdrawn unless you were shown it** (`denials.stet`, `merging.stet`, `interview.stet`, `person_editor.stet`).
 - Proved, partly on that model of pages: only a merge under **Edit** withdraws facts, and the note for its button has a reminder of each. No choice on the question card does. Only a fact that two people are different is ever withdrawn.
@@ -64,10 +74,10 @@ The proofs are about calls that return, and they stop at the values that a view 
 
 **A damaged save isn't loaded** (`saving.stet`). The page says so, and starts afresh.
 - Proved of every interview, and checked whenever one is loaded: the rule about ancestors above, and that the chain, the ties and the origins name only people who are still in the family.
-- Only checked on loading: that everyone is linked to you, no marriage is listed twice, and the pedigree's levels are in range.
+- Only checked on loading: that everyone is linked to you, no marriage is listed twice, someone has any name that's being asked about, and the pedigree's levels are in range.
 - Only tested: that whatever the page saves passes those last checks, and that a save which passes them all can be shown. One that's been edited into another possible family is loaded as that family.
 
-Which questions are asked, reading typed words, the layout and saving are only tested. The questions are put to a simulated user who knows her real family, in which no couple are blood relatives (`honest.tests`). She must always have a true answer, reach whom she meant, and see nobody whom she has mentioned drawn twice.
+Which questions are asked, reading typed words, the layout and saving are only tested. The questions are put to a simulated user who knows her real family, in which no couple are blood relatives (`honest.tests`). She may use names, except one that two such relatives share. She must always have a true answer, reach whom she meant, and see nobody whom she has mentioned drawn twice.
 
 ## What it decides where the brief is silent
 
