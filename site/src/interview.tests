@@ -1,6 +1,6 @@
 import random
 import ./cousins { Span }
-import ./interviewee { finished, tell, told }
+import ./interviewee { act_at_random, finished, tell, told }
 import ./kinship
 import ./prompts
 import ./phrase
@@ -147,7 +147,11 @@ test "nobody is called a half-sibling for want of asking" (seed: u64) {
 test "in any interview, a word offers those who fit, and reaching one changes no tie" (seed: u64) {
   set_time_limit(120s)
   var rng = random.new(seed)
-  start = finished(seed, 20)
+  var start = finished(seed, 20)
+
+  // Going on from an implied parent mentions them, and any doubt about who they are comes first.
+  start.say([])
+  while start.question() is not none { act_at_random(edit start, edit rng) }
   (was, from) = (start.family, start.current())
   for kin in Kin.all {
     word = Word { kin, sex: Sex.all[rng.below(3)], name: ["", "", "Ann", "Bo"][rng.below(4)] }
@@ -167,9 +171,7 @@ test "in any interview, a word offers those who fit, and reaching one changes no
       now = reached.family
       expect reached.current() == person and reached.words.is_empty()
       expect now.pedigree == was.pedigree and now.facts == was.facts
-      expect was.everyone()
-        .all(id => id == person or id == from or now.people[id] == was.people[id])
-      expect now.people[from] == Person { ..was.people[from], is_implied: false }
+      expect was.everyone().all(id => id == person or now.people[id] == was.people[id])
       expect now.people[person].name.starts_with(was.people[person].name)
       expect word.name.is_empty() or is_called(now, person, word.name)
       expect word.sex == :unstated or now.people[person].sex == word.sex
