@@ -159,3 +159,57 @@ test "a chain that begins with a shared name asks who is meant" {
   for _ in 0..3 { tab.click("Undo") }
   expect verdict(tab) == "John is your grandfather"
 }
+
+test "an apostrophe after a name's s goes on to the next link" {
+  name = each("James", "JAMES")
+  tab = opened_with("my brother {name}{each("'", "’")} son", ["Both parents"])
+  expect verdict(tab) == "He is your nephew" and names(tab) == "You | {name}"
+}
+
+test "an apostrophe after the s of a name that's on a card leads to that card" {
+  tab = opened_with("my mother Ines", [])
+  follow(tab, "Ines' sister Rosa", ["Both parents"])
+  expect verdict(tab) == "Rosa is your aunt"
+  drawn = cards(tab)
+  follow(tab, "my mother Ines’ sister Rosa", [])
+  expect verdict(tab) == "Rosa is your aunt"
+  expect cards(tab) == drawn and names(tab) == "You | Ines | Rosa"
+  follow(tab, "Carlos' son", [])
+  expect text_of(tab, ".phrase [role=alert]") == "Nobody is called Carlos yet."
+}
+
+test "several names in one chain can end with an apostrophe" {
+  tab = opened_with("my father Charles' mother Agnes' brother Otto", ["Both parents"])
+  expect verdict(tab) == "Otto is your great-uncle"
+  expect names(tab) == "You | Charles | Agnes | Otto"
+}
+
+test "a shared name that ends with an apostrophe asks who is meant" {
+  tab = opened_with("my father James' father James", [])
+  expect question(tab) == "" and names(tab) == "You | James | James"
+  follow(tab, "James' sister", [])
+  expect question(tab) == "Which James do you mean?"
+  choose(tab, "James (your father’s father)")
+  choose(tab, "Both parents")
+  expect verdict(tab) == "She is your great-aunt"
+}
+
+test "a name keeps its other apostrophes, and its words that only look like relatives" {
+  tab = opened_with(
+    "my wife Maria de la Cruz's father Son Minh's father Lil' Joe's mother Bess O'Shea",
+    [],
+  )
+  expect verdict(tab) == "Bess O'Shea is your great-grandmother-in-law"
+  expect names(tab) == "You | Maria de la Cruz | Son Minh | Lil' Joe | Bess O'Shea"
+  follow(tab, "my son Jason Anderson", ["Maria de la Cruz"])
+  expect verdict(tab) == "Jason Anderson is your son"
+}
+
+test "Edit takes a name that reads like a chain, and a chain can begin with it" {
+  tab = opened_with("my brother", ["Both parents"])
+  give_name(tab, "James' son")
+  tab.reload()
+  expect names(tab) == "You | James' son"
+  follow(tab, "James' son's wife", [])
+  expect verdict(tab) == "She is your sister-in-law"
+}
