@@ -98,3 +98,57 @@ test "a chain can begin with any name that's on a card" {
     each("Nan", "My Linh", "O'Shea", "John Jr.", "Margaret / Peggy", "Bob's girl", "mom", "李娜")
   expect with_card(name, "{name}’s son") == "{name}: son"
 }
+
+table NamePart | text: Str {
+  james        | "James"
+  shouted      | "AGNES"
+  initial      | "S"
+  ann          | "Ann"
+  irish        | "O'Shea"
+  curly        | "D’souza"
+  nickname     | "Lil' Joe"
+  particles    | "Eva dos Reis"
+  uncased      | "李娜"
+}
+
+type NameParts = List<NamePart> where it.size <= 3
+
+// A link as someone means it, and which way of writing its possessive they choose.
+data Meant { word: Word, parts: NameParts, spelling: u8 }
+
+fn Meant.name(self) -> Text { @parts.map(part => part.text).join(" ") }
+
+fn possessives(name: Str) -> List<Text> {
+  var endings: List<Text> = ["'s", "’s", "'S", "’S"]
+  if name.ends_with("s") or name.ends_with("S") { endings.extend(["'", "’"]) }
+  endings.map(ending => "{name}{ending}")
+}
+
+fn Meant.typed(self) -> Text {
+  if @parts.is_empty() { return "{@word.text()}'s" }
+  spellings = possessives(@name())
+  "{@word.text()} {spellings[Int(@spelling) % spellings.size]}"
+}
+
+test "however its possessives are written, a chain is read as it was meant" (chain: List<Meant>) {
+  (pause, end) = (each(" ", "  ", "\u{a0}", ", "), each("", " ", "?", "."))
+  expect with_names("my {chain.map(link => link.typed()).join(pause)}{end}")
+    == chain.map(link => "{link.word.text()}={link.name()}").join("|")
+}
+
+test "any possessive of a card's name begins a chain" (first: NamePart, rest: NameParts) {
+  name = ([first] + rest).map(part => part.text).join(" ")
+  for owner in possessives(name) {
+    expect with_card(name, owner) == "{name}: "
+    expect with_card(name, "{owner} son's wife") == "{name}: son’s wife"
+    expect with_card("Zed", "{owner} son's wife") fails Refusal.unknown_name(name)
+  }
+}
+
+test "a card's whole name comes before any possessive that's in it" {
+  card = "James{each("'", "’", "'s")}{each("", " son", " son Otis'")}"
+  var family = Family()
+  for name in ["James", card] { _ = family.add(Person { name }) }
+  expect read_in(family, card) == (card, [])
+  expect read_in(family, "{card}'s wife") == (card, [Word { kin: :spouse, sex: :female }])
+}
