@@ -13,6 +13,9 @@ const most_pieces = 4
 // What's between two pauses, and where that is in the phrase. `plain` is for looking it up.
 data Piece { from: Int, to: Int, plain: Text }
 
+// Whether it ends a name, as "Rosa's" and "James'" do.
+fn Piece.is_possessive(self) -> Bool { @plain.ends_with("'s") or @plain.ends_with("s'") }
+
 // A chain that begins with "my" starts from the user, wherever the last one had got to.
 pub fn starts_from_me(phrase: Str) -> Bool { pieces_of(phrase).first()?.plain == "my" }
 
@@ -21,11 +24,16 @@ pub fn read(phrase: Str) -> List<Word> {
 }
 
 // The name that the phrase begins with, if any, and then its words. A name that's on a card comes
-// before any other reading, and one that was given under Edit may have an "'s" in it.
+// before any other reading, and one that was given under Edit may have a possessive in it.
 pub fn read_in(family: Family, phrase: Str) -> (Text?, List<Word>) {
   pieces = pieces_of(phrase)
+  if pieces.last() is some(last) and last.is_possessive() {
+    whole = Text(phrase[pieces[0].from..last.to])
+    if not family.called(whole).is_empty() { return (whole, []) }
+  }
+
   for at, piece in reverse pieces {
-    if at + 1 < pieces.size and not piece.plain.ends_with("'s") { continue }
+    if at + 1 < pieces.size and not piece.is_possessive() { continue }
     name = as_typed(phrase, pieces[..at + 1])
     if not family.called(name).is_empty() { return (name, words_in(phrase, pieces[at + 1..])) }
   }
@@ -87,9 +95,9 @@ fn begins_a_name(text: Str) -> Bool {
   false
 }
 
-// The text up to the next "'s" or the end, and how many pieces that takes.
+// The text up to the next possessive or the end, and how many pieces that takes.
 fn read_name(phrase: Str, pieces: [Piece]) -> (Text, Int) {
-  last = pieces.find_where(piece => piece.plain.ends_with("'s")) else (pieces.size - 1)
+  last = pieces.find_where(piece => piece.is_possessive()) else (pieces.size - 1)
   (as_typed(phrase, pieces[..last + 1]), last + 1)
 }
 
@@ -97,8 +105,10 @@ fn read_name(phrase: Str, pieces: [Piece]) -> (Text, Int) {
 fn as_typed(phrase: Str, pieces: [Piece]) -> Text {
   last = pieces[pieces.size - 1]
   text = phrase[pieces[0].from..last.to]
-  for ending in ["'s", "'S", "’s", "’S"] {
-    if text.strip_suffix(ending) is some(name) { return unicode.trim(name) }
+  if last.is_possessive() {
+    for ending in ["'s", "'S", "’s", "’S", "'", "’"] {
+      if text.strip_suffix(ending) is some(name) { return unicode.trim(name) }
+    }
   }
 
   is_abbreviation = last.plain is "jr" | "sr" or is_initial(phrase, last)

@@ -42,6 +42,7 @@ expect with_names(each("My Mother's Sister", "My Moms Sister", "mother sister"))
 expect with_names("my aunt, Rosa{each(".", "?", "... ", "'s", " 's")}") == "aunt=Rosa"
 expect read("my aunt rosa") fails Refusal.unknown_word("rosa")
 expect read("my aunt's Rosa") fails Refusal.unknown_word("Rosa")
+expect read("my parents' son") fails Refusal.unknown_word("parents'")
 expect read("my aunt 2") fails Refusal.unknown_word("2")
 expect read("my cousin once removed") fails Refusal.unknown_word("once")
 
@@ -52,6 +53,9 @@ test "a name is kept as it was typed, in the middle of a chain or at its end" {
     "Mary Ann O'Neil",
     "O’Shea",
     "D'souza",
+    "Lil' Joe",
+    "Niccolo’",
+    "Des'ree",
     "Maria de la Cruz",
     "Jean-Luc",
     "Élise",
