@@ -213,3 +213,31 @@ test "Edit takes a name that reads like a chain, and a chain can begin with it" 
   follow(tab, "James' son's wife", [])
   expect verdict(tab) == "She is your sister-in-law"
 }
+
+test "a name with a relative or 'removed' in it is refused" {
+  hint = "Use ’s between links, as in “my aunt Rosa’s son”."
+  tab = open_tab("/")
+  for (chain, message) in [
+    ("my sister Rosas son", Text("“son” can’t be part of a name. {hint}")),
+    ("my sister Rosas son's wife", "“son” can’t be part of a name. {hint}"),
+    ("my sister Liz and her husband Bob", "“husband” can’t be part of a name. {hint}"),
+    ("my cousin Tom once removed", "“removed” can’t be part of a name."),
+    ("My Cousin Once Removed", "“Removed” can’t be part of a name."),
+  ] {
+    follow(tab, chain, [])
+    expect text_of(tab, ".phrase [role=alert]") == message
+  }
+
+  expect tab.is_visible("So what does that make her?") and tab.is_disabled("Undo")
+}
+
+test "a chain that's refused at its last link leaves the family and its steps as they were" {
+  tab = opened_with("my mother Ines", [])
+  follow(tab, "my father Carl", [])
+  tab.click("Undo")
+  before = (tab.stored(:local, "interview"), tab.stored(:local, "steps"))
+  follow(tab, "{each("my mother Peggy's", "Ines'", "husband's")} sister Rosas son", [])
+  expect tab.has_text(css(".phrase [role=alert]"), "“son” can’t be part of a name.")
+  expect (tab.stored(:local, "interview"), tab.stored(:local, "steps")) == before
+  expect verdict(tab) == "Ines is your mother" and tab.is_enabled("Redo")
+}
