@@ -1,4 +1,5 @@
 import ./family { Person }
+import ./wording { capitalized }
 import ./words { spoken }
 
 expect spoken(read("My grandmother's brother’s stepdaughter"))
@@ -155,4 +156,35 @@ test "a card's whole name comes before any possessive that's in it" {
   for name in ["James", card] { _ = family.add(Person { name }) }
   expect read_in(family, card) == (card, [])
   expect read_in(family, "{card}'s wife") == (card, [Word { kin: :spouse, sex: :female }])
+}
+
+// Ways to go on from a name that aren't a possessive.
+const slips: List<Text> = ["s ", " ", ", ", " and her ", " (", " - ", "—", "/", "‘s ", " '"]
+
+test "a link is never lost in the name before it" (lead: List<Meant>, name: NamePart, lost: Word) {
+  start = "my {lead.map(link => link.typed()).join(" ")} sister {name.text}"
+  for slip in slips {
+    for end in ["", " Bob", "'s wife", "s wife", ")", "!"] {
+      expect read("{start}{slip}{lost.text()}{end}") fails _
+    }
+  }
+}
+
+test "a removal is never lost in a name" (word: Word, name: NameParts) {
+  start = "my {word.text()} {name.map(part => part.text).join(" ")}"
+  for removal in ["once removed", "Twice Removed", "REMOVED", "(once removed)", "once-removed"] {
+    expect read("{start} {removal}{each("", "'s wife")}") fails _
+  }
+}
+
+test "a relative with a capital, or inside a longer word, can be part of a name" (word: Word) {
+  relative = word.text().replace(" ", "-")
+  for name in [
+    "Al {capitalized(relative)}",
+    "Al ander{relative}",
+    "Ji-{relative}",
+    "Ja'{relative}",
+  ] {
+    expect with_names("my aunt {name}'s son") == "aunt={name}|son="
+  }
 }
