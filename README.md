@@ -25,6 +25,7 @@ It's written in Stet, whose pages are experimental. This one has only been tried
 - Only the question about a word's side has "I'm not sure", and once both parents are drawn you have to pick one.
 - There's no divorce or adoption. Your father's former wife is your stepmother, and an adoptive parent counts as blood and takes one of the two places for parents.
 - "My cousin Tom" always means the cousin Tom whom you've mentioned. To add a second, go by his parent, as in "Dan's son Tom", or leave the name off and give it under **Edit**.
+- A name that's typed after a word can't include, as a separate word, a relative in lower case, or "removed" in any case. So "my sister Rosas son" and "my cousin Tom once removed" are refused, while "my father Son Minh" is followed. **Edit** takes any name, and a chain can then begin with it.
 - No size is set for a family, but a large one is slow. In the built page, a click takes about a quarter of a second with 60 people, and two seconds with 145.
 
 ## The rules that it keeps
@@ -90,6 +91,7 @@ Which questions are asked, reading typed words, the layout and saving are only t
 - **The family matters more than its steps.** Saved steps that are damaged, or that belong to another interview, are all dropped with no message. If they don't fit in the storage, the farther half is left out until they do.
 - **Names.** A merged card keeps both, as in "Peggy / Margaret", and answers to either. It doesn't repeat a name that it has. Yours is always shown as "You", though it answers to any name that a chain gave you. Namesakes are told apart by the words that led to them, as in "John (your father)".
 - **A typed name** leaves out the punctuation that ends the phrase, except for the stop after an initial, "Jr" or "Sr". The "'S" of "O'Shea" doesn't end it, and nor does the apostrophe of "Lil' Joe". The one in "James'" ends it before a comma, a stop or a question mark too, as "'s" does. Straight and curly apostrophes match each other, and so does any spacing.
+- **A relative in a name** is any word that a chain takes, including "mom", "nan" and "sons". Any punctuation separates words, except a hyphen or an apostrophe inside one. So "Liz (her husband)" is refused, but "Ji-son" isn't, and nor is "Liz and her ex-husband". "Removed" is refused next to a hyphen too.
 - **Who fits a word** goes by the meanings that the page offers for it, so your wife's aunt doesn't fit "my aunt". A half-sister fits "sister", and so her children fit "niece". Nobody is their own relative. A question about a parent still offers those who are drawn but haven't been mentioned.
 - **Who's who** counts a sibling's parent as having come up when the card was drawn, though you may have mentioned them later.
 - **A save that's waiting on a question** which is no longer asked goes on with its chain.

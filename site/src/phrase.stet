@@ -3,7 +3,12 @@ import unicode
 import ./family { Family }
 import ./words { Kin, Sex, Word }
 
-pub type Refusal = unknown_word(text: Text) | unknown_name(name: Text) | long_name
+pub type Refusal =
+  | unknown_word(text: Text)
+  | unknown_name(name: Text)
+  | long_name
+  | relative_in_name(text: Text)
+  | removed_in_name(text: Text)
 
 pub const max_name_length = 40
 
@@ -64,7 +69,7 @@ fn words_in(phrase: Str, pieces: [Piece]) -> List<Word> {
       (Text(""), 0)
     }
 
-    if unicode.grapheme_count(name) > max_name_length { fail Refusal.long_name }
+    check_name(name)
     chain.push(Word { ..word, name })
     at += name_length
   }
@@ -72,12 +77,36 @@ fn words_in(phrase: Str, pieces: [Piece]) -> List<Word> {
   chain
 }
 
+// A name runs on to the next possessive, so it takes in any link that was joined in another way.
+fn check_name(name: Str) {
+  for text in separate_words(name) {
+    if text == unicode.lower(text) and word_for(plain_form(text)) is not none {
+      fail Refusal.relative_in_name(text)
+    }
+
+    for part in text.split('-') {
+      if unicode.lower(part) == "removed" { fail Refusal.removed_in_name(part) }
+    }
+  }
+
+  if unicode.grapheme_count(name) > max_name_length { fail Refusal.long_name }
+}
+
+// A hyphen or an apostrophe inside a word doesn't divide it, so "Ji-son" has no "son" in it.
+fn separate_words(name: Str) -> List<Str> {
+  unicode
+    .split_where(name, char => not (unicode.is_word_char(char) or char is '-' | '\'' | '’'))
+    .map(text => unicode.trim_where(text, char => not unicode.is_word_char(char)))
+}
+
+fn plain_form(text: Str) -> Text { unicode.lower(text).replace("’", "'") }
+
 fn pieces_of(phrase: Str) -> List<Piece> {
   var pieces = List<Piece>()
   var from = 0
   for (to, char) in unicode.char_indices("{phrase} ") {
     if not (char.is_space() or char is '?' | '.' | ',' | '\u{feff}') { continue }
-    plain = unicode.lower(phrase[from..to]).replace("’", "'")
+    plain = plain_form(phrase[from..to])
     if not plain.is_empty() { pieces.push(Piece { from, to, plain }) }
     from = to + "{char}".size
   }
@@ -125,12 +154,16 @@ fn longest_word(phrase: Str, pieces: [Piece]) -> (Word, Int)? {
   for length in reverse 1..=min(most_pieces, pieces.size) {
     // "Aunt Y. Chen" isn't "aunty Chen".
     if is_initial(phrase, pieces[length - 1]) { continue }
-    joined = squeezed(pieces[..length].map(piece => piece.plain).join(""))
-    bare = joined.strip_suffix("'s") else joined.strip_suffix("s") else joined
-    if look_up(formal(bare)) is some(word) { return (word, length) }
+    joined = pieces[..length].map(piece => piece.plain).join("")
+    if word_for(joined) is some(word) { return (word, length) }
   }
 
   none
+}
+
+fn word_for(plain: Str) -> Word? {
+  text = squeezed(plain)
+  look_up(formal(text.strip_suffix("'s") else text.strip_suffix("s") else text))
 }
 
 fn look_up(text: Str) -> Word? {

@@ -71,6 +71,18 @@ test "a name is kept as it was typed, in the middle of a chain or at its end" {
   expect with_names("my aunt {name}'s son {name}") == "aunt={name}|son={name}"
 }
 
+test "the first word that can't be part of a name is quoted as it was typed" {
+  text = each("son", "mom", "kid", "nan", "stepdad", "half-sister", "son-in-law", "sons")
+  expect read("my aunt Rosas {text} and his wife") fails Refusal.relative_in_name(text)
+}
+
+expect read("my aunt Rosas cousin once removed") fails Refusal.relative_in_name("cousin")
+expect read("my cousin Tom once-REMOVED and son") fails Refusal.removed_in_name("REMOVED")
+
+expect read(
+  "my sister Elizabeth and her second husband Robert Smith"
+) fails Refusal.relative_in_name("husband")
+
 test "a name has 40 characters at most" {
   letter = each("A", "É", "E\u{301}", "𠮷")
   expect read("aunt {letter.repeat(40)}'s son")[0].name == letter.repeat(40)
@@ -96,6 +108,10 @@ expect with_card("Nan", "My Nan's son") == "-: grandmother’s son"
 expect with_card("Mary Ann", "Mary's son") fails Refusal.unknown_name("Mary")
 expect with_card("Mary", "Mary Ann's son") fails Refusal.unknown_name("Mary Ann")
 expect with_card("Rosa", "zed's son") fails Refusal.unknown_word("zed's")
+expect with_card("Rosa", "Rosas son") fails Refusal.unknown_name("Rosas son")
+expect with_card("Rosa", "Rosa's son Toms wife") fails Refusal.relative_in_name("wife")
+expect with_card("Rosas son", "Rosas son's wife") == "Rosas son: wife"
+expect with_card("Tom once removed", "Tom once removed") == "Tom once removed: "
 expect with_card("Rosa", "Rosa's my son") fails Refusal.unknown_word("my")
 
 test "a chain can begin with any name that's on a card" {
