@@ -74,6 +74,16 @@ test "a name is kept as it was typed, in the middle of a chain or at its end" {
 expect with_names("my gran D. Ma") == "grandmother=D. Ma"
 expect read("my sister S - son") fails Refusal.relative_in_name("son")
 
+test "a name can begin with any initial, whatever comes before and after it" {
+  for word in ["gran", "aunt", "sister", "kid", "mam", "son"] {
+    for letter in "ABCDEFGHIJKLMNOPQRSTUVWXYZ".chars {
+      for rest in ["", ".", ". Ma", " Pa", " Aunt", " - Chen", " N Law"] {
+        expect read("my {word} {letter}{rest}").map(link => link.name) == ["{letter}{rest}"]
+      }
+    }
+  }
+}
+
 test "the first word that can't be part of a name is quoted as it was typed" {
   text = each("son", "mom", "kid", "nan", "stepdad", "half-sister", "son-in-law", "sons")
   expect read("my aunt Rosas {text} and his wife") fails Refusal.relative_in_name(text)
