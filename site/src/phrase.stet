@@ -153,7 +153,7 @@ fn is_initial(phrase: Str, piece: Piece) -> Bool {
 fn longest_word(phrase: Str, pieces: [Piece]) -> (Word, Int)? {
   for length in reverse 1..=min(most_pieces, pieces.size) {
     // "Aunt Y. Chen" isn't "aunty Chen".
-    if is_initial(phrase, pieces[length - 1]) { continue }
+    if pieces[..length].any(piece => is_initial(phrase, piece)) { continue }
     joined = pieces[..length].map(piece => piece.plain).join("")
     if word_for(joined) is some(word) { return (word, length) }
   }
