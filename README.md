@@ -60,6 +60,10 @@ The proofs are about calls that return, and they stop at the values that a view 
 - Proved, of the step that reaches them: everyone's parents stay as they were, and so does every other card. Their card keeps its name, and gains the typed one unless that matches it. Each person who was declined on the way gets a "No, someone else", and no other kind of fact is added, nor any if nobody was declined.
 - Only tested: that picking them or going there unasked does nothing besides that step, and that they take the word's sex.
 
+**A refused chain changes nothing** (`link_picker.stet`, `phrase.stet`).
+- Proved, on that model of pages: the form for typed links makes no step of the interview unless the chain was read without a refusal.
+- Only tested: which chains are refused, and that a refusal leaves what's stored as it was. Random chains check that "James'" is read just as "James's" is, and that a relative in lower case or a removal is never taken into a name.
+
 **Who's who lists each person once, with the term on their card** (`roster.stet`).
 - Proved: it has one row for each mentioned person but the one it's seen from, and no others. Its two terms are those that `route.term` gives each way. For cousins by blood who aren't married to each other, both end with the same degree and removal.
 - Only tested: that the cards show those same terms, the order, the names, and the list on a phone and in print styles. That **Print** starts a printout, and that a long one runs on over the sheets, was only tried by hand.

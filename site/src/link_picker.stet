@@ -55,6 +55,9 @@ view PhraseForm(example: Str) {
   var typed = ""
   var problem = ""
 
+  // A chain that's refused changes nothing, since none of it is followed until all of it is read.
+  claim before session.change(_) { phrase.read_in returned _ }
+
   fn follow() {
     (opening_name, chain) = phrase.read_in(session.state.family, @typed) catch refusal {
       @problem = explained(refusal)
@@ -98,8 +101,8 @@ fn explained(refusal: Refusal) -> Text {
       + "Names need a capital, as in “my aunt Rosa”."
     :unknown_name(name) => "Nobody is called {name} yet."
     :long_name => "A name can have {max_name_length} characters at most."
-    :relative_in_name(text) => "“{text}” can’t be part of a name. "
-      + "Use ’s between links, as in “my aunt Rosa’s son”."
+    :relative_in_name(text) =>
+      "“{text}” can’t be part of a name. Use ’s between links, as in “my aunt Rosa’s son”."
     :removed_in_name(text) => "“{text}” can’t be part of a name."
   }
 }
