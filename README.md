@@ -8,9 +8,10 @@ A page that tells you what to call a relative whom you can only describe the lon
 - **Who's who** lists everyone whom you've mentioned, with the terms both ways, and can be printed.
 - Pick any card to see that person's term, or to go on from them. **Seen from** gives everyone's term from someone else's side.
 - **Edit** names a person, or says that two cards are one person, even if you had answered "No, someone else". It reminds you of each such answer first, and the merge withdraws just those.
+- **Remove this person**, under **Edit**, takes out that one card with its ties and the answers about it, and the chain goes back to you. It doesn't ask first, since one **Undo** brings it all back. Your own card has no such button.
 - The family is kept in your browser and sent nowhere.
 - **Undo** and **Redo** outlast a reload, for the latest 50 steps and any that you've undone. An open tab can't undo what another has done since it was loaded.
-- **Start over** leaves nothing of the family in the browser's storage. It can be undone until the page is reloaded. On an empty page, it clears the steps that Redo would bring back.
+- **Start over** leaves nothing of the family in the browser's storage. It can be undone until the page is reloaded. On an empty page, it clears the steps that Redo would bring back, or that Undo would after a removal.
 
 It's written in Stet, whose pages are experimental. This one has only been tried in Chromium.
 
@@ -18,6 +19,10 @@ It's written in Stet, whose pages are experimental. This one has only been tried
     stet prove          # proves the claims
     stet test           # runs the tests
     stet release        # writes the site to site/dist
+
+## Open question
+
+What should removing someone do when they're another person's only link to you, as Lizz is for her son? Nobody else may be removed, and everyone in a family has to be linked to you, or they'd have no term and the save wouldn't load. So for now the button is disabled, and **Edit** says who has to be removed first. That may be a parent who was only drawn for two siblings to share. The page could instead leave a blank card in the gap.
 
 ## Limits
 
@@ -91,7 +96,9 @@ Which questions are asked, reading typed words, the layout and saving are only t
 - **"Is this the same person?"** is asked about people in the same generation, or with the same partner. It isn't asked if a yes would make a couple of blood relatives, or give someone two mothers or two fathers who aren't known to be married and aren't likely to be one person themselves. Nor is it asked if a yes would join two named people with no name in common, even as parents that the merge takes with it. Those merges can be made under Edit.
 - **A merge takes parents with it** where there would otherwise be more than two. If they could pair up in more than one way, you choose which.
 - **Only "No, someone else" can be taken back by a merge.** A loop of ancestors, two stated sexes, two people who were entered as one child's parents, a married couple, someone who was entered as the other's sibling, and any other answer still refuse it. Two cards that became a child's parents only through a merge can be one person, so a No about them can be taken back. So can the "Someone else" that added a second parent, until another link or answer makes the two a couple. If one pairing of the parents needs no answer withdrawn and another does, both are offered.
-- **An older save** doesn't say which of its facts came from that answer. It's taken to be all those that no pair of parents or siblings could explain.
+- **An older save** doesn't say which of its facts came from that answer. It's taken to be all those that no pair of parents or siblings could explain. A removal doesn't change which those are.
+- **After a removal,** anyone whose words no longer lead to them gets new ones, from the earliest person who can supply them. So without Tom, "Tom's sister" is "Rosa's daughter". What was said about the others stands, so a removed child's parents are still two people.
+- **Removing a parent** can reopen a question about their children, such as who the other parent is. Siblings who are left with one parent are asked whether they share one or both, and either answer draws a new, unnamed parent.
 - **The family matters more than its steps.** Saved steps that are damaged, or that belong to another interview, are all dropped with no message. If they don't fit in the storage, the farther half is left out until they do.
 - **Names.** A merged card keeps both, as in "Peggy / Margaret", and answers to either. It doesn't repeat a name that it has. Yours is always shown as "You", though it answers to any name that a chain gave you. Namesakes are told apart by the words that led to them, as in "John (your father)".
 - **A typed name** leaves out the punctuation that ends the phrase, except for the stop after an initial, "Jr" or "Sr". The "'S" of "O'Shea" doesn't end it, and nor does the apostrophe of "Lil' Joe". The one in "James'" ends it before a comma, a stop or a question mark too, as "'s" does. Straight and curly apostrophes match each other, and so does any spacing.
