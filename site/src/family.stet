@@ -2,7 +2,7 @@
 import json { Json }
 import ./ancestry { Id }
 import ./names
-import ./pedigree { Impossible, Pedigree, are_handed_over }
+import ./pedigree { Impossible, Pedigree, are_detached, are_handed_over }
 import ./words { Kin, Sex }
 
 pub const you: Id = 0
@@ -47,36 +47,41 @@ pub type Family {
   pub readonly pedigree: Pedigree,
   pub readonly facts: List<Fact>,
   pub readonly merges: List<Merge>,
+  pub readonly removed: List<Id> = [],
 }
   claim @people.size == @pedigree.parents.size and @people.size > 0
   // Every tie and every origin is about people who are still in the family. A saved family is
   // tested against these as it's read.
   claim every merge in @merges { merge.gone < @people.size }
-  // allow(slow-guard): each merge takes a click, so there are few.
+  claim every id in @removed { you < id < @people.size }
+  // allow(slow-guard): each merge or removal takes a click, so there are few.
   claim every fact in @facts {
-    remains(fact.one, @people.size, @merges) and remains(fact.other, @people.size, @merges)
+    remains(fact.one, @people.size, @merges, @removed)
+      and remains(fact.other, @people.size, @merges, @removed)
   }
   // allow(slow-guard): as above.
   claim every child in 0..@people.size {
     every parent in @pedigree.parents[child] {
-      remains(child, @people.size, @merges) and remains(parent, @people.size, @merges)
+      remains(child, @people.size, @merges, @removed)
+        and remains(parent, @people.size, @merges, @removed)
     }
   }
   // allow(slow-guard): as above.
   claim every id, person in @people {
-    if person.origin is some(origin) { remains(origin.of, id, @merges) }
+    if person.origin is some(origin) { remains(origin.of, id, @merges, @removed) }
   }
-  // Only two methods change anyone's parents. This covers any method that's added later.
-  claim every method except [add_parent, merge] {
+  // Only three methods change anyone's parents. This covers any method that's added later.
+  claim every method except [add_parent, merge, remove] {
     @people.size >= old @people.size and every id in 0..@people.size {
       @parents(id) == if id < old @people.size { (old self).parents(id) } else { [] }
     }
   }
-  // Nothing that's been said is forgotten, unless it's withdrawn.
-  claim every method except [merge, withdraw] { (old @facts).is_prefix_of(@facts) }
+  // Nothing that's been said is forgotten, unless it's withdrawn or is about someone who's removed.
+  claim every method except [merge, withdraw, remove] { (old @facts).is_prefix_of(@facts) }
   claim every method { @keeps_mentions(old self) }
 
-pub Family is Json
+// An empty `removed` isn't written, so an older save's text stays as its steps' checksum has it.
+pub Family is Json { omits_defaults = true }
 
 pub fn Family.new() -> Family {
   var pedigree = Pedigree()
@@ -84,12 +89,12 @@ pub fn Family.new() -> Family {
   Family { people: [Person {}], pedigree, facts: [], merges: [] }
 }
 
-// Someone stays in the family until they're merged into someone else.
-pub fn Family.has(self, id: Id) -> Bool { remains(id, @people.size, @merges) }
+// Someone stays in the family until they're merged into someone else, or removed.
+pub fn Family.has(self, id: Id) -> Bool { remains(id, @people.size, @merges, @removed) }
 
-// Whether someone is among the first `count` people, and hasn't been merged away.
-fn remains(id: Id, count: Int, merges: [Merge]) -> Bool {
-  id < count and not merges.any(merge => merge.gone == id)
+// Whether someone is among the first `count` people, and hasn't been merged away or removed.
+fn remains(id: Id, count: Int, merges: [Merge], removed: [Id]) -> Bool {
+  id < count and not merges.any(merge => merge.gone == id) and not removed.has(id)
 }
 
 // Whether the user has spoken of someone. That's false of an implied parent, and of an id that's
@@ -247,6 +252,33 @@ pub fn Family.merge(edit self, merge: Merge) {
     pedigree,
     facts,
     merges: @merges + [merge],
+    removed: @removed,
+  }
+}
+
+// Takes someone out, with their ties and all that's been said about them. Their id isn't given out
+// again. Anyone who came up as their relative is left with no origin.
+pub fn Family.remove(edit self, gone: Id) {
+  require @has(gone) and gone != you
+
+  var pedigree = copy @pedigree
+  pedigree.detach(gone)
+
+  // The cards that were merged away are blanked too, since they may have this person's name.
+  people = List.filled_by(@people.size, id => if id == gone or not @has(id) {
+    Person {}
+  } else if @people[id].origin?.of == gone {
+    Person { ..@people[id], origin: none }
+  } else {
+    @people[id]
+  })
+
+  self = Family {
+    people,
+    pedigree,
+    facts: @facts.filter(fact => fact.one != gone and fact.other != gone),
+    merges: @merges,
+    removed: @removed + [gone],
   }
 }
 

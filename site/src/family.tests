@@ -1,3 +1,4 @@
+import json
 import ./kin_builder { child_of, parent_of, spouse_of }
 
 test "a merge hands over the parents, children, spouse, name and sex" {
@@ -44,4 +45,29 @@ test "a merge doesn't repeat a name that both cards have" {
   other = family.add(Person { name: "PEGGY" })
   family.merge(Merge(one, other))
   expect family.people[one].name == "Margaret / Peggy"
+}
+
+test "a removal takes one person's ties and facts, and leaves the others'" {
+  var family = Family()
+  mother = parent_of(edit family, you, :female)
+  wife = spouse_of(edit family, you, :female)
+  sister = child_of(edit family, [mother], :female)
+  husband = spouse_of(edit family, sister, :male)
+  nephew = child_of(edit family, [sister, husband], :male)
+
+  family.remove(sister)
+  expect family.everyone() == [you, mother, wife, husband, nephew]
+  expect family.children(mother) == [you] and family.parents(nephew) == [husband]
+  expect family.facts == [Fact(:married, you, wife)]
+  expect family.add(Person {}) == nephew + 1
+}
+
+test "a removal leaves none of the person's names, even on a card that was merged into theirs" {
+  var family = Family()
+  (one, other) = (family.add(Person { name: "Margaret" }), family.add(Person { name: "Peggy" }))
+  family.merge(Merge(one, other))
+  family.remove(one)
+  text = json.encode(family)
+  expect not text.contains("Margaret") and not text.contains("Peggy")
+  expect json.decode<Family>(text) == family and family.everyone() == [you]
 }

@@ -5,7 +5,7 @@ import ./family { Family, you }
 // For each id, a row that counts down from 0 for the eldest generation. A child is always below
 // their parents, and spouses are level wherever that allows.
 pub fn rows(family: Family) -> List<Int> {
-  // Only those who've been merged away can't be reached, and they're never drawn.
+  // Only those who've been merged away or removed can't be reached, and they're never drawn.
   var found = offsets(family).map(offset => offset else 0)
   for child in family.pedigree.eldest_first() {
     for parent in family.parents(child) { found[child] = max(found[child], found[parent] + 1) }

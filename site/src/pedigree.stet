@@ -98,6 +98,27 @@ pub spec fn are_handed_over(was: [List<Id>], now: [List<Id>], kept: Id, gone: Id
   }
 }
 
+// Takes away someone's ties to their parents and their children.
+pub fn Pedigree.detach(edit self, person: Id) {
+  require person < @parents.size
+  claim @parents.size == old @parents.size
+  claim are_detached(old @parents, @parents, person)
+
+  @parents[person].clear()
+  for edit parents in @parents { parents.retain(parent => parent != person) }
+}
+
+// Whether `now` has just the ties of `was` that aren't to or from `person`.
+pub spec fn are_detached(was: [List<Id>], now: [List<Id>], person: Id) -> Bool {
+  require was.size == now.size
+
+  every child in 0..now.size {
+    every parent in 0..now.size {
+      now[child].has(parent) == (child != person and parent != person and was[child].has(parent))
+    }
+  }
+}
+
 // A save that was edited by hand could have levels that overflow when they're moved.
 pub fn Pedigree.has_room(self) -> Bool { @levels.all(level => Size.of(level) is not none) }
 
