@@ -7,7 +7,8 @@ import ./words { Kin, Sex }
 
 pub const you: Id = 0
 
-// How someone first came up, as the `kin` of an earlier person.
+// How someone first came up, as the `kin` of an earlier person. If a removal makes that untrue, they
+// get another, which may be of a later person.
 pub data Origin { of: Id, kin: Kin }
 Origin is Json
 
@@ -68,7 +69,9 @@ pub type Family {
   }
   // allow(slow-guard): as above.
   claim every id, person in @people {
-    if person.origin is some(origin) { remains(origin.of, id, @merges, @removed) }
+    if person.origin is some(origin) {
+      remains(origin.of, @people.size, @merges, @removed) and (origin.of < id or @removed.size > 0)
+    }
   }
   // Only three methods change anyone's parents. This covers any method that's added later.
   claim every method except [add_parent, merge, remove] {
@@ -208,6 +211,24 @@ pub fn Family.set_details(edit self, id: Id, name: Str, sex: Sex) {
   @people[id] = Person { name, sex, origin: @people[id].origin }
 }
 
+pub fn Family.set_origin(edit self, id: Id, origin: Origin) {
+  require @has(origin.of) and @removed.size > 0
+
+  @people[id].origin = origin
+}
+
+// Whether the words that lead to `person` pass through `other`. It ends even if they loop.
+pub fn Family.is_described_through(self, person: Id, other: Id) -> Bool {
+  var at = person
+  for _ in 0..@people.size {
+    origin = @people[at].origin else return false
+    if origin.of == other { return true }
+    at = origin.of
+  }
+
+  false
+}
+
 // Notes that the chain has reached someone, by a word that may give their sex and a name.
 pub fn Family.mention(edit self, id: Id, sex: Sex, name: Str = "") {
   claim @is_mentioned(id)
@@ -247,8 +268,14 @@ pub fn Family.merge(edit self, merge: Merge) {
     }
   }
 
+  // Nobody can be described as their own relative.
+  var people = merged_people(@people, merge)
+  if @is_described_through(merge.kept, merge.gone) {
+    people[merge.kept].origin = people[merge.gone].origin
+  }
+
   self = Family {
-    people: merged_people(@people, merge),
+    people,
     pedigree,
     facts,
     merges: @merges + [merge],

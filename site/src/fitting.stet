@@ -1,19 +1,19 @@
 // Finds the people whom a word could mean, among those who have been mentioned.
 import ./ancestry { Id }
-import ./family { Family }
+import ./family { Family, Origin }
 import ./links { fitting_parents }
 import ./names
-import ./words { Sex, Step, Word }
+import ./words { Sex, Step, Word, routes }
 
-// Those at the end of any of the routes, in the order that they came up. `trail` has the people
-// passed so far, and the routes go on from the last of them.
-pub fn people(family: Family, trail: [Id], routes: [List<Step>], sex: Sex) -> List<Id> {
+// Those at the end of any of the ways, in the order that they came up. `trail` has the people
+// passed so far, and the ways go on from the last of them.
+pub fn people(family: Family, trail: [Id], ways: [List<Step>], sex: Sex) -> List<Id> {
   claim every id in result {
     family.has(id) and family.is_mentioned(id) and family.people[id].sex.fits(sex)
   }
 
   from = trail[trail.size - 1]
-  reached = routes.flat_map(route => ends(family, trail, route))
+  reached = ways.flat_map(route => ends(family, trail, route))
   family.everyone().filter(id => {
     person = family.people[id]
     id != from and reached.has(id) and not person.is_implied and person.sex.fits(sex)
@@ -56,6 +56,11 @@ pub fn offered(family: Family, word: Word, fits: [Id]) -> List<Id> {
     card = family.people[id].name
     word.name.is_empty() or card.is_empty() or names.answers_to(card, word.name)
   })
+}
+
+// Whether the origin's word can mean that person, whatever their sex.
+pub fn leads_to(family: Family, origin: Origin, person: Id) -> Bool {
+  routes(origin.kin).any(route => ends(family, [origin.of], route).has(person))
 }
 
 fn ends(family: Family, trail: [Id], route: [Step]) -> List<Id> {

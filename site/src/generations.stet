@@ -16,12 +16,12 @@ pub fn rows(family: Family) -> List<Int> {
 }
 
 // How many generations below you each person is, by the shortest way to them, if there's a way.
-pub fn offsets(family: Family) -> List<Int?> {
+pub fn offsets(family: Family, avoiding: Id? = none) -> List<Int?> {
   var found = List<Int?>.filled(family.people.size, none)
   var waiting = Deque<(Id, Int)>()
   waiting.push_back((you, 0))
   while waiting.pop_front() is some((id, offset)) {
-    if found[id] is not none { continue }
+    if found[id] is not none or id == avoiding { continue }
     found[id] = offset
     for parent in family.parents(id) { waiting.push_back((parent, offset - 1)) }
     for child in family.children(id) { waiting.push_back((child, offset + 1)) }

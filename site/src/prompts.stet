@@ -181,7 +181,7 @@ fn same_person(family: Family, person: Id, matches: [Match]) -> Prompt {
 fn candidate(family: Family, other: Id, newcomer: Id) -> Text {
   if family.people[other].sex.fits(family.people[newcomer].sex) { return describe(family, other) }
   origin = family.people[other].origin else return describe(family, other)
-  if family.people[other].is_implied {
+  if family.people[other].is_implied and origin.kin == :parent {
     "{whose(family, origin.of)} other parent"
   } else {
     describe(family, other)
