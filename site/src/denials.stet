@@ -17,9 +17,11 @@ pub fn overruled_by(family: Family, merges: [Merge]) -> List<Fact> {
   all(family).filter(fact => merged_into(fact.one, merges) == merged_into(fact.other, merges))
 }
 
-// An older save has these answers as `different_people`. They're the ones that no link explains.
+// An older save has these answers as `different_people`. They're the ones that no link explains. A
+// removal takes links away, so the first one gives the answers their own tie.
 fn is_from_older_save(family: Family, fact: Fact) -> Bool {
   fact.tie == :different_people
+    and family.removed.is_empty()
     and not family.pedigree.parents.any(both => both.has(fact.one) and both.has(fact.other))
     and not may_be_entered_as_sibling(family, fact.one, fact.other)
     and not may_be_entered_as_sibling(family, fact.other, fact.one)

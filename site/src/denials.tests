@@ -1,7 +1,9 @@
 import json
+import ./family { you }
 import ./interview { Interview }
 import ./interviewee { finished, tell, told }
 import ./prompts
+import ./removal
 import ./words { Kin, Word }
 
 fn as_older_save(family: Family) -> Family {
@@ -33,4 +35,15 @@ test "an older save's answer is found between two people who are each someone el
   one = interview.current()
   tell(edit interview, chain, ["Someone else"] + meaning + ["Both parents"])
   expect pairs(all(as_older_save(interview.family))) == [(one, interview.current())]
+}
+
+test "a removal makes no answer of what a link said, and keeps an older save's answer" {
+  var interview = told("wife Ann's son Tom", ["You"])
+  tell(edit interview, "brother", ["Both parents"])
+  one = interview.current()
+  tell(edit interview, "brother", ["Someone else", "Both parents"])
+  var family = as_older_save(interview.family)
+  removal.remove(edit family, family.called("Tom")[0])
+  expect family.knows(:different_people, you, family.called("Ann")[0])
+  expect pairs(all(family)) == [(one, interview.current())]
 }

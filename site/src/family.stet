@@ -7,8 +7,8 @@ import ./words { Kin, Sex }
 
 pub const you: Id = 0
 
-// How someone first came up, as the `kin` of an earlier person. If a removal makes that untrue, they
-// get another, which may be of a later person.
+// How someone first came up, as the `kin` of an earlier person. If a removal makes that untrue,
+// they get another, which may be of a later person.
 pub data Origin { of: Id, kin: Kin }
 Origin is Json
 
@@ -274,18 +274,13 @@ pub fn Family.merge(edit self, merge: Merge) {
     people[merge.kept].origin = people[merge.gone].origin
   }
 
-  self = Family {
-    people,
-    pedigree,
-    facts,
-    merges: @merges + [merge],
-    removed: @removed,
-  }
+  self = Family { people, pedigree, facts, merges: @merges + [merge], removed: @removed }
 }
 
 // Takes someone out, with their ties and all that's been said about them. Their id isn't given out
-// again. Anyone who came up as their relative is left with no origin.
-pub fn Family.remove(edit self, gone: Id) {
+// again. Anyone who came up as their relative is left with no origin. `answers` are the facts that
+// came from "No, someone else", which get that tie if an older save gave them another.
+pub fn Family.remove(edit self, gone: Id, answers: [Fact]) {
   require @has(gone) and gone != you
 
   var pedigree = copy @pedigree
@@ -300,13 +295,10 @@ pub fn Family.remove(edit self, gone: Id) {
     @people[id]
   })
 
-  self = Family {
-    people,
-    pedigree,
-    facts: @facts.filter(fact => fact.one != gone and fact.other != gone),
-    merges: @merges,
-    removed: @removed + [gone],
-  }
+  facts = @facts
+    .filter(fact => fact.one != gone and fact.other != gone)
+    .map(fact => if answers.has(fact) { Fact { ..fact, tie: :someone_else } } else { fact })
+  self = Family { people, pedigree, facts, merges: @merges, removed: @removed + [gone] }
 }
 
 pub fn Merge.rename(self, id: Id) -> Id {

@@ -7,6 +7,7 @@ import ./fitting
 import ./links { add_relative, imply_parent, unmentioned_parent }
 import ./merging { Proposal }
 import ./names
+import ./removal
 import ./words { Kin, Link, Sex, Step, Word, routes }
 
 // A word of the chain, and the person that it led to.
@@ -78,9 +79,19 @@ pub type Interview {
     @family.merges == old @family.merges and @family.people.size >= old @family.people.size
   }
   // A word that led to someone who'd been mentioned would be a merge too, so only `go_unasked` may
-  // do that. Of the exceptions, `go_to` and `start_from` begin a new chain, `answer` has its own
-  // claim, and the rest move to whoever their caller names.
-  claim every method except [answer, go_to, start_from, pick, go_unasked, arrive, stand_at, merge] {
+  // do that. Of the exceptions, `go_to`, `start_from` and `remove` begin a new chain, `answer` has
+  // its own claim, and the rest move to whoever their caller names.
+  claim every method except [
+    answer,
+    go_to,
+    start_from,
+    remove,
+    pick,
+    go_unasked,
+    arrive,
+    stand_at,
+    merge,
+  ] {
     if Interview.go_unasked never called { reaches_only_newcomers(old self, self) }
   }
   claim every method { @family.keeps_mentions(old @family) }
@@ -253,6 +264,13 @@ pub fn Interview.go_to(edit self, person: Id) {
 pub fn Interview.set_details(edit self, person: Id, name: Str, sex: Sex) {
   @family.set_details(person, name, sex)
   @advance()
+}
+
+// Takes someone out of the family, and goes back to you.
+pub fn Interview.remove(edit self, person: Id) {
+  var rest = copy @family
+  removal.remove(edit rest, person)
+  self = Interview { family: rest }
 }
 
 fn Interview.stand_at(edit self, person: Id) {

@@ -5,6 +5,7 @@ import ./interview { Interview }
 import ./merging
 import ./phrase
 import ./prompts
+import ./removal
 import ./words { Kin, Sex, Word }
 
 // Starts a new chain, and picks each of the answers by its label.
@@ -46,7 +47,7 @@ pub fn act_at_random(edit interview: Interview, edit rng: random.Rng) {
   someone = everyone[rng.below(everyone.size)]
   sex = Sex.all[rng.below(3)]
   name = ["", "", "", "", "Ann", "ANN", "Bo", "Cy"][rng.below(8)]
-  match rng.below(10) {
+  match rng.below(11) {
     0 if not interview.family.called(name).is_empty() => interview.start_from(name, [])
     0 | 1 => interview.go_to(someone)
     2 => interview.set_details(someone, name, sex)
@@ -55,6 +56,8 @@ pub fn act_at_random(edit interview: Interview, edit rng: random.Rng) {
       interview.answer(:merge_by_hand(ways[rng.below(ways.size)]))
     }
     5 | 6 => interview.say([Word { kin: Kin.all[rng.below(Kin.all.size)], sex, name }])
+    7 if someone != you and removal.cut_off_by(interview.family, someone).is_empty() =>
+      interview.remove(someone)
     else => interview.say([Word { kin: Kin.all[rng.below(4)], sex, name }])
   }
 }

@@ -1,5 +1,6 @@
 // Takes a person out of a family, and leaves it whole for the others.
 import ./ancestry { Id }
+import ./denials
 import ./family { Family, Origin, you }
 import ./fitting
 import ./generations
@@ -17,7 +18,7 @@ pub fn cut_off_by(family: Family, person: Id) -> List<Id> {
 // off.
 pub fn remove(edit family: Family, person: Id) {
   if not cut_off_by(family, person).is_empty() { fail OnlyLink {} }
-  family.remove(person)
+  family.remove(person, denials.all(family))
   for (id, origin) in true_origins(family) { family.set_origin(id, origin) }
 }
 

@@ -1,6 +1,7 @@
 import json
 import ./family { Merge, Person }
-import ./interviewee { told }
+import ./interviewee { finished, told }
+import ./prompts
 import ./saving
 import ./tangled { ending_at, tangled_family }
 import ./wording { describe }
@@ -100,6 +101,27 @@ test "a removal is refused just if it would cut someone off, and leaves true wor
     expect family.everyone() == linked
     for id in linked[1..] {
       expect has_true_origin(family, id) and family.is_described_through(id, you)
+    }
+  }
+}
+
+test "in any interview, whoever can be removed leaves a save that loads, and is never asked about" (
+  seed: u64,
+) {
+  set_time_limit(120s)
+  start = finished(seed, 15)
+  removable = start.family.everyone()[1..].filter(id => cut_off_by(start.family, id).is_empty())
+
+  // Somebody always can be, so any branch can be taken off from its far end.
+  expect not removable.is_empty() or start.family.everyone() == [you]
+  for person in removable {
+    var interview = copy start
+    interview.remove(person)
+    expect interview.current() == you and interview.chain.is_empty()
+    expect saving.read(json.encode(interview)) == interview
+    while prompts.next(interview) is some(prompt) {
+      expect not prompt.about.has(person) and prompt.choices.all(choice => choice.person != person)
+      interview.answer(prompt.choices[0].answer)
     }
   }
 }

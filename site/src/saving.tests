@@ -6,14 +6,17 @@ import ./interviewee { act_at_random, tell, told }
 import ./prompts
 import ./verdict
 
-// Between them these have a merge, a marriage, implied parents, a word that's half followed and an
-// offer that's been declined.
+// Between them these have a merge, a marriage, implied parents, a word that's half followed, an
+// offer that's been declined, and a removal that left someone described by a later card.
 fn samples() -> List<Interview> {
+  var after_removal = told("son's son's sister", ["Both parents"])
+  after_removal.remove(2)
   [
     told("son's mother's husband", ["Someone else", "Yes, that’s you"]),
     told("wife's cousin", ["I’m not sure"]),
     told("mother's son's stepbrother", ["Someone else", "Both parents", "I’m not sure"]),
     told("brother's brother", ["Both parents", "Someone else"]),
+    after_removal,
   ]
 }
 
@@ -68,7 +71,7 @@ fn carry_on(interview: Interview) {
 
 test "a damaged save is refused, or else can be shown and answered" {
   set_time_limit(120s)
-  text = json.encode(samples()[each(0..4)])
+  text = json.encode(samples()[each(0..5)])
   damaged = with_a_number_changed(text) + with_a_part_changed(text)
   loaded = damaged.filter_map(version => read(version))
   expect loaded.size > 20
