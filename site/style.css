@@ -120,8 +120,9 @@
 /* The dialog about one person */
 
 dialog form footer { margin: 0; padding-top: 0; border: 0; }
-.merge-form p { margin: 0; }
-.merge-form { margin-top: 1.25rem; padding-top: 1.25rem; border-top: 1px solid var(--border); }
+:is(.merge-form, .removal) p { margin: 0; }
+.removal button { align-self: start; justify-self: start; }
+.merge-form, .removal { margin-top: 1.25rem; padding-top: 1.25rem; border-top: 1px solid var(--border); }
 
 /* Who's who */
 

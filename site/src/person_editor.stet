@@ -1,4 +1,4 @@
-// A dialog in which to name someone, or to say that they're in the drawing twice.
+// A dialog in which to name someone, to say that they're in the drawing twice, or to remove them.
 import unicode
 import widgets/dialog
 import ./ancestry { Id }
@@ -6,8 +6,9 @@ import ./family { Fact, Family, you }
 import ./merging { Proposal, ends_by_joining }
 import ./pedigree { Impossible }
 import ./prompts
+import ./removal
 import ./session
-import ./wording { both, capitalized, describe }
+import ./wording { both, capitalized, describe, listed }
 import ./words { Sex }
 
 pub view PersonEditor(family: Family, person: Id) {
@@ -18,6 +19,7 @@ pub view PersonEditor(family: Family, person: Id) {
     <h2>{capitalized(describe(family, person))}</h2>
     <DetailsForm person={person} name={edit @name} sex={edit @sex}/>
     <MergeForm family={with_details(family, person, unicode.trim(@name), @sex)} person={person}/>
+    if person != you { <RemoveButton family={family} person={person}/> }
   </dialog.Dialog>
 }
 
@@ -140,4 +142,38 @@ table refusal(reason: Impossible) -> Str {
   :own_ancestor  => "That would make someone their own ancestor."
   :third_parent  => "That would give someone three parents."
   :contradiction => "That goes against something you’ve already said."
+}
+
+view RemoveButton(family: Family, person: Id) {
+  live cut_off = removal.cut_off_by(family, person)
+
+  fn remove() {
+    session.close_editor()
+    session.remove(person)
+  }
+
+  <div class="removal stack">
+    // The second half of a double click on Edit could land here.
+    <button
+      type="button"
+      class="danger"
+      aria-describedby={if @cut_off.is_empty() { none } else { "only-link" }}
+      disabled={not @cut_off.is_empty()}
+      on.click={if event.click_count < 2 { remove() }}
+    >
+      "Remove this person"
+    </button>
+    if not @cut_off.is_empty() {
+      <p id="only-link" class="muted">{only_link_note(family, @cut_off)}</p>
+    }
+  </div>
+}
+
+const most_named = 4
+
+fn only_link_note(family: Family, cut_off: [Id]) -> Text {
+  shown = if cut_off.size <= most_named { cut_off.size } else { most_named - 1 }
+  var names = cut_off[..shown].map(id => describe(family, id))
+  if shown < cut_off.size { names.push("{cut_off.size - shown} others") }
+  "First remove {listed(names)}, whose only link to you is through this person."
 }

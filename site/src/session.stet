@@ -28,10 +28,10 @@ pub live state = saving.resumed(@saved.value)
 pub var history = saved_steps(@saved.value) else History {}
 pub live is_save_unreadable = @saved.is_unreadable
 pub live prompt = prompts.next(@state)
-pub live is_fresh = @state.family.people.size == 1 and @prompt is none
+pub live is_fresh = @state.family.everyone().size == 1 and @prompt is none
 
-// A family that's been undone to the start is still in storage, for Redo.
-pub live can_start_over = not @is_fresh or @history.can_redo()
+// A family that's been undone to the start, or removed one by one, is still in the stored steps.
+pub live can_start_over = @state != Interview() or @history.can_redo()
 
 // The heading of whatever the page is asking or saying, which gets the focus after each step.
 pub const heading_id: Literal = "heading"
@@ -81,6 +81,8 @@ pub fn close_list() { @is_listing = false }
 pub fn set_details(person: Id, name: Str, sex: Sex) {
   change((edit next) => next.set_details(person, name, sex))
 }
+
+pub fn remove(person: Id) { change((edit next) => next.remove(person)) }
 
 // Undo would erase the other tab's work, the editor may now be about someone else, and a question
 // may be open.

@@ -7,7 +7,7 @@ import ./family { Family, you }
 import ./kinship { Kinship, Stretch }
 import ./route
 import ./terms { Term, are_cousins, degree_and_removal, ordinal, removed }
-import ./wording { both, capitalized, describe, whose }
+import ./wording { both, capitalized, describe, listed, whose }
 
 // One line of the arithmetic behind a cousin term.
 pub data Figure { label: Text, value: Text }
@@ -175,8 +175,3 @@ fn object(family: Family, id: Id) -> Text {
 }
 
 fn generations(count: Int) -> Text { count.with_noun("generation", "generations") }
-
-fn listed(names: [Text]) -> Text {
-  if names.size <= 2 { return names.join(" and ") }
-  "{names[..names.size - 1].join(", ")} and {names[names.size - 1]}"
-}

@@ -57,6 +57,11 @@ pub fn both(family: Family, one: Id, other: Id) -> Text {
   "{describe(family, one)} and {describe(family, other)}"
 }
 
+pub fn listed(names: [Text]) -> Text {
+  if names.size <= 2 { return names.join(" and ") }
+  "{names[..names.size - 1].join(", ")} and {names[names.size - 1]}"
+}
+
 pub fn capitalized(text: Str) -> Text {
   for first in text.chars {
     initial = "{first}"
