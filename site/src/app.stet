@@ -28,6 +28,12 @@ claim never uses sample.finished except [stage.SampleFamily]
 // The same goes for withdrawing an answer, and `merging.by_hand` works on a copy too.
 claim never uses Family.withdraw except [Interview.answer, merging.by_hand]
 
+// Only "Remove this person" can take someone out of the family.
+claim never uses session.remove except [person_editor.RemoveButton]
+claim never uses Interview.remove except [session.remove]
+claim never uses Family.remove except [Interview.remove]
+claim never uses Pedigree.detach except [Family.remove]
+
 // Every word and link ends in one of these ways, and each has a claim about whom it reaches.
 claim never uses Interview.arrive except [
   Interview.pick,

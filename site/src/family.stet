@@ -81,6 +81,7 @@ pub type Family {
   }
   // Nothing that's been said is forgotten, unless it's withdrawn or is about someone who's removed.
   claim every method except [merge, withdraw, remove] { (old @facts).is_prefix_of(@facts) }
+  claim every method except [remove] { @removed == old @removed }
   claim every method { @keeps_mentions(old self) }
 
 // An empty `removed` isn't written, so an older save's text stays as its steps' checksum has it.
@@ -111,6 +112,31 @@ pub spec fn Family.keeps_mentions(self, was: Family) -> Bool {
   every id: Id {
     if was.is_mentioned(id) { @is_mentioned(id) }
   }
+}
+
+// Whether this is `was` without one person, and with all else that it had. Only the words that
+// describe people may differ, and the tie of an older save's "No, someone else".
+pub spec fn Family.has_lost_only(self, was: Family, gone: Id) -> Bool {
+  @people.size == was.people.size
+    and @merges == was.merges
+    and @removed == was.removed + [gone]
+    and (every id: Id { @has(id) == (was.has(id) and id != gone) })
+    and (every id in 0..@people.size {
+      if @has(id) {
+        Person { ..@people[id], origin: none } == Person { ..was.people[id], origin: none }
+      }
+    })
+    and are_detached(was.pedigree.parents, @pedigree.parents, gone)
+    and (every fact in was.facts {
+      fact.one == gone or fact.other == gone or any now in @facts { stands_for(now, fact) }
+    })
+    and (every now in @facts {
+      any fact in was.facts { stands_for(now, fact) }
+    })
+}
+
+spec fn stands_for(now: Fact, fact: Fact) -> Bool {
+  now == fact or (fact.tie == :different_people and now == Fact { ..fact, tie: :someone_else })
 }
 
 pub fn Family.everyone(self) -> List<Id> {
@@ -219,8 +245,12 @@ pub fn Family.set_origin(edit self, id: Id, origin: Origin) {
 
 // Whether the words that lead to `person` pass through `other`. It ends even if they loop.
 pub fn Family.is_described_through(self, person: Id, other: Id) -> Bool {
+  claim if result and @removed.is_empty() { other < person }
+
   var at = person
   for _ in 0..@people.size {
+    invariant at <= person or @removed.size > 0
+
     origin = @people[at].origin else return false
     if origin.of == other { return true }
     at = origin.of
@@ -282,6 +312,8 @@ pub fn Family.merge(edit self, merge: Merge) {
 // came from "No, someone else", which get that tie if an older save gave them another.
 pub fn Family.remove(edit self, gone: Id, answers: [Fact]) {
   require @has(gone) and gone != you
+  proved require every fact in answers { fact.tie is :someone_else | :different_people }
+  claim @has_lost_only(old self, gone)
 
   var pedigree = copy @pedigree
   pedigree.detach(gone)

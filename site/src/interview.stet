@@ -74,10 +74,12 @@ pub type Interview {
   claim if @links.size > 0 {
     @words.size > 0 and (@trail.size > 1 or not @links[0].step.looks_back())
   }
-  // Nobody is merged or lost except by an answer. This covers any method that's added later.
+  // Nobody is merged except by an answer, or removed except by `remove`. This covers any method
+  // that's added later.
   claim every method except [answer, merge] {
     @family.merges == old @family.merges and @family.people.size >= old @family.people.size
   }
+  claim every method except [remove] { @family.removed == old @family.removed }
   // A word that led to someone who'd been mentioned would be a merge too, so only `go_unasked` may
   // do that. Of the exceptions, `go_to`, `start_from` and `remove` begin a new chain, `answer` has
   // its own claim, and the rest move to whoever their caller names.
@@ -268,6 +270,14 @@ pub fn Interview.set_details(edit self, person: Id, name: Str, sex: Sex) {
 
 // Takes someone out of the family, and goes back to you.
 pub fn Interview.remove(edit self, person: Id) {
+  claim if fails { identical(self, old self) } else { @family.has_lost_only(old @family, person) }
+  claim if succeeds {
+    @family.has(you) and @current() == you and @chain.is_empty() and @words.is_empty()
+  }
+
+  // An empty interview would be taken for Start over, whose steps don't outlast a reload.
+  claim if succeeds { self != Interview() }
+
   var rest = copy @family
   removal.remove(edit rest, person)
   self = Interview { family: rest }

@@ -14,6 +14,7 @@ pub fn add_relative(
   declined: [Id],
 ) -> Id {
   claim family.merges == old family.merges and family.people.size >= old family.people.size
+  claim family.removed == old family.removed
   claim if succeeds { result == old family.people.size }
   claim family.keeps_mentions(old family)
 
@@ -50,6 +51,7 @@ fn make_siblings(edit family: Family, person: Id, sibling: Id, shared: [Id]) {
 // Adds a parent whom nobody has mentioned, so that siblings have someone to share.
 pub fn imply_parent(edit family: Family, child: Id) -> Id {
   claim family.merges == old family.merges and family.people.size >= old family.people.size
+  claim family.removed == old family.removed
   claim family.keeps_mentions(old family)
 
   sex: Sex = match family.parents(child).first().map(known => family.people[known].sex) {

@@ -147,6 +147,8 @@ table refusal(reason: Impossible) -> Str {
 view RemoveButton(family: Family, person: Id) {
   live cut_off = removal.cut_off_by(family, person)
 
+  claim before session.remove(given) { given == person }
+
   fn remove() {
     session.close_editor()
     session.remove(person)

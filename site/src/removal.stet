@@ -17,6 +17,8 @@ pub fn cut_off_by(family: Family, person: Id) -> List<Id> {
 // Everyone has to be linked to you, and nobody else may be removed, so it refuses to cut anyone
 // off.
 pub fn remove(edit family: Family, person: Id) {
+  claim if fails { identical(family, old family) } else { family.has_lost_only(old family, person) }
+
   if not cut_off_by(family, person).is_empty() { fail OnlyLink {} }
   family.remove(person, denials.all(family))
   for (id, origin) in true_origins(family) { family.set_origin(id, origin) }

@@ -82,7 +82,11 @@ pub fn set_details(person: Id, name: Str, sex: Sex) {
   change((edit next) => next.set_details(person, name, sex))
 }
 
-pub fn remove(person: Id) { change((edit next) => next.remove(person)) }
+pub fn remove(person: Id) {
+  claim before Interview.remove(_, given) { given == person }
+
+  change((edit next) => next.remove(person))
+}
 
 // Undo would erase the other tab's work, the editor may now be about someone else, and a question
 // may be open.
