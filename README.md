@@ -42,7 +42,7 @@ The proofs are about calls that return, and they stop at the values that a view 
 - Only tested: that a possible merge is accepted.
 
 **No tie is dropped or invented** (`pedigree.stet`, `family.stet`).
-- Proved: adding a parent adds that one tie, and recording a marriage or another fact adds that one fact. A merge hands all of one person's parents, children and facts to the other, and changes no other tie. It keeps the earlier card's name, each name of the other's that doesn't match it, and any sex that was stated. If the family refuses a parent or a merge, it stays as it was. Withdrawing answers removes just those facts. No other change to a family alters anyone's parents or forgets a fact.
+- Proved: adding a parent adds that one tie, and recording a marriage or another fact adds that one fact. A merge hands all of one person's parents, children and facts to the other, and changes no other tie. It keeps the earlier card's name, each name of the other's that doesn't match it, and any sex that was stated. If the family refuses a parent or a merge, it stays as it was. Withdrawing answers removes just those facts, and a removal just that person's ties and facts. No other change to a family alters anyone's parents or forgets a fact.
 - Only tested: that each word and answer asks for the right ties, and that a merge under **Edit** keeps the details that were just entered there.
 
 **Cousin degree and removal follow from the generations to the nearest shared ancestor, and agree from either side** (`cousins.stet`, `route.stet`, `terms.stet`, `verdict.stet`, `drawing.stet`).
@@ -53,13 +53,19 @@ The proofs are about calls that return, and they stop at the values that a view 
 - The terms by blood, the step-cousins and cousins-in-law that are shown, the arithmetic and the gold cards are compared with a plain model in random, intermarried families. The choice between two ties by marriage is tested for each pair with up to four generations a side. The other terms by marriage are tested by examples, and for agreeing from both sides. Chained terms and the highlighted lines are tested by examples.
 
 **Two people are never merged without your say** (`interview.stet`, `fitting.stet`, `doubts.stet`, `prompts.stet`, `app.stet`).
-- Proved: an answer makes exactly the merges that it lists, and nothing else in an interview merges or removes anyone.
+- Proved: an answer makes exactly the merges that it lists, and nothing else in an interview merges anyone.
 - Proved: a word, or a link inside one, leads to someone who has been mentioned only by the answer that picks them, or in two unasked ways. Either they alone have the typed name, among those who were found to fit and haven't been declined, or it's "mother" or "father" with no name, they're a parent of that sex, and any other parent is drawn with the other sex. Otherwise it leads to a new person, or to an implied one, which is how a sibling's unmentioned parents start out. Someone counts as mentioned once a word has reached them, a chain has gone on from them or their details have been saved, and stays so through any merge.
 - Proved: a link that's followed without a question reaches an implied parent only if both parents are drawn, and the word doesn't fit the other one. Which words fit which sex is only tested.
 - Proved, on Stet's experimental model of pages: only the question card and the merge form under **Edit** give answers. The card gives only one of its choices. A choice that merges begins "Yes, that’s", and ends by joining the person in question with the one that it points to. The form ends by joining the person being edited with the one who's picked.
 - Proved: "Same person?" offers no merge of two cards whose names were found to differ.
 - Only tested: splitting and matching names; finding who fits; whom the page offers, which is compared with a plain model; that it does go unasked where it may; and where a chain that begins with a name starts.
 - Only tested: that the card and the form wait for a click, that each button gives its own answer and names the right person, which parents a merge takes with it, that it spells those out, and that the true way of pairing them is among those offered.
+
+**Nobody is removed unless you press their button** (`family.stet`, `removal.stet`, `interview.stet`, `person_editor.stet`, `app.stet`).
+- Proved, on that model of pages: only the part of **Edit** that has **Remove this person** makes a removal, and only of the person that it was given. No other step of an interview takes anyone away, apart from the merges above.
+- Proved: a removal takes out that one person, who is never you, and goes back to you. Everyone else keeps their name, their sex, and every tie and fact that isn't about that person, and none is added. The one exception is that a fact that two people are different may be marked as an answer of "No, someone else". A refused removal changes nothing. What's left is never the empty interview, so it can't be taken for **Start over** when the steps are saved.
+- Checked on every removal: that everyone else is still linked to you. Finding who would be cut off is only tested, against a plain model.
+- Only tested: that the button waits for a click, and is given the person being edited; that any other removal is accepted; which facts are marked as answers; the new words for those who came up through the person; that no later question is about them; and that the page records a removal as one step, which **Undo** takes back after a reload.
 
 **Reaching someone who fits adds nobody, changes no tie and loses no name** (`interview.stet`, `names.stet`).
 - Proved, of the step that reaches them: everyone's parents stay as they were, and so does every other card. Their card keeps its name, and gains the typed one unless that matches it. Each person who was declined on the way gets a "No, someone else", and no other kind of fact is added, nor any if nobody was declined.
@@ -84,7 +90,7 @@ The proofs are about calls that return, and they stop at the values that a view 
 
 **A damaged save isn't loaded** (`saving.stet`). The page says so, and starts afresh.
 - Proved of every interview, and checked whenever one is loaded: the rule about ancestors above, and that the chain, the ties and the origins name only people who are still in the family.
-- Only checked on loading: that everyone is linked to you, no marriage is listed twice, someone has any name that's being asked about, and the pedigree's levels are in range.
+- Only checked on loading: that everyone is linked to you, nobody is described as their own relative, no marriage is listed twice, someone has any name that's being asked about, and the pedigree's levels are in range.
 - Only tested: that whatever the page saves passes those last checks, and that a save which passes them all can be shown. One that's been edited into another possible family is loaded as that family.
 
 Which questions are asked, reading typed words, the layout and saving are only tested. The questions are put to a simulated user who knows her real family, in which no couple are blood relatives (`honest.tests`). She may use names, except one that two such relatives share. She must always have a true answer, reach whom she meant, and see nobody whom she has mentioned drawn twice.
@@ -97,9 +103,9 @@ Which questions are asked, reading typed words, the layout and saving are only t
 - **A merge takes parents with it** where there would otherwise be more than two. If they could pair up in more than one way, you choose which.
 - **Only "No, someone else" can be taken back by a merge.** A loop of ancestors, two stated sexes, two people who were entered as one child's parents, a married couple, someone who was entered as the other's sibling, and any other answer still refuse it. Two cards that became a child's parents only through a merge can be one person, so a No about them can be taken back. So can the "Someone else" that added a second parent, until another link or answer makes the two a couple. If one pairing of the parents needs no answer withdrawn and another does, both are offered.
 - **An older save** doesn't say which of its facts came from that answer. It's taken to be all those that no pair of parents or siblings could explain. A removal doesn't change which those are.
-- **After a removal,** anyone whose words no longer lead to them gets new ones, from the earliest person who can supply them. So without Tom, "Tom's sister" is "Rosa's daughter". What was said about the others stands, so a removed child's parents are still two people.
+- **After a removal,** anyone whose words no longer lead to them gets new ones, by way of a parent, a sibling, a child or a spouse. So without Tom, "Tom's sister" is "Rosa's daughter". What was said about the others stands, so a removed child's parents are still two people.
 - **Removing a parent** can reopen a question about their children, such as who the other parent is. Siblings who are left with one parent are asked whether they share one or both, and either answer draws a new, unnamed parent.
-- **The family matters more than its steps.** Saved steps that are damaged, or that belong to another interview, are all dropped with no message. If they don't fit in the storage, the farther half is left out until they do.
+- **The family matters more than its steps.** Saved steps that are damaged, or that belong to another interview, are all dropped with no message. If they don't fit in the storage, the farther half is left out until they do. So if there's no room for even one, a removal can be undone only until the page is reloaded.
 - **Names.** A merged card keeps both, as in "Peggy / Margaret", and answers to either. It doesn't repeat a name that it has. Yours is always shown as "You", though it answers to any name that a chain gave you. Namesakes are told apart by the words that led to them, as in "John (your father)".
 - **A typed name** leaves out the punctuation that ends the phrase, except for the stop after an initial, "Jr" or "Sr". The "'S" of "O'Shea" doesn't end it, and nor does the apostrophe of "Lil' Joe". The one in "James'" ends it before a comma, a stop or a question mark too, as "'s" does. Straight and curly apostrophes match each other, and so does any spacing.
 - **A relative in a name** is any word that a chain takes, including "mom", "nan" and "sons". Any punctuation separates words, except a hyphen or an apostrophe inside one. So "Liz (her husband)" is refused, but "Ji-son" isn't, and nor is "Liz and her ex-husband". "Removed" is refused next to a hyphen too.
@@ -115,7 +121,7 @@ It's all in site/src, with the tests beside it.
 
 | Part | Files |
 |-|-|
-| The family | `ancestry`, `pedigree`, `names`, `family`, `denials`, `merging` |
+| The family | `ancestry`, `pedigree`, `names`, `family`, `denials`, `merging`, `removal` |
 | Terms | `cousins`, `blood`, `kinship`, `route`, `terms`, `verdict`, `roster` |
 | The interview | `words`, `phrase`, `links`, `fitting`, `doubts`, `interview`, `prompts`, `wording`, `sample` |
 | The drawing | `generations`, `seating`, `layout`, `drawing` |
