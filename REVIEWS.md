@@ -1,0 +1,31 @@
+# Reviews
+
+## 2027-01-08, of e2b3e8c
+
+I drove the built page in Chromium. I tried the ticket's six cases, removing parents and guessed cards, merges and loops, odd names, double clicks and taps, two tabs, reloads, a damaged save, a full storage, and families of up to 97 people. I also ran 8,931 random interviews with many removals, in a test that isn't committed. In those, every answer on offer could be given, every save loaded, and nothing panicked. Once the questions were answered, I saw no wrong term for what had been entered, and nobody was merged or removed unasked.
+
+### Bugs
+
+**1. Picking a card in a second tab erases every saved step, so a removed person is lost for good.**
+- Input: open the empty page in two tabs. In the first, follow "my sister Liz", "my sister Lizz" and "my brother Ben" (Both parents, each time), and remove Lizz. In the second, pick Liz's card. Reload the first, and press Undo twice.
+- Right answer: the first Undo takes back the pick, and the second brings back Lizz. README.md says that Undo outlasts a reload for the latest 50 steps, and the ticket relies on that in place of a confirmation. The only exception for tabs is about what another has done since this one was loaded, and this one was loaded after all of it.
+- What it did: Undo took back the pick, and was then disabled. The eight earlier steps were gone from the storage, and Lizz with them, with no message.
+
+**2. An exclamation mark that ends a phrase becomes part of the name.**
+- Input: follow "my sister Liz!" (Both parents), then "Liz's son", and then "my sister Liz".
+- Right answer: she's called Liz, and both later chains find her. README.md says that a typed name leaves out the punctuation that ends the phrase, as it does for "Liz.".
+- What it did: it named her "Liz!", and then said "Nobody is called Liz yet." The last chain didn't offer her. After "Both parents" there was a second sister, and Who's who listed both. A final ";", "…", "?!" or "。" stays in a name too.
+
+### For the owner to decide
+
+I saw each of these. They're known limits, or could be meant, but could hurt a user.
+
+- **Looking at a card counts as a step.** After an Undo, picking one erases all that Redo could bring back. Fifty picks after a removal, and a reload, put that removal beyond Undo.
+- **With the storage full,** a removal is saved without its step, and with no warning. After a reload it can't be undone.
+- **A damaged save can't be cleared at once.** Its names stay in the storage while the page is empty and **Start over** is disabled.
+- **Removing a parent of full siblings** makes the cards read "half-sister" or "half-first cousin" until the question about them is answered. Either answer draws a new parent.
+- **A mistaken card with a branch can't be removed** until the whole branch has been, which is README.md's open question. **Edit** did merge Lizz into Liz, as "Liz / Lizz", though the ticket says that it won't. The note by the disabled button could point to that.
+- **A name that a chain gave you can't be seen or corrected.** After "my mother's daughter Liz" (You), "Liz's son" is your own son, and your **Edit** has no field for the name.
+- **Some links still pass as names, and get a confident term.** "My Cousin In Law" is a first cousin called "In Law", and "My Sister Rosas Son" and "my sister Liz and her ex-husband" are sisters.
+- **Who is who isn't always asked.** "My cousin Tom's daughter" goes to the Tom who's drawn, though you may mean another, and "my cousin's husband" is never asked to be you.
+- **A deep family is slower than README.md says.** With four generations of unnamed ancestors for you and your wife (62 people), a step took up to two seconds, and not a quarter of one.
