@@ -35,65 +35,87 @@ What should removing someone do when they're another person's only link to you, 
 
 ## The rules that it keeps
 
-The proofs are about calls that return, and they stop at the values that a view is given. That nothing panics or hangs, and that the views draw those values, is only tested.
+The proofs cover how each answer is worked out, and how the family changes. These things are only tested, for every rule below:
+- that the page hands the proved code the right people, and draws the answer that it gets;
+- that a button waits for your click;
+- that nothing crashes or hangs;
+- reading what you type, matching names, which questions are asked, the layout, and storing the family.
+
+Proofs about what a button or a form can do also rest on Stet's experimental model of pages. REVIEWS.md lists the bugs that are known.
+
+A *tie* is a link to a parent. A *fact* is anything else that's been said of two people, such as that they married, or that they're different people. A *guessed* parent is one who was drawn only for siblings to share. Anyone counts as *mentioned* once a word has reached them, a chain has gone on from them or their details have been saved, and stays so through any merge.
 
 **Nobody can become their own ancestor** (`pedigree.stet`, `ancestry.stet`).
-- Proved: no family has a line of parents that comes back to where it began, or anyone with three parents or the same one twice. The pedigree refuses a new parent only for a loop or a third parent.
+- Proved: no line of parents comes back to where it began, and nobody has three parents or the same one twice. That check refuses a new parent only for a loop or a third parent.
 - Only tested: that a possible merge is accepted.
 
 **No tie is dropped or invented** (`pedigree.stet`, `family.stet`).
-- Proved: adding a parent adds that one tie, and recording a marriage or another fact adds that one fact. A merge hands all of one person's parents, children and facts to the other, and changes no other tie. It keeps the earlier card's name, each name of the other's that doesn't match it, and any sex that was stated. If the family refuses a parent or a merge, it stays as it was. Withdrawing answers removes just those facts, and a removal just that person's ties and facts. No other change to a family alters anyone's parents or forgets a fact.
-- Only tested: that each word and answer asks for the right ties, and that a merge under **Edit** keeps the details that were just entered there.
+- Proved: adding a parent adds that one tie, and recording a fact adds that one fact. Withdrawing answers removes just those facts, and a removal just that person's ties and facts. Apart from a merge, nothing else alters anyone's parents or forgets a fact.
+- Proved: a merge hands all of one person's parents, children and facts to the other, and changes no other tie. The card keeps any sex that was stated, and both people's names, unless they match.
+- Proved: if a parent or a merge is refused, the family stays as it was.
+- Only tested: that each word and answer adds the right ties and facts, and no others, so that no marriage is made up; and that a merge under **Edit** keeps the details that were just entered there.
 
 **Cousin degree and removal follow from the generations to the nearest shared ancestor, and agree from either side** (`cousins.stet`, `route.stet`, `terms.stet`, `verdict.stet`, `drawing.stet`).
-- Proved: if two people share an ancestor, one is found, the two counts of generations are real, and no shared ancestor has a smaller total, or the same total and fewer generations on its shorter side. The degree is the smaller count less one, and the removal is the difference. Both people get the same ancestor, degree and removal. The same parents and children give the same degree and removal, whatever order they came up in.
+- Proved: if two people share an ancestor, the nearest is found, with the true count of generations to each of them. The degree is the smaller count less one, and the removal is the difference.
+- Proved: both people get the same ancestor, degree and removal. The order in which the family was entered can't change the degree or the removal.
 - Proved, for cousins by blood who aren't married to each other: the term and the sentence in return both end with that degree and removal.
-- Proved, for any blood relatives: cousins get those four numbers as their arithmetic, and closer kin get none. The gold cards are exactly the people who are that many generations above each of the two. A direct line has none.
-- Only tested: the English for the numbers, such as "second" and "twice removed", and for closer kin; half and double; the term for cousins who have married; step and in-law terms; the terms on the cards; the labels and reasons in the verdict; and which cards are gold where there's no blood tie.
-- The terms by blood, the step-cousins and cousins-in-law that are shown, the arithmetic and the gold cards are compared with a plain model in random, intermarried families. The choice between two ties by marriage is tested for each pair with up to four generations a side. The other terms by marriage are tested by examples, and for agreeing from both sides. Chained terms and the highlighted lines are tested by examples.
+- Proved, for any blood relatives: the arithmetic for cousins has the two counts, the degree and the removal, and closer kin get none. The gold cards are exactly the people who are that many generations above each of the two. A direct line has none.
+- Only tested: the English for the numbers, such as "second" and "twice removed", and for closer kin; half and double; the term for cousins who have married; step, in-law and chained terms; the terms on the cards; the labels and reasons under a term; the highlighted lines; and which cards are gold where there's no blood tie.
 
 **Two people are never merged without your say** (`interview.stet`, `fitting.stet`, `doubts.stet`, `prompts.stet`, `app.stet`).
-- Proved: an answer makes exactly the merges that it lists, and nothing else in an interview merges anyone.
-- Proved: a word, or a link inside one, leads to someone who has been mentioned only by the answer that picks them, or in two unasked ways. Either they alone have the typed name, among those who were found to fit and haven't been declined, or it's "mother" or "father" with no name, they're a parent of that sex, and any other parent is drawn with the other sex. Otherwise it leads to a new person, or to an implied one, which is how a sibling's unmentioned parents start out. Someone counts as mentioned once a word has reached them, a chain has gone on from them or their details have been saved, and stays so through any merge.
-- Proved: a link that's followed without a question reaches an implied parent only if both parents are drawn, and the word doesn't fit the other one. Which words fit which sex is only tested.
-- Proved, on Stet's experimental model of pages: only the question card and the merge form under **Edit** give answers. The card gives only one of its choices. A choice that merges begins "Yes, that’s", and ends by joining the person in question with the one that it points to. The form ends by joining the person being edited with the one who's picked.
+- Proved: cards are merged only by a choice on the question card or by the merge form under **Edit**, and each makes exactly the merges that were planned for it.
+- Proved: a choice that merges begins "Yes, that’s", and joins the person in question with the one that it points to. The form joins the person being edited with the one who's picked. Either may make other merges first, which is how it takes parents with it.
 - Proved: "Same person?" offers no merge of two cards whose names were found to differ.
-- Only tested: splitting and matching names; finding who fits; whom the page offers, which is compared with a plain model; that it does go unasked where it may; and where a chain that begins with a name starts.
-- Only tested: that the card and the form wait for a click, that each button gives its own answer and names the right person, which parents a merge takes with it, that it spells those out, and that the true way of pairing them is among those offered.
+- Proved: a word, or a link inside one, leads to someone who's been mentioned only if you pick them, or in one of two ways without a question:
+  - They alone have the name that you typed, among those who were found to fit and whom you haven't declined.
+  - The word is "mother" or "father" with no name, they're a parent of that sex, and any other parent is drawn with the other sex.
+- Proved: a link reaches a guessed parent without a question only if both parents are drawn, and the word doesn't fit the other one.
+- Only tested, of merges: that each button gives its own answer and names the right person; that the other merges are just of parents, and are spelled out; and that the true way of pairing the parents is on offer.
+- Only tested, of words: which sex a word fits; finding who fits, and whom to offer; that the page does go without a question where it may; and where a chain that begins with a name starts.
 
 **Nobody is removed unless you press their button** (`family.stet`, `removal.stet`, `interview.stet`, `person_editor.stet`, `app.stet`).
-- Proved, on that model of pages: only the part of **Edit** that has **Remove this person** makes a removal, and only of the person that it was given. No other step of an interview takes anyone away, apart from the merges above.
-- Proved: a removal takes out that one person, who is never you, and goes back to you. Everyone else keeps their name, their sex, and every tie and fact that isn't about that person, and none is added. The one exception is that a fact that two people are different may be marked as an answer of "No, someone else". A refused removal changes nothing. What's left is never the empty interview, so it can't be taken for **Start over** when the steps are saved.
-- Checked on every removal: that everyone else is still linked to you. Finding who would be cut off is only tested, against a plain model.
-- Only tested: that the button waits for a click, and is given the person being edited; that any other removal is accepted; which facts are marked as answers; the new words for those who came up through the person; that no later question is about them; and that the page records a removal as one step, which **Undo** takes back after a reload.
+- Proved: only **Remove this person** makes a removal. No word or answer takes anyone away, apart from the merges above. **Undo**, **Redo**, **Start over** and a change in another tab replace the whole family, and aren't covered by this.
+- Proved: a removal takes out one person, who is never you, and the chain goes back to you. A refused removal changes nothing.
+- Proved: everyone else keeps their name, their sex, and every tie and fact that isn't about that person, and gains none. An older save's "No, someone else" may be marked as that answer. A term that ran through the person can still change.
+- Proved: removing the last relative can't be taken for **Start over** when the steps are saved.
+- Checked on every removal: that everyone else is still linked to you. Finding who would be cut off is only tested.
+- Only tested: that any other removal is accepted; which facts are marked as answers; the new words for those who came up through the person; that no later question is about them; and that one **Undo** takes a removal back, even after a reload.
 
 **Reaching someone who fits adds nobody, changes no tie and loses no name** (`interview.stet`, `names.stet`).
-- Proved, of the step that reaches them: everyone's parents stay as they were, and so does every other card. Their card keeps its name, and gains the typed one unless that matches it. Each person who was declined on the way gets a "No, someone else", and no other kind of fact is added, nor any if nobody was declined.
-- Only tested: that picking them or going there unasked does nothing besides that step, and that they take the word's sex.
+- Proved, of the step that reaches them: everyone's parents stay as they were, and so does every other card. Their card keeps its name, and gains the typed one unless that matches it.
+- Proved, of that step too: each person whom you declined for that word or link gets a "No, someone else". No other kind of fact is added, and none at all if you declined nobody.
+- Only tested: keeping track of the typed name and of whom you declined; that nothing happens besides that step; and that the person takes the word's sex.
 
 **A refused chain changes nothing** (`link_picker.stet`, `phrase.stet`).
-- Proved, on that model of pages: the form for typed links makes no step of the interview unless the chain was read without a refusal.
-- Only tested: which chains are refused, and that a refusal leaves what's stored as it was. Random chains check that "James'" is read just as "James's" is, and that a relative in lower case or a removal is never taken into a name.
+- Proved: nothing that you type as a chain is followed unless all of it was read without a refusal.
+- Only tested: which chains are refused, and that a refusal leaves what's stored as it was.
 
 **Who's who lists each person once, with the term on their card** (`roster.stet`).
-- Proved: it has one row for each mentioned person but the one it's seen from, and no others. Its two terms are those that `route.term` gives each way. For cousins by blood who aren't married to each other, both end with the same degree and removal.
-- Only tested: that the cards show those same terms, the order, the names, and the list on a phone and in print styles. That **Print** starts a printout, and that a long one runs on over the sheets, was only tried by hand.
+- Proved: it has one row for each mentioned person but the one it's seen from, and no others. A row has the term that's worked out for that person, and the one in return. For cousins by blood who aren't married to each other, both end with the same degree and removal.
+- Only tested: that the cards show those same terms, the order, the names, and how the list looks on a phone and in print.
+- Only tried by hand: that **Print** starts a printout, and that a long one runs on over the sheets.
 
-**No answer is withdrawn unless you were shown it** (`denials.stet`, `merging.stet`, `interview.stet`, `person_editor.stet`).
-- Proved, partly on that model of pages: only a merge under **Edit** withdraws facts, and the note for its button has a reminder of each. No choice on the question card does. Only a fact that two people are different is ever withdrawn.
+**No answer is withdrawn unless you were shown it** (`denials.stet`, `merging.stet`, `interview.stet`, `person_editor.stet`). Removing a person is the exception, since the answers about them go too, and aren't listed first.
+- Proved: only a merge under **Edit** withdraws facts, and the note by its button has a reminder of each. No choice on the question card does.
+- Proved: the merges that are worked out for **Edit** withdraw only facts that two people are different. That the form passes them on unchanged is only tested.
 - Only tested: the words of the reminder; that those facts are answers of "No, someone else", and not what a link said; that they're just the ones in the merge's way; that the merge is offered; that the other refusals stay; and that the interview doesn't ask about such a pair again.
 
 **Undo and Redo only bring back an interview as you had it** (`history.stet`, `saving.stet`).
-- Proved: each moves one place along the recorded interviews, and changes none of them. The steps that are picked for saving are all that can be redone, and at least the latest 50 that can be undone, but none from before the latest empty interview. Each step that's loaded passes the checks on a save, below.
+- Proved: each moves one place along the recorded steps, and changes none of them.
+- Proved: of the steps that a tab holds, it picks for saving all that can be redone, and at least the latest 50 that can be undone, but none from before **Start over**. Each step that's loaded passes the checks on a save, below.
 - Checked on loading: a checksum of the steps and their interview. It catches damage, but not steps that were forged along with it.
-- Only tested: that the page records, stores and loads those steps; that they give way to the family when the storage is full; that **Start over** leaves nothing stored; and what two tabs do.
+- Only tested: that each change is recorded, and the earlier steps are kept; that they outlast a reload; that they give way to the family when the storage is full; that **Start over** leaves nothing stored; and what two tabs do. Today a step in a second open tab can erase the saved steps (REVIEWS.md, bug 1).
 
-**A damaged save isn't loaded** (`saving.stet`). The page says so, and starts afresh.
-- Proved of every interview, and checked whenever one is loaded: the rule about ancestors above, and that the chain, the ties and the origins name only people who are still in the family.
-- Only checked on loading: that everyone is linked to you, nobody is described as their own relative, no marriage is listed twice, someone has any name that's being asked about, and the pedigree's levels are in range.
-- Only tested: that whatever the page saves passes those last checks, and that a save which passes them all can be shown. One that's been edited into another possible family is loaded as that family.
+**A damaged save isn't loaded** (`saving.stet`). The page says so, and starts afresh. But a save that's been changed into another possible family is loaded as that family.
+- Proved of every interview, and checked whenever one is loaded: the rule about ancestors above, and that the chain, the ties, the facts and the words that describe people refer only to those who are still in the family.
+- Only checked on loading: that everyone is linked to you, nobody is described as their own relative, no marriage is listed twice, someone has any name that's being asked about, and the numbers that order the generations are in range.
+- Only tested: that whatever the page saves passes those last checks, and that a save which passes them all can be shown.
 
-Which questions are asked, reading typed words, the layout and saving are only tested. The questions are put to a simulated user who knows her real family, in which no couple are blood relatives (`honest.tests`). She may use names, except one that two such relatives share. She must always have a true answer, reach whom she meant, and see nobody whom she has mentioned drawn twice.
+**How the rest is tested.**
+- Terms by blood, the step-cousins and cousins-in-law that are shown, the arithmetic and the gold cards are compared with a plain model in random, intermarried families. There are plain models too for whom the page offers, and whom a removal would cut off.
+- The choice between two links by marriage is tested for each pair with up to four generations a side. The other terms by marriage are tested by examples, and for agreeing from both sides. Chained terms and the highlighted lines are tested by examples.
+- Random chains check that "James'" is read just as "James's" is, and that a relative in lower case, or "removed", is never taken into a name.
+- The questions are put to a simulated user who knows her real family, in which no couple are blood relatives (`honest.tests`). She goes by parents, children, spouses and siblings, and may use names, except one that two such relatives share. She must always have a true answer, reach whom she meant, and see nobody whom she has mentioned drawn twice.
 
 ## What it decides where the brief is silent
 
