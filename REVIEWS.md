@@ -29,3 +29,33 @@ I saw each of these. They're known limits, or could be meant, but could hurt a u
 - **Some links still pass as names, and get a confident term.** "My Cousin In Law" is a first cousin called "In Law", and "My Sister Rosas Son" and "my sister Liz and her ex-husband" are sisters.
 - **Who is who isn't always asked.** "My cousin Tom's daughter" goes to the Tom who's drawn, though you may mean another, and "my cousin's husband" is never asked to be you.
 - **A deep family is slower than README.md says.** With four generations of unnamed ancestors for you and your wife (62 people), a step took up to two seconds, and not a quarter of one.
+
+## 2027-01-08, a second look, of d6eb3d7
+
+The code hasn't changed since the review above, so its two bugs stand. I looked where it didn't.
+
+In Chromium, I tried saves and steps that two older builds wrote, names given under **Edit**, some 50 odd phrases, chains of 30 generations, a family of 159 and its printout, small screens, the keyboard, zooming, the Back button, and a storage that's blocked or too full for the family. The old saves opened with their steps, the printout had every row, and the page said so when it couldn't save.
+
+I also had a truthful user give 20,000 interviews with all the words, such as "cousin", "stepson" and "sister-in-law", which `honest.tests` leaves out. A third of them allowed removals, and no couple were blood relatives. She always had a true answer and reached whom she meant, and she saw no false tie and nobody whom she'd mentioned drawn twice. That test isn't committed.
+
+### Bugs
+
+**3. A chain can't begin with a card's name that starts with a question mark, and may start from someone else.**
+- Input: follow "my mother's father", and name him "? Smith" under **Edit**, as one does for an unknown first name. Follow "? Smith's sister". Then follow "my son Smith", and "? Smith's sister" again (Both parents).
+- Right answer: both chains start from the grandfather, and she's your great-aunt. README.md says that **Edit** takes any name, that a chain can then begin with it, and that names match whole.
+- What it did: first it said "Nobody is called Smith yet." The second time it started from the son, added a card, and said "She is your daughter". A card called "?" can't begin a chain either.
+- A name that ends in a question mark or a stop fails too, when it's typed alone. With a card called "Wm.", the chain "Wm." gives "Nobody is called Wm yet.", though a name alone otherwise goes to its card. So does "Liz?".
+
+### For the owner to decide
+
+I saw each of these too.
+
+- **A comma doesn't end a name.** After "my aunt Rosa's son Tom", "my aunt Rosa, Tom's mother" adds a second aunt called "Rosa, Tom", and says "She is your grandmother". That follows README.md's rule, but it's an ordinary way to speak of someone.
+- **A stop makes a second person.** "My brother Wm.'s son" names him "Wm.", and "my brother Wm." then adds a brother "Wm" without offering the first. So does "my brother Tom Jr" after "my brother Tom Jr.".
+- **A wrong "Only your mother", or a wrong "No" to a marriage, can't be corrected in place.** Entering the right link draws the person twice, and **Edit** refuses to merge the two. That leaves undoing all the work since, or removing people and entering them again.
+- **Save drops a merge that's been picked.** Under **Edit**, choose someone in "The same person as" and press **Save**. The dialog closes with no message, and there are still two cards.
+- **Seen from goes back to you unasked,** when you save a name or answer a question. Picking a card can itself raise one, such as "Did Liz and Joe marry?" when you only wanted to see what Joe is to his son.
+- **A large family can't be read on a phone.** With 159 people, a card is 30 pixels wide at the greatest zoom. When zoomed in, Tab also moves to cards that stay out of sight.
+- **A merged name of over 40 characters can't be corrected** without cutting it to 40, as with "Margaret Elizabeth Anderson / Peggy Elizabeth Andersen".
+- **A pasted chain is cut at 200 characters,** with no message. If the cut falls between links, the term is for someone partway along.
+- **"I'm not sure" of the side is no help once one parent is drawn,** though README.md says both. After "my mother", "my grandmother" (I'm not sure) asks whether that parent is your mother or someone else.
