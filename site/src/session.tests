@@ -1,5 +1,5 @@
-import test_tabs { BrowserTab, TabStorageArea, css, open_tab }
-import ./visitor { cards, choose, follow, give_name, opened_with, question, text_of }
+import test_tabs { css, open_tab }
+import ./visitor { cards, choose, clear_family, follow, give_name, is_stored, opened_with, question, text_of }
 
 with test_tabs
 
@@ -32,17 +32,6 @@ test "starting over asks first, and can be undone" {
   expect tab.is_visible("So what does that make her?")
   tab.click("Undo")
   expect cards(tab) == "mother"
-}
-
-fn clear_family(tab: BrowserTab) {
-  tab.click("Start over")
-  tab.click("Clear it")
-}
-
-fn is_stored(tab: BrowserTab, word: Str) -> Bool {
-  TabStorageArea.all.any(
-    area => tab.stored_keys(area).any(key => (tab.stored(area, key) else "").contains(word))
-  )
 }
 
 test "starting over erases the copies that were set aside" {

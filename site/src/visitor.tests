@@ -1,5 +1,5 @@
 // What a visitor does and sees, for the page tests.
-import test_tabs { BrowserTab, css, open_tab }
+import test_tabs { BrowserTab, TabStorageArea, css, open_tab }
 
 pub fn follow(tab: BrowserTab, chain: Str, answers: [Str]) {
   tab.type("Or type several links", chain)
@@ -22,6 +22,17 @@ pub fn give_name(tab: BrowserTab, name: Str) {
 }
 
 pub fn pick_card(tab: BrowserTab, term: Str) { tab.click(css(".person .term", text: term)) }
+
+pub fn clear_family(tab: BrowserTab) {
+  tab.click("Start over")
+  tab.click("Clear it")
+}
+
+pub fn is_stored(tab: BrowserTab, word: Str) -> Bool {
+  TabStorageArea.all.any(
+    area => tab.stored_keys(area).any(key => (tab.stored(area, key) else "").contains(word))
+  )
+}
 
 pub fn text_of(tab: BrowserTab, selector: Str) -> Text { tab.texts(css(selector)).join(" | ") }
 
