@@ -1,6 +1,8 @@
 // Several tabs that are open on one family.
 import test_tabs { BrowserTab, css, open_tab }
-import ./visitor { follow, text_of }
+import ./interview { Interview }
+import ./saving
+import ./visitor { clear_family, follow, give_name, is_stored, opened_with, text_of }
 
 with test_tabs
 
@@ -37,4 +39,94 @@ test "after a reload, steps are undone in order, whichever tab made them" {
 
   second.click("Undo")
   expect second.is_visible("So what does that make her?") and second.is_disabled("Undo")
+}
+
+fn stored_interview(tab: BrowserTab) -> Interview {
+  text = tab.stored(:local, "interview") else return Interview()
+  saving.read(text) else panic("whatever the page saves can be read")
+}
+
+// A plain model, with every interview in the order that it was made, by any tab.
+data Timeline { interviews: List<Interview> = [Interview()], at: Int = 0 }
+
+fn Timeline.current(self) -> Interview { @interviews[@at] }
+
+fn Timeline.go_on_to(edit self, next: Interview) {
+  @interviews.truncate(@at + 1)
+  if next == @current() { return }
+  @interviews.push(next)
+  @at += 1
+}
+
+// Presses Undo or Redo, which has to lead to the interview that's next in that direction.
+fn Timeline.press(edit self, tab: BrowserTab, button: Str) {
+  tab.click(button)
+  @at += if button == "Undo" { -1 } else { 1 }
+  expect stored_interview(tab) == @current()
+}
+
+type Move = add | pick | remove | undo | redo | start_over | reload
+type Moves = List<(Bool, Move)> where it.size <= 12
+
+fn make(move: Move, tab: BrowserTab, edit timeline: Timeline) {
+  match move {
+    :add => follow(tab, "my son Kid{timeline.at}", [])
+    :pick if not tab.is_visible("So what does that make her?") =>
+      tab.click(css(".person strong", text: "You"))
+    :remove if verdict(tab).starts_with("Kid") => for button in ["Edit", "Remove this person"] {
+      tab.click(button)
+    }
+    :undo if tab.is_enabled("Undo") => timeline.press(tab, "Undo")
+    :redo if tab.is_enabled("Redo") => timeline.press(tab, "Redo")
+    :start_over if tab.is_enabled("Start over") => {
+      clear_family(tab)
+      expect not is_stored(tab, "Kid")
+      timeline.go_on_to(Interview())
+    }
+    :reload => tab.reload()
+    else => {}
+  }
+
+  if stored_interview(tab) != timeline.current() { timeline.go_on_to(stored_interview(tab)) }
+}
+
+test "whatever two tabs do, a reload can undo back to the last Start over, and redo the rest" (
+  moves: Moves,
+) {
+  set_time_limit(120s)
+  (first, second) = (open_tab("/"), open_tab("/"))
+  var timeline = Timeline {}
+  make(:add, first, edit timeline)
+  for (is_first, move) in moves {
+    if is_first { make(move, first, edit timeline) } else { make(move, second, edit timeline) }
+  }
+
+  first.reload()
+  while timeline.current() != Interview() { timeline.press(first, "Undo") }
+  expect first.is_disabled("Undo")
+  while timeline.at + 1 < timeline.interviews.size { timeline.press(first, "Redo") }
+  expect first.is_disabled("Redo")
+}
+
+test "steps that another tab has cleared don't come back" {
+  first = opened_with("my mother Ines", [])
+  first.click("Undo")
+  expect first.is_enabled("Redo")
+  clear_family(open_tab("/"))
+  expect first.is_disabled("Redo")
+  follow(first, "my father Carl", [])
+  expect is_stored(first, "Carl") and not is_stored(first, "Ines")
+}
+
+test "when two tabs take turns, a reload can undo the latest 50 steps" {
+  set_time_limit(120s)
+  (first, second) = (opened_with("my mother", []), open_tab("/"))
+  for number in 0..26 {
+    give_name(first, "First {number}")
+    give_name(second, "Second {number}")
+  }
+
+  first.reload()
+  for _ in 0..50 { first.click("Undo") }
+  expect verdict(first) == "Second 0 is your mother"
 }
