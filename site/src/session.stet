@@ -24,6 +24,10 @@ live saved = storage.slot(
   on.outside_change: follow_other_tab(),
 )
 
+// Another tab can change the steps and leave the interview as it was.
+live other_tabs = storage.watch(steps_key, on.outside_change: follow_other_steps())
+var steps_last_seen = Storage.get(:local, steps_key)
+
 pub live state = saving.resumed(@saved.value)
 pub var history = saved_steps(@saved.value) else History {}
 pub live is_save_unreadable = @saved.is_unreadable
@@ -63,7 +67,7 @@ pub fn answer(chosen: Answer) {
 pub fn go_to(person: Id) { change((edit next) => next.go_to(person)) }
 
 pub fn start_over() {
-  if @state == Interview() { @history.future.clear() } else { @history.record(@state) }
+  if @state == Interview() { @history.future.clear() } else { record_step() }
   step_forward(Interview())
   Window.focus(heading_id)
 }
@@ -88,13 +92,19 @@ pub fn remove(person: Id) {
   change((edit next) => next.remove(person))
 }
 
-// Undo would erase the other tab's work, the editor may now be about someone else, and a question
-// may be open.
+// This tab's steps are out of date, the editor may now be about someone else, and a question may be
+// open.
 fn follow_other_tab() {
   @history = History {}
   close_editor()
   close_list()
   see_from(you)
+}
+
+fn follow_other_steps() {
+  steps = Storage.get(:local, steps_key)
+  if steps != @steps_last_seen { @history = History {} }
+  @steps_last_seen = steps
 }
 
 pub fn undo() {
@@ -112,11 +122,18 @@ fn change<E>(make: fn(edit Interview) fails E) {
   var next = copy @state
   make(edit next)
   if next != @state {
-    @history.record(@state)
+    record_step()
     step_forward(next)
   }
 
   Window.focus(heading_id)
+}
+
+// A tab that has dropped its own steps goes on from the saved ones. They're read only now, since a
+// tab saves its steps after its interview, and checking them is slow.
+fn record_step() {
+  if @history == History {} { @history = saved_steps(@saved.value) else History {} }
+  @history.record(@state)
 }
 
 // The only step forward to an empty interview is Start over, whether it's new or redone.
@@ -145,6 +162,8 @@ fn save(next: Interview) {
       and not Storage.set(:local, steps_key, saving.write_steps(steps, next)) {
     steps = steps.halved()
   }
+
+  @steps_last_seen = Storage.get(:local, steps_key)
 }
 
 fn saved_steps(interview: Interview) -> History? {

@@ -2,7 +2,9 @@
 import test_tabs { BrowserTab, css, open_tab }
 import ./interview { Interview }
 import ./saving
-import ./visitor { clear_family, follow, give_name, is_stored, opened_with, text_of }
+import ./visitor {
+  choose, clear_family, follow, give_name, is_stored, opened_with, question, text_of,
+}
 
 with test_tabs
 
@@ -70,9 +72,10 @@ type Moves = List<(Bool, Move)> where it.size <= 12
 
 fn make(move: Move, tab: BrowserTab, edit timeline: Timeline) {
   match move {
+    :add if not question(tab).is_empty() => choose(tab, tab.texts(css(".choice-label"))[0])
     :add => follow(tab, "my son Kid{timeline.at}", [])
-    :pick if not tab.is_visible("So what does that make her?") =>
-      tab.click(css(".person strong", text: "You"))
+    :pick if not verdict(tab).is_empty() =>
+      tab.press_in(css(".person button", text: "You"), "enter")
     :remove if verdict(tab).starts_with("Kid") => for button in ["Edit", "Remove this person"] {
       tab.click(button)
     }
