@@ -1,0 +1,35 @@
+// Punctuation in names and chains, as a visitor types it.
+import test_tabs { BrowserTab }
+import ./visitor { follow, opened_with, text_of }
+
+with test_tabs
+
+const both = "Both parents"
+
+fn verdict(tab: BrowserTab) -> Text { text_of(tab, ".verdict h2") }
+
+fn verdict_on(tab: BrowserTab, chain: Str, answers: [Str] = []) -> Text {
+  follow(tab, chain, answers)
+  expect text_of(tab, ".phrase [role=alert]") == ""
+  verdict(tab)
+}
+
+test "a chain that describes someone twice, or several people, is refused" {
+  tab = opened_with("my aunt Rosa's son Tom", ["Your mother’s sister", both])
+  before = (tab.stored(:local, "interview"), tab.stored(:local, "steps"))
+  for (chain, mark) in [
+    ("my aunt Rosa, Tom's mother", "comma"),
+    ("my aunt Rosa - Tom's mother", "dash"),
+    ("my sister Liz, Ann and Bea", "comma"),
+    ("my aunt Rosa; Tom's mother", "semicolon"),
+    ("my aunt Rosa: Tom's mother", "colon"),
+  ] {
+    follow(tab, chain, [])
+    expect text_of(tab, ".phrase [role=alert]")
+      == "A {mark} can’t be part of a name. Describe one person in one way, as in “my aunt Rosa”."
+    expect (tab.stored(:local, "interview"), tab.stored(:local, "steps")) == before
+  }
+
+  expect verdict_on(tab, "my aunt, Rosa") == "Rosa is your aunt"
+  expect verdict_on(tab, "my brother Al, Jr.", [both]) == "Al, Jr. is your brother"
+}
