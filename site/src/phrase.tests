@@ -217,3 +217,29 @@ test "a relative with a capital, or inside a longer word, can be part of a name"
     expect with_names("my aunt {name}'s son") == "aunt={name}|son="
   }
 }
+
+// Ways to go on from a name to another description, or to another person.
+const breaks: List<Text> = [
+  ", ", ",", " , ", "; ", ";", ": ", " - ", " – ", " — ", " -- ", "\u{a0}-\u{a0}", "，", "、", "، ",
+  "；", "：", ", Jr., ", "'s; ",
+]
+
+test "two people's names are never read as one" (
+  lead: List<Meant>,
+  one: NamePart,
+  other: NamePart,
+) {
+  start = "my {lead.map(link => link.typed()).join(" ")} aunt {one.text}"
+  for between in breaks {
+    for end in ["", "'s mother", " and Bea", ", Jr."] {
+      expect read("{start}{between}{other.text}{end}") fails _
+    }
+  }
+}
+
+test "a name may have a comma before it, a comma before Jr or Sr, or a hyphen" (first: NamePart) {
+  for rest in [", Jr.", ",Jr", ", SR.", ", jr", "-Lee", "–Lee", " Jr."] {
+    name = "{first.text}{rest}"
+    expect with_names("my aunt, {name}'s son, {name}") == "aunt={name}|son={name}"
+  }
+}
