@@ -30,7 +30,8 @@ What should removing someone do when they're another person's only link to you, 
 - Only the question about a word's side has "I'm not sure", and once both parents are drawn you have to pick one.
 - There's no divorce or adoption. Your father's former wife is your stepmother, and an adoptive parent counts as blood and takes one of the two places for parents.
 - "My cousin Tom" always means the cousin Tom whom you've mentioned. To add a second, go by his parent, as in "Dan's son Tom", or leave the name off and give it under **Edit**.
-- A name that's typed after a word can't include, as a separate word, a relative in lower case, or "removed" in any case. So "my sister Rosas son" and "my cousin Tom once removed" are refused, while "my father Son Minh" is followed. **Edit** takes any name, and a chain can then begin with it.
+- A name that's typed after a word can't include, as a separate word, a relative in lower case, or "removed" in any case. So "my sister Rosas son" and "my cousin Tom once removed" are refused, while "my father Son Minh" is followed.
+- Nor can it have a comma, a semicolon, a colon, or a dash between spaces. So "my aunt Rosa, Tom's mother" is refused, and the page says which mark it was. A comma may come before the name, as in "my aunt, Rosa", or just before "Jr" or "Sr". **Edit** takes any name, and a chain can then begin with it.
 - No size is set for a family, but a large one is slow. In the built page, a click takes about a quarter of a second with 60 people, and two seconds with 145.
 
 ## The rules that it keeps
@@ -114,7 +115,7 @@ A *tie* is a link to a parent. A *fact* is anything else that's been said of two
 **How the rest is tested.**
 - Terms by blood, the step-cousins and cousins-in-law that are shown, the arithmetic and the gold cards are compared with a plain model in random, intermarried families. There are plain models too for whom the page offers, and whom a removal would cut off.
 - The choice between two links by marriage is tested for each pair with up to four generations a side. The other terms by marriage are tested by examples, and for agreeing from both sides. Chained terms and the highlighted lines are tested by examples.
-- Random chains check that "James'" is read just as "James's" is, and that a relative in lower case, or "removed", is never taken into a name.
+- Random chains check that "James'" is read just as "James's" is, and that a relative in lower case, "removed", or a second name after a comma is never taken into a name.
 - The questions are put to a simulated user who knows her real family, in which no couple are blood relatives (`honest.tests`). She goes by parents, children, spouses and siblings, and may use names, except one that two such relatives share. She must always have a true answer, reach whom she meant, and see nobody whom she has mentioned drawn twice.
 
 ## What it decides where the brief is silent
@@ -131,6 +132,7 @@ A *tie* is a link to a parent. A *fact* is anything else that's been said of two
 - **Names.** A merged card keeps both, as in "Peggy / Margaret", and answers to either. It doesn't repeat a name that it has. Yours is always shown as "You", though it answers to any name that a chain gave you. Namesakes are told apart by the words that led to them, as in "John (your father)".
 - **A typed name** leaves out the punctuation that ends the phrase, except for the stop after an initial, "Jr" or "Sr". The "'S" of "O'Shea" doesn't end it, and nor does the apostrophe of "Lil' Joe". The one in "James'" ends it before a comma, a stop or a question mark too, as "'s" does. Straight and curly apostrophes match each other, and so does any spacing.
 - **A relative in a name** is any word that a chain takes, including "mom", "nan" and "sons". Any punctuation separates words, except a hyphen or an apostrophe inside one. So "Liz (her husband)" is refused, but "Ji-son" isn't, and nor is "Liz and her ex-husband". "Removed" is refused next to a hyphen too.
+- **A mark in a name** includes the Chinese, Japanese and Arabic forms of a comma, a semicolon or a colon, and a dash of any length. If a name has both a mark and a relative in it, the refusal is about the mark.
 - **Who fits a word** goes by the meanings that the page offers for it, so your wife's aunt doesn't fit "my aunt". A half-sister fits "sister", and so her children fit "niece". Nobody is their own relative. A question about a parent still offers those who are drawn but haven't been mentioned.
 - **Who's who** counts a sibling's parent as having come up when the card was drawn, though you may have mentioned them later.
 - **A save that's waiting on a question** which is no longer asked goes on with its chain.

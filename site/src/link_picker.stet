@@ -101,6 +101,8 @@ fn explained(refusal: Refusal) -> Text {
       + "Names need a capital, as in “my aunt Rosa”."
     :unknown_name(name) => "Nobody is called {name} yet."
     :long_name => "A name can have {max_name_length} characters at most."
+    :mark_in_name(mark) => "A {mark.name} can’t be part of a name. "
+      + "Describe one person in one way, as in “my aunt Rosa”."
     :relative_in_name(text) =>
       "“{text}” can’t be part of a name. Use ’s between links, as in “my aunt Rosa’s son”."
     :removed_in_name(text) => "“{text}” can’t be part of a name."

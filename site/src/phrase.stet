@@ -7,8 +7,12 @@ pub type Refusal =
   | unknown_word(text: Text)
   | unknown_name(name: Text)
   | long_name
+  | mark_in_name(mark: Mark)
   | relative_in_name(text: Text)
   | removed_in_name(text: Text)
+
+// The marks that end one description and begin another.
+pub type Mark = comma | semicolon | colon | dash
 
 pub const max_name_length = 40
 
@@ -79,6 +83,7 @@ fn words_in(phrase: Str, pieces: [Piece]) -> List<Word> {
 
 // A name runs on to the next possessive, so it takes in any link that was joined in another way.
 fn check_name(name: Str) {
+  if first_mark(name) is some(mark) { fail Refusal.mark_in_name(mark) }
   for text in separate_words(name) {
     if text == unicode.lower(text) and word_for(plain_form(text)) is not none {
       fail Refusal.relative_in_name(text)
@@ -90,6 +95,35 @@ fn check_name(name: Str) {
   }
 
   if unicode.grapheme_count(name) > max_name_length { fail Refusal.long_name }
+}
+
+fn first_mark(name: Str) -> Mark? {
+  for (at, char) in unicode.char_indices(name) {
+    rest = name[at + "{char}".size..]
+    match char {
+      ',' | '，' | '、' | '،' if not begins_with_suffix(rest) => return :comma
+      ';' | '；' | '؛' => return :semicolon
+      ':' | '：' => return :colon
+      _ if char.is_space() and begins_with_lone_dash(rest) => return :dash
+      else => {}
+    }
+  }
+
+  none
+}
+
+fn begins_with_suffix(text: Str) -> Bool {
+  (word, _) = unicode.split_prefix_where(unicode.trim(text), unicode.is_word_char)
+  is_suffix(plain_form(word))
+}
+
+fn is_suffix(plain: Str) -> Bool { plain is "jr" | "sr" }
+
+fn begins_with_lone_dash(text: Str) -> Bool {
+  (dashes, rest) =
+    unicode.split_prefix_where(text, char => unicode.category(char) == :dash_punctuation)
+  (spaces, _) = unicode.split_prefix_where(rest, char => char.is_space())
+  not dashes.is_empty() and not spaces.is_empty()
 }
 
 // A hyphen or an apostrophe inside a word doesn't divide it, so "Ji-son" has no "son" in it.
@@ -140,7 +174,7 @@ fn as_typed(phrase: Str, pieces: [Piece]) -> Text {
     }
   }
 
-  is_abbreviation = last.plain is "jr" | "sr" or is_initial(phrase, last)
+  is_abbreviation = is_suffix(last.plain) or is_initial(phrase, last)
   if is_abbreviation and phrase[last.to..].starts_with(".") { "{text}." } else { text }
 }
 

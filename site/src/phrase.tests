@@ -72,14 +72,17 @@ test "a name is kept as it was typed, in the middle of a chain or at its end" {
 }
 
 expect with_names("my gran D. Ma") == "grandmother=D. Ma"
-expect read("my sister S - son") fails Refusal.relative_in_name("son")
+expect read("my sister S -son") fails Refusal.relative_in_name("son")
+expect read("my sister S - son") fails Refusal.mark_in_name(:dash)
 
 test "a name can begin with any initial, whatever comes before and after it" {
   for word in ["gran", "aunt", "sister", "kid", "mam", "son"] {
     for letter in "ABCDEFGHIJKLMNOPQRSTUVWXYZ".chars {
-      for rest in ["", ".", ". Ma", " Pa", " Aunt", " - Chen", " N Law"] {
+      for rest in ["", ".", ". Ma", " Pa", " Aunt", " -Chen", " N Law"] {
         expect read("my {word} {letter}{rest}").map(link => link.name) == ["{letter}{rest}"]
       }
+
+      expect read("my {word} {letter} - Chen") fails Refusal.mark_in_name(:dash)
     }
   }
 }
@@ -236,6 +239,11 @@ test "two people's names are never read as one" (
     }
   }
 }
+
+expect read("my aunt Rosa; Tom, Al") fails Refusal.mark_in_name(:semicolon)
+expect read("my aunt Rosa, my mother's sister") fails Refusal.mark_in_name(:comma)
+expect read("my son Al{each(", Sri", ",, Jr", ", Jr, Bo")}") fails Refusal.mark_in_name(:comma)
+expect with_card("Rosa", "Rosa's son Tom: Al") fails Refusal.mark_in_name(:colon)
 
 test "a name may have a comma before it, a comma before Jr or Sr, or a hyphen" (first: NamePart) {
   for rest in [", Jr.", ",Jr", ", SR.", ", jr", "-Lee", "–Lee", " Jr."] {
