@@ -1,6 +1,6 @@
 // Punctuation in names and chains, as a visitor types it.
 import test_tabs { BrowserTab }
-import ./visitor { follow, opened_with, text_of }
+import ./visitor { cards, follow, opened_with, text_of }
 
 with test_tabs
 
@@ -32,4 +32,28 @@ test "a chain that describes someone twice, or several people, is refused" {
 
   expect verdict_on(tab, "my aunt, Rosa") == "Rosa is your aunt"
   expect verdict_on(tab, "my brother Al, Jr.", [both]) == "Al, Jr. is your brother"
+}
+
+test "the marks that end a chain aren't part of a name" {
+  tab = opened_with("my sister Liz!", [both])
+  expect verdict(tab) == "Liz is your sister"
+  expect verdict_on(tab, "Liz's son!") == "He is your nephew"
+  for chain in ["my sister Liz?!", "my sister Liz…", "Liz;"] {
+    tab.click("New chain")
+    expect verdict_on(tab, chain) == "Liz is your sister"
+  }
+
+  expect cards(tab) == "mother | father | sister | nephew"
+}
+
+test "a final stop doesn't make a second person" {
+  tab = opened_with("my brother Wm.'s son", [both])
+  for chain in ["my brother Wm.", "Wm.", "Wm"] {
+    tab.click("New chain")
+    expect verdict_on(tab, chain) == "Wm. is your brother"
+  }
+
+  expect verdict_on(tab, "my brother Tom Jr.", [both]) == "Tom Jr. is your brother"
+  expect verdict_on(tab, "my brother Tom Jr") == "Tom Jr. is your brother"
+  expect cards(tab) == "mother | father | brother | nephew | brother"
 }
