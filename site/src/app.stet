@@ -1,3 +1,4 @@
+import unicode
 import widgets/dialog
 import widgets/toasts
 import ./family { Family }
@@ -5,6 +6,7 @@ import ./interview { Interview }
 import ./link_picker { LinkPicker }
 import ./masthead { Masthead }
 import ./merging
+import ./names
 import ./pedigree { Pedigree }
 import ./person_editor { PersonEditor }
 import ./phrase
@@ -43,6 +45,9 @@ claim never uses Interview.arrive except [
 ]
 
 claim never uses Interview.pick except [Interview.answer]
+
+// Names are compared by one rule, so two that match in one place match in all.
+claim never uses unicode.name_key except [names.key]
 
 const suggestions: List<Text> = [
   sample.chain,

@@ -251,3 +251,32 @@ test "a name may have a comma before it, a comma before Jr or Sr, or a hyphen" (
     expect with_names("my aunt, {name}'s son, {name}") == "aunt={name}|son={name}"
   }
 }
+
+type Closing = List<u8> where 1 <= it.size <= 4
+
+fn marks_of(closing: Closing) -> Text {
+  marks = [".", ",", ";", ":", "!", "?", "…", "。", "！", "？", " "]
+  closing.map(pick => marks[Int(pick) % marks.size]).join("")
+}
+
+test "whatever marks end a chain, it's read as it would be without them" (
+  lead: List<Meant>,
+  last: Meant,
+  closing: Closing,
+) {
+  start = "{each("my", "Rosa's")} {lead.map(link => link.typed()).join(" ")}"
+  var family = Family()
+  _ = family.add(Person { name: "Rosa" })
+  for phrase in ["{start} {last.typed()}", "{start} {last.word.text()} {last.name()}"] {
+    // An initial's stop is part of the name.
+    stop = if phrase.ends_with(" S") and marks_of(closing).starts_with(".") { "." } else { "" }
+    expect read_in(family, phrase + marks_of(closing)) == read_in(family, phrase + stop)
+  }
+
+  expect read_in(family, "Rosa{marks_of(closing)}") == ("Rosa", [])
+}
+
+test "an abbreviation keeps its stop, whatever marks follow it" (closing: Closing) {
+  name = each("Tom Jr.", "Tom, Sr.", "Tom B.", "J.R.")
+  expect with_names("my son {name}{marks_of(closing)}") == "son={name}"
+}
