@@ -12,7 +12,19 @@ fn key(name: Str) -> Text {
   unicode.name_key(unicode.words(name).join(" ").replace("’", "'"))
 }
 
-fn has(card: Str, name: Str) -> Bool { each_of(card).any(own => key(own) == key(name)) }
+// An abbreviation is written with or without its stop.
+fn are_same(one: Str, other: Str) -> Bool {
+  (first, second) = (key(one), key(other))
+  first == second or first.strip_suffix(".") == second or second.strip_suffix(".") == first
+}
+
+fn has(card: Str, name: Str) -> Bool { each_of(card).any(own => are_same(own, name)) }
+
+// Whether both cards have the same names in the same order, so that those can't tell them apart.
+pub fn are_alike(one: Str, other: Str) -> Bool {
+  (mine, theirs) = (each_of(one), each_of(other))
+  mine.size == theirs.size and every at in 0..mine.size { are_same(mine[at], theirs[at]) }
+}
 
 pub fn answers_to(card: Str, typed: Str) -> Bool {
   wanted = each_of(typed)

@@ -135,11 +135,19 @@ fn separate_words(name: Str) -> List<Str> {
 
 fn plain_form(text: Str) -> Text { unicode.lower(text).replace("’", "'") }
 
+fn is_closing(char: Char) -> Bool {
+  is_pause(char) or char is ';' | ':' | '!' | '…' | '。' | '！' | '？'
+}
+
+fn is_pause(char: Char) -> Bool { char.is_space() or char is '?' | '.' | ',' | '\u{feff}' }
+
+// The marks that end the phrase are in none of its pieces.
 fn pieces_of(phrase: Str) -> List<Piece> {
+  (body, _) = unicode.split_suffix_where(phrase, is_closing)
   var pieces = List<Piece>()
   var from = 0
-  for (to, char) in unicode.char_indices("{phrase} ") {
-    if not (char.is_space() or char is '?' | '.' | ',' | '\u{feff}') { continue }
+  for (to, char) in unicode.char_indices("{body} ") {
+    if not is_pause(char) { continue }
     plain = plain_form(phrase[from..to])
     if not plain.is_empty() { pieces.push(Piece { from, to, plain }) }
     from = to + "{char}".size

@@ -1,5 +1,7 @@
 import test_tabs { css, open_tab }
-import ./visitor { cards, choose, clear_family, follow, give_name, is_stored, opened_with, question, text_of }
+import ./visitor {
+  cards, choose, clear_family, follow, give_name, is_stored, opened_with, question, text_of,
+}
 
 with test_tabs
 

@@ -2,6 +2,7 @@
 import unicode
 import ./ancestry { Id }
 import ./family { Family, you }
+import ./names
 import ./words { Word }
 
 pub fn describe(family: Family, id: Id) -> Text {
@@ -15,8 +16,8 @@ pub fn describe(family: Family, id: Id) -> Text {
 }
 
 fn has_namesake(family: Family, id: Id) -> Bool {
-  key = unicode.name_key(family.people[id].name)
-  family.everyone().any(other => other != id and unicode.name_key(family.people[other].name) == key)
+  name = family.people[id].name
+  family.everyone().any(other => other != id and names.are_alike(family.people[other].name, name))
 }
 
 fn without_names(family: Family, id: Id) -> Text {
