@@ -1,6 +1,6 @@
 // Punctuation in names and chains, as a visitor types it.
 import test_tabs { BrowserTab }
-import ./visitor { cards, follow, opened_with, text_of }
+import ./visitor { cards, follow, give_name, opened_with, text_of }
 
 with test_tabs
 
@@ -56,4 +56,23 @@ test "a final stop doesn't make a second person" {
   expect verdict_on(tab, "my brother Tom Jr.", [both]) == "Tom Jr. is your brother"
   expect verdict_on(tab, "my brother Tom Jr") == "Tom Jr. is your brother"
   expect cards(tab) == "mother | father | brother | nephew | brother"
+}
+
+test "a chain can begin with a name that begins with a question mark, or is one" {
+  tab = opened_with("my mother's father", [])
+  give_name(tab, "? Smith")
+  follow(tab, "my son Smith", [])
+  expect verdict_on(tab, "? Smith's sister", [both]) == "She is your great-aunt"
+  give_name(tab, "?")
+  expect verdict_on(tab, "?'s daughter") == "She is your first cousin once removed"
+  expect verdict_on(tab, "Smith") == "Smith is your son"
+}
+
+test "a card's name as it's written comes before the same name without its marks" {
+  tab = opened_with("my sister Liz", [both])
+  follow(tab, "my daughter", [])
+  give_name(tab, "Liz?")
+  expect verdict_on(tab, "Liz?") == "Liz? is your daughter"
+  expect verdict_on(tab, "Liz") == "Liz is your sister"
+  expect verdict_on(tab, "Liz?!") == "Liz? is your daughter"
 }
