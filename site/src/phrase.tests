@@ -280,3 +280,34 @@ test "an abbreviation keeps its stop, whatever marks follow it" (closing: Closin
   name = each("Tom Jr.", "Tom, Sr.", "Tom B.", "J.R.")
   expect with_names("my son {name}{marks_of(closing)}") == "son={name}"
 }
+
+// What a name that's given under Edit may be made of.
+const scraps: List<Text> = [
+  "Al", "Ross", "Jr", "my", "aunt", "李", " ", "?", ".", ",", ";", ":", "!", "…", "。", "？", " - ",
+  "'", "'s", "’s ", "(", " / ",
+]
+
+type Scraps = List<u8> where 1 <= it.size <= 5
+
+test "any card's name, as it's written, begins a chain or is one" (picks: Scraps) {
+  parts = picks.map(pick => scraps[Int(pick) % scraps.size])
+
+  // Every run of the parts is on a card, so a reading that leaves some out finds the wrong one.
+  var family = Family()
+  for from in 0..parts.size {
+    for to in from..parts.size {
+      _ = family.add(Person { name: unicode.trim(parts[from..to + 1].join("")) })
+    }
+  }
+
+  son = Word { kin: :child, sex: :male, name: "Tom" }
+  for name in family.people.map(card => card.name).filter(name => not name.is_empty()) {
+    expect read_in(family, " {name} ") == (name, [])
+    for owner in possessives(name) { expect read_in(family, "{owner} son Tom!") == (name, [son]) }
+  }
+}
+
+expect with_card("Rosa, Tom", "Rosa, Tom's son") == "Rosa, Tom: son"
+expect with_card("Smith", each("? Smith's son", "... Smith's son?")) == "Smith: son"
+expect with_card("Wm.", "Wm.?") == "Wm.: "
+expect with_card("?", "my son?") == "-: son"
