@@ -3,7 +3,7 @@
 A page that tells you what to call a relative whom you can only describe the long way round, such as "my grandmother's brother's stepdaughter". It draws the family as you go, asks about each link that could mean more than one thing, and gives the English term from both sides, with the shared ancestors in gold.
 
 - Add a link with a button, or type several at once. Words that begin with "my" start a new chain in the same family.
-- A name may follow a word, as in "my aunt Rosa's son Tom". It begins with a capital, or a letter that has no case, and runs to the next "'s" or the end, for 40 characters at most. After a name's s, an apostrophe alone does as well, as in "James' son". A chain may also begin with a name that's on a card, as in "Rosa's husband Al", even if that's a word too or has a possessive in it. Names match whole, ignoring case and a final stop.
+- A name may follow a word, as in "my aunt Rosa's son Tom". It begins with a capital, or a letter that has no case, and runs to the next "'s" or the end, for 40 characters at most. After a name's s, an apostrophe alone does as well, as in "James' son". A chain may also begin with a name that's on a card, as in "Rosa's husband Al", or be that name alone, even if it's a word too, or has a possessive or any other punctuation in it. Names match whole, ignoring case and a final stop.
 - Before a word adds anyone, the page offers those whom you've mentioned and who already are that relative. It goes there unasked if just one of them has the name that you typed, or if "mother" or "father", with no name, can only mean one drawn parent. "Someone else" counts as "No, someone else" for each person who was offered.
 - **Who's who** lists everyone whom you've mentioned, with the terms both ways, and can be printed.
 - Pick any card to see that person's term, or to go on from them. **Seen from** gives everyone's term from someone else's side.
@@ -131,6 +131,7 @@ A *tie* is a link to a parent. A *fact* is anything else that's been said of two
 - **The family matters more than its steps.** Saved steps that are damaged, or that belong to another interview, are all dropped with no message. If they don't fit in the storage, the farther half is left out until they do. So if there's no room for even one, a removal can be undone only until the page is reloaded.
 - **Names.** A merged card keeps both, as in "Peggy / Margaret", and answers to either. It doesn't repeat a name that it has. Yours is always shown as "You", though it answers to any name that a chain gave you. Namesakes are told apart by the words that led to them, as in "John (your father)".
 - **A chain** leaves out any run of . , ; : ! ? … 。 ！ ？ at its end, along with any spaces in it. **A typed name** keeps the stop after an initial, "Jr" or "Sr". The "'S" of "O'Shea" doesn't end it, and nor does the apostrophe of "Lil' Joe". The one in "James'" ends it before a comma, a stop or a question mark too, as "'s" does. Straight and curly apostrophes match each other, and so does any spacing. A final stop is one ".", so "Wm" matches "Wm.", but "Liz" doesn't match "Liz..." or "Liz?".
+- **A chain that begins with a name** starts from the longest one that's on a card and is followed by a possessive, or by nothing but closing marks. So "Liz?!" goes to a card "Liz?" before a card "Liz". Only if there's none are the stops, commas and question marks in front left out. A name after a word always loses its closing marks, so "my daughter Liz?" doesn't find the card "Liz?".
 - **A relative in a name** is any word that a chain takes, including "mom", "nan" and "sons". Any punctuation separates words, except a hyphen or an apostrophe inside one. So "Liz (her husband)" is refused, but "Ji-son" isn't, and nor is "Liz and her ex-husband". "Removed" is refused next to a hyphen too.
 - **A mark in a name** includes the Chinese, Japanese and Arabic forms of a comma, a semicolon or a colon, and a dash of any length. If a name has both a mark and a relative in it, the refusal is about the mark.
 - **Who fits a word** goes by the meanings that the page offers for it, so your wife's aunt doesn't fit "my aunt". A half-sister fits "sister", and so her children fit "niece". Nobody is their own relative. A question about a parent still offers those who are drawn but haven't been mentioned.

@@ -1,6 +1,7 @@
 // Reads a chain that someone has typed, such as "my mom's step-brother Al".
 import unicode
 import ./family { Family }
+import ./names
 import ./words { Kin, Sex, Word }
 
 pub type Refusal =
@@ -33,20 +34,19 @@ pub fn read(phrase: Str) -> List<Word> {
 }
 
 // The name that the phrase begins with, if any, and then its words. A name that's on a card comes
-// before any other reading, and one that was given under Edit may have a possessive in it.
+// before any other reading, and one that was given under Edit may have any punctuation in it.
 pub fn read_in(family: Family, phrase: Str) -> (Text?, List<Word>) {
+  claim if succeeds and result.0 is some(name) { not family.called(name).is_empty() }
+
+  if read_from_card(family, phrase) is some((name, chain)) { return (name, chain) }
+
+  // Only then are the pauses in front left out.
+  (pauses, rest) = unicode.split_prefix_where(phrase, is_pause)
+  if not pauses.is_empty() and read_from_card(family, rest) is some((name, chain)) {
+    return (name, chain)
+  }
+
   pieces = pieces_of(phrase)
-  if pieces.last() is some(last) and last.is_possessive() {
-    whole = Text(phrase[pieces[0].from..last.to])
-    if not family.called(whole).is_empty() { return (whole, []) }
-  }
-
-  for at, piece in reverse pieces {
-    if at + 1 < pieces.size and not piece.is_possessive() { continue }
-    name = as_typed(phrase, pieces[..at + 1])
-    if not family.called(name).is_empty() { return (name, words_in(phrase, pieces[at + 1..])) }
-  }
-
   if pieces.first() is some(first)
       and begins_a_name(phrase[first.from..])
       and not starts_from_me(phrase)
@@ -55,6 +55,32 @@ pub fn read_in(family: Family, phrase: Str) -> (Text?, List<Word>) {
   }
 
   (none, read(phrase))
+}
+
+// The longest start of the phrase that's a card's name, with only closing marks or a possessive
+// next, and the words after that.
+fn read_from_card(family: Family, phrase: Str) -> (Text, List<Word>)? {
+  (body, marks) = unicode.split_suffix_where(phrase, is_closing)
+  for kept in reverse 0..=unicode.grapheme_count(marks) {
+    name = Text(unicode.trim("{body}{unicode.first_graphemes(marks, kept)}"))
+    if is_whole_name(family, name) { return (name, []) }
+  }
+
+  pieces = pieces_of(phrase)
+  for at, piece in reverse pieces {
+    if not piece.is_possessive() { continue }
+    name = without_possessive(phrase[..piece.to])
+    if not family.called(name).is_empty() { return (name, words_in(phrase, pieces[at + 1..])) }
+  }
+
+  none
+}
+
+// A stop at the end belongs to the sentence, unless the card has one too.
+fn is_whole_name(family: Family, text: Str) -> Bool {
+  family.called(text).any(id => {
+    not text.ends_with(".") or names.each_of(family.people[id].name).any(own => own.ends_with("."))
+  })
 }
 
 fn words_in(phrase: Str, pieces: [Piece]) -> List<Word> {
@@ -176,14 +202,17 @@ fn read_name(phrase: Str, pieces: [Piece]) -> (Text, Int) {
 fn as_typed(phrase: Str, pieces: [Piece]) -> Text {
   last = pieces[pieces.size - 1]
   text = phrase[pieces[0].from..last.to]
-  if last.is_possessive() {
-    for ending in ["'s", "'S", "’s", "’S", "'", "’"] {
-      if text.strip_suffix(ending) is some(name) { return unicode.trim(name) }
-    }
-  }
-
+  if last.is_possessive() { return without_possessive(text) }
   is_abbreviation = is_suffix(last.plain) or is_initial(phrase, last)
   if is_abbreviation and phrase[last.to..].starts_with(".") { "{text}." } else { text }
+}
+
+fn without_possessive(text: Str) -> Text {
+  for ending in ["'s", "'S", "’s", "’S", "'", "’"] {
+    if text.strip_suffix(ending) is some(name) { return unicode.trim(name) }
+  }
+
+  text
 }
 
 fn is_initial(phrase: Str, piece: Piece) -> Bool {
