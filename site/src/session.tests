@@ -221,6 +221,19 @@ test "the page says when it can't read what was saved, and sets the text aside" 
   expect text_of(tab, ".alert") == "" and tab.stored(:local, "interview.unread") == "damaged"
 }
 
+test "a damaged save can be cleared at once" {
+  tab = opened_with("my sister Liz", ["Both parents"])
+  text = tab.stored(:local, "interview") else ""
+  tab.store(:local, "interview", text[..text.size - 5])
+  tab.reload()
+  expect tab.has_text(css(".alert"), "can’t be read") and tab.is_enabled("Start over")
+  clear_family(tab)
+  expect text_of(tab, ".alert") == "" and not is_stored(tab, "Liz")
+  expect tab.is_disabled("Start over")
+  tab.reload()
+  expect tab.is_visible("So what does that make her?") and text_of(tab, ".alert") == ""
+}
+
 // What the page saved for "my mother" and then "my mother's father", when it still asked who she
 // is.
 const older_save = `{"family":{"people":[{"name":"","sex":"unstated",`
