@@ -234,6 +234,23 @@ test "a damaged save can be cleared at once" {
   expect tab.is_visible("So what does that make her?") and text_of(tab, ".alert") == ""
 }
 
+test "wherever a name is left in the storage, Start over is on offer in any tab, and clears it" {
+  (first, second) = (opened_with("my mother Ines", []), open_tab("/"))
+  text = first.stored(:local, "interview") else ""
+  clear_family(first)
+  expect first.is_disabled("Start over") and second.is_disabled("Start over")
+  key = each("interview", "steps", "interview.unread", "interview.replaced")
+  for tab in [first, second] { tab.store(:local, key, text[..text.size - 5]) }
+  if each(false, true) { first.reload() }
+  expect first.is_enabled("Start over") and second.is_enabled("Start over")
+  first.set_storage_full(each(false, true))
+  clear_family(first)
+  expect not is_stored(first, "Ines")
+  for tab in [first, second] {
+    expect tab.is_disabled("Start over") and text_of(tab, ".interview .alert") == ""
+  }
+}
+
 // What the page saved for "my mother" and then "my mother's father", when it still asked who she
 // is.
 const older_save = `{"family":{"people":[{"name":"","sex":"unstated",`

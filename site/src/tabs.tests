@@ -102,6 +102,9 @@ test "whatever two tabs do, a reload can undo back to the last Start over, and r
   make(:add, first, edit timeline)
   for (is_first, move) in moves {
     if is_first { make(move, first, edit timeline) } else { make(move, second, edit timeline) }
+    if is_stored(first, "Kid") {
+      expect first.is_enabled("Start over") and second.is_enabled("Start over")
+    }
   }
 
   first.reload()
