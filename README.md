@@ -11,7 +11,7 @@ A page that tells you what to call a relative whom you can only describe the lon
 - **Remove this person**, under **Edit**, takes out that one card with its ties and the answers about it, and the chain goes back to you. It doesn't ask first, since one **Undo** brings it all back. Your own card has no such button.
 - The family is kept in your browser and sent nowhere.
 - **Undo** and **Redo** outlast a reload, for the latest 50 steps and any that you've undone, whichever tab made them. When another tab takes a step, an open tab can't undo or redo until it's reloaded or takes a step of its own.
-- **Start over** leaves nothing of the family in the browser's storage. It can be undone until the page is reloaded. On an empty page, it clears the steps that Redo would bring back, or that Undo would after a removal.
+- **Start over** leaves nothing of the family in the browser's storage. It can be undone until the page is reloaded. On an empty page, it's on offer whenever anything of a family is still stored, such as its steps or a damaged save, and clearing those can't be undone.
 
 It's written in Stet, whose pages are experimental. This one has only been tried in Chromium.
 
@@ -105,9 +105,9 @@ A *tie* is a link to a parent. A *fact* is anything else that's been said of two
 - Proved: each moves one place along the recorded steps, and changes none of them.
 - Proved: of the steps that a tab holds, it picks for saving all that can be redone, and at least the latest 50 that can be undone, but none from before **Start over**. Each step that's loaded passes the checks on a save, below.
 - Checked on loading: a checksum of the steps and their interview. It catches damage, but not steps that were forged along with it.
-- Only tested: that each change is recorded, and the earlier steps are kept; that they outlast a reload; that they give way to the family when the storage is full; that **Start over** leaves nothing stored; and that no tab erases another's steps.
+- Only tested: that each change is recorded, and the earlier steps are kept; that they outlast a reload; that they give way to the family when the storage is full; that **Start over** is on offer whenever a family is stored, and leaves nothing of it; and that no tab erases another's steps.
 
-**A damaged save isn't loaded** (`saving.stet`). The page says so, and starts afresh. But a save that's been changed into another possible family is loaded as that family.
+**A damaged save isn't loaded** (`saving.stet`). The page says so and starts afresh, and **Start over** clears it. But a save that's been changed into another possible family is loaded as that family.
 - Proved of every interview, and checked whenever one is loaded: the rule about ancestors above, and that the chain, the ties, the facts and the words that describe people refer only to those who are still in the family.
 - Only checked on loading: that everyone is linked to you, nobody is described as their own relative, no marriage is listed twice, someone has any name that's being asked about, and the numbers that order the generations are in range.
 - Only tested: that whatever the page saves passes those last checks, and that a save which passes them all can be shown.

@@ -24,9 +24,10 @@ live saved = storage.slot(
   on.outside_change: follow_other_tab(),
 )
 
-// Another tab can change the steps and leave the interview as it was.
-live other_tabs = storage.watch(steps_key, on.outside_change: follow_other_steps())
-var steps_last_seen = Storage.get(:local, steps_key)
+// What else is stored, which another tab can change without changing the interview.
+live other_tabs = storage.watch("", on.outside_change: follow_other_steps())
+var stored_steps = Storage.get(:local, steps_key)
+var is_copy_stored = Storage.keys(:local).any(is_set_aside)
 
 pub live state = saving.resumed(@saved.value)
 pub var history = saved_steps(@saved.value) else History {}
@@ -34,8 +35,12 @@ pub live is_save_unreadable = @saved.is_unreadable
 pub live prompt = prompts.next(@state)
 pub live is_fresh = @state.family.everyone().size == 1 and @prompt is none
 
-// A family that's been undone to the start, or removed one by one, is still in the stored steps.
-pub live can_start_over = @state != Interview() or @history.can_redo()
+// An empty page may still have a family in its steps, or in a save that can't be read.
+pub live can_start_over = @state != Interview()
+  or @history.can_redo()
+  or @stored_steps is not none
+  or @is_save_unreadable
+  or @is_copy_stored
 
 // The heading of whatever the page is asking or saying, which gets the focus after each step.
 pub const heading_id: Literal = "heading"
@@ -102,10 +107,17 @@ fn follow_other_tab() {
 }
 
 fn follow_other_steps() {
-  steps = Storage.get(:local, steps_key)
-  if steps != @steps_last_seen { @history = History {} }
-  @steps_last_seen = steps
+  if Storage.get(:local, steps_key) != @stored_steps { @history = History {} }
+  note_what_is_stored()
 }
+
+fn note_what_is_stored() {
+  @stored_steps = Storage.get(:local, steps_key)
+  @is_copy_stored = Storage.keys(:local).any(is_set_aside)
+}
+
+// The slot keeps a copy of what it couldn't read under such a key.
+fn is_set_aside(key: Text) -> Bool { key.starts_with("{interview_key}.") }
 
 pub fn undo() {
   var next = copy @state
@@ -142,13 +154,17 @@ fn step_forward(next: Interview) {
   if next == Interview() { erase_leftovers() }
 }
 
-// The slot sets aside what it couldn't read, and keeps the old family if a save is refused.
+// The slot keeps the old text if a save is refused, or if it couldn't be read and so counts as an
+// empty interview already.
 fn erase_leftovers() {
+  is_old_text_kept = @saved.has_failed or @is_save_unreadable
   for key in Storage.keys(:local) {
-    if key.starts_with("{interview_key}.") or (key == interview_key and @saved.has_failed) {
+    if is_set_aside(key) or (key == interview_key and is_old_text_kept) {
       _ = Storage.set(:local, key, none)
     }
   }
+
+  note_what_is_stored()
 }
 
 fn save(next: Interview) {
@@ -163,7 +179,7 @@ fn save(next: Interview) {
     steps = steps.halved()
   }
 
-  @steps_last_seen = Storage.get(:local, steps_key)
+  note_what_is_stored()
 }
 
 fn saved_steps(interview: Interview) -> History? {

@@ -124,6 +124,13 @@ test "steps that another tab has cleared don't come back" {
   expect is_stored(first, "Carl") and not is_stored(first, "Ines")
 }
 
+test "a tab can clear the steps that another has undone" {
+  (first, second) = (opened_with("my mother Ines", []), open_tab("/"))
+  first.click("Undo")
+  clear_family(second)
+  expect not is_stored(first, "Ines") and first.is_disabled("Start over")
+}
+
 test "when two tabs take turns, a reload can undo the latest 50 steps" {
   set_time_limit(120s)
   (first, second) = (opened_with("my mother", []), open_tab("/"))
