@@ -50,6 +50,10 @@ A *tie* is a link to a parent. A *fact* is anything else that's been said of two
 - Proved: no line of parents comes back to where it began, and nobody has three parents or the same one twice. That check refuses a new parent only for a loop or a third parent.
 - Only tested: that a possible merge is accepted.
 
+**Nobody is described as their own relative** (`origins.stet`, `family.stet`, `removal.stet`).
+- Proved of every family, after any merges and removals: if one person is described as another's relative, and that one as a third's, and so on, it never comes back to the first.
+- Only tested: that the descriptions are true, and end at you.
+
 **No tie is dropped or invented** (`pedigree.stet`, `family.stet`).
 - Proved: adding a parent adds that one tie, and recording a fact adds that one fact. Withdrawing answers removes just those facts, and a removal just that person's ties and facts. Apart from a merge, nothing else alters anyone's parents or forgets a fact.
 - Proved: a merge hands all of one person's parents, children and facts to the other, and changes no other tie. The card keeps any sex that was stated, and both people's names, unless they match.
@@ -108,8 +112,8 @@ A *tie* is a link to a parent. A *fact* is anything else that's been said of two
 - Only tested: that each change is recorded, and the earlier steps are kept; that they outlast a reload; that they give way to the family when the storage is full; that **Start over** is on offer whenever a family is stored, and leaves nothing of it; and that no tab erases another's steps.
 
 **A damaged save isn't loaded** (`saving.stet`). The page says so and starts afresh, and **Start over** clears it. But a save that's been changed into another possible family is loaded as that family.
-- Proved of every interview, and checked whenever one is loaded: the rule about ancestors above, and that the chain, the ties, the facts and the words that describe people refer only to those who are still in the family.
-- Only checked on loading: that everyone is linked to you, nobody is described as their own relative, no marriage is listed twice, someone has any name that's being asked about, and the numbers that order the generations are in range.
+- Proved of every interview, and checked whenever one is loaded: the rules above that nobody is their own ancestor or is described as their own relative, and that the chain, the ties, the facts and the words that describe people refer only to those who are still in the family.
+- Only checked on loading: that everyone is linked to you, no marriage is listed twice, someone has any name that's being asked about, and the numbers that order the generations are in range.
 - Only tested: that whatever the page saves passes those last checks, and that a save which passes them all can be shown.
 
 **How the rest is tested.**
@@ -146,7 +150,7 @@ It's all in site/src, with the tests beside it.
 
 | Part | Files |
 |-|-|
-| The family | `ancestry`, `pedigree`, `names`, `family`, `denials`, `merging`, `removal` |
+| The family | `ancestry`, `pedigree`, `origins`, `names`, `family`, `denials`, `merging`, `removal` |
 | Terms | `cousins`, `blood`, `kinship`, `route`, `terms`, `verdict`, `roster` |
 | The interview | `words`, `phrase`, `links`, `fitting`, `doubts`, `interview`, `prompts`, `wording`, `sample` |
 | The drawing | `generations`, `seating`, `layout`, `drawing` |

@@ -2,6 +2,7 @@
 import json { Json }
 import ./ancestry { Id }
 import ./names
+import ./origins
 import ./pedigree { Impossible, Pedigree, are_detached, are_handed_over }
 import ./words { Kin, Sex }
 
@@ -73,6 +74,8 @@ pub type Family {
       remains(origin.of, @people.size, @merges, @removed) and (origin.of < id or @removed.size > 0)
     }
   }
+  // Nobody is described as their own relative, however far round.
+  claim origins.never_loop(owners_of(@people))
   // Only three methods change anyone's parents. This covers any method that's added later.
   claim every method except [add_parent, merge, remove] {
     @people.size >= old @people.size and every id in 0..@people.size {
@@ -100,6 +103,9 @@ pub fn Family.has(self, id: Id) -> Bool { remains(id, @people.size, @merges, @re
 fn remains(id: Id, count: Int, merges: [Merge], removed: [Id]) -> Bool {
   id < count and not merges.any(merge => merge.gone == id) and not removed.has(id)
 }
+
+// Whose relative each person is described as.
+fn owners_of(people: [Person]) -> List<Id?> { people.map(person => person.origin?.of) }
 
 // Whether the user has spoken of someone. That's false of an implied parent, and of an id that's
 // still to be given out.
@@ -210,6 +216,7 @@ pub fn Family.add(edit self, take person: Person) -> Id {
   require @has(person.origin?.of else you)
 
   @people.push(person)
+  proof origins.adding_or_dropping_makes_no_loop(owners_of(old @people), owners_of(@people))
   @pedigree.add_person()
   @people.size - 1
 }
@@ -237,21 +244,40 @@ pub fn Family.set_details(edit self, id: Id, name: Str, sex: Sex) {
   @people[id] = Person { name, sex, origin: @people[id].origin }
 }
 
-pub fn Family.set_origin(edit self, id: Id, origin: Origin) {
-  require @has(origin.of) and @removed.size > 0
+// Replaces everyone's origin. Those who aren't listed are left with none.
+pub fn Family.set_origins(edit self, listed: [(Id, Origin)]) {
+  require @removed.size > 0 and listed.all(((_, origin)) => @has(origin.of))
+  proved require are_in_order(listed)
 
-  @people[id].origin = origin
+  places = List.filled_by(@people.size, id => listed.find_where(((person, _)) => person == id))
+  @people = List.filled_by(@people.size, id => Person {
+    ..@people[id],
+    origin: places[id].map(at => listed[at].1),
+  })
+
+  proof origins.ranked_owners_never_loop(owners_of(@people), places.map(at => at else -1))
 }
 
-// Whether the words that lead to `person` pass through `other`. It ends even if they loop.
+// Whether each is someone other than you, and a relative of you or of someone before them.
+pub spec fn are_in_order(listed: [(Id, Origin)]) -> Bool {
+  every at, (id, origin) in listed {
+    id != you and (origin.of == you or any earlier in 0..at { listed[earlier].0 == origin.of })
+  }
+}
+
+// Whether the words that lead to `person` pass through `other`.
 pub fn Family.is_described_through(self, person: Id, other: Id) -> Bool {
+  spec owners = owners_of(@people)
+  claim result == origins.passes_through(owners, person, other)
+  claim if result { other != person }
   claim if result and @removed.is_empty() { other < person }
 
   var at = person
-  for _ in 0..@people.size {
+  while @people[at].origin is some(origin) {
     invariant at <= person or @removed.size > 0
+    invariant origins.passes_through(owners, at, other)
+      == origins.passes_through(owners, person, other)
 
-    origin = @people[at].origin else return false
     if origin.of == other { return true }
     at = origin.of
   }
@@ -304,6 +330,7 @@ pub fn Family.merge(edit self, merge: Merge) {
     people[merge.kept].origin = people[merge.gone].origin
   }
 
+  proof origins.merging_makes_no_loop(owners_of(@people), owners_of(people), merge.kept, merge.gone)
   self = Family { people, pedigree, facts, merges: @merges + [merge], removed: @removed }
 }
 
@@ -330,6 +357,7 @@ pub fn Family.remove(edit self, gone: Id, answers: [Fact]) {
   facts = @facts
     .filter(fact => fact.one != gone and fact.other != gone)
     .map(fact => if answers.has(fact) { Fact { ..fact, tie: :someone_else } } else { fact })
+  proof origins.adding_or_dropping_makes_no_loop(owners_of(@people), owners_of(people))
   self = Family { people, pedigree, facts, merges: @merges, removed: @removed + [gone] }
 }
 

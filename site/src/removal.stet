@@ -1,7 +1,7 @@
 // Takes a person out of a family, and leaves it whole for the others.
 import ./ancestry { Id }
 import ./denials
-import ./family { Family, Origin, you }
+import ./family { Family, Origin, are_in_order, you }
 import ./fitting
 import ./generations
 import ./words { Kin }
@@ -21,15 +21,21 @@ pub fn remove(edit family: Family, person: Id) {
 
   if not cut_off_by(family, person).is_empty() { fail OnlyLink {} }
   family.remove(person, denials.all(family))
-  for (id, origin) in true_origins(family) { family.set_origin(id, origin) }
+  family.set_origins(true_origins(family))
 }
 
 // An origin for everyone but you. Each is from someone before them in the list, so none can loop.
 fn true_origins(family: Family) -> List<(Id, Origin)> {
+  claim are_in_order(result)
+
   var found = List<(Id, Origin)>()
   var described: List<Id> = [you]
   var waiting = family.everyone().filter(id => id != you)
   while not waiting.is_empty() {
+    invariant are_in_order(found) and not waiting.has(you)
+    invariant described.size == found.size + 1 and described[0] == you
+    invariant every at in 0..found.size { described[at + 1] == found[at].0 }
+
     (person, origin) = next_origin(family, described.sorted(), waiting)
     found.push((person, origin))
     described.push(person)
@@ -42,6 +48,8 @@ fn true_origins(family: Family) -> List<(Id, Origin)> {
 // People keep their own words for as long as anyone can. Then new ones go to someone who has lost
 // theirs, or failing that, to someone who came up as the relative of such a person.
 fn next_origin(family: Family, described: [Id], waiting: [Id]) -> (Id, Origin) {
+  claim waiting.has(result.0) and described.has(result.1.of)
+
   for id in waiting {
     origin = family.people[id].origin else continue
     if described.has(origin.of) and fitting.leads_to(family, origin, id) { return (id, origin) }

@@ -43,7 +43,6 @@ fn can_be_shown(interview: Interview) -> Bool {
   family = interview.family
   (offsets, marriages) = (generations.offsets(family), family.marriages())
   family.everyone().all(id => offsets[id] is not none)
-    and not family.everyone().any(id => family.is_described_through(id, id))
     and Set.of(marriages).size == marriages.size
     and family.pedigree.has_room()
     and not (interview.opening_name is some(name) and family.called(name).is_empty())
