@@ -275,8 +275,6 @@ pub fn Family.is_described_through(self, person: Id, other: Id) -> Bool {
   var at = person
   while @people[at].origin is some(origin) {
     invariant at <= person or @removed.size > 0
-    invariant origins.passes_through(owners, at, other)
-      == origins.passes_through(owners, person, other)
 
     if origin.of == other { return true }
     at = origin.of

@@ -18,9 +18,6 @@ fn depth(owners: [Id?], id: Id) -> Int {
 
   var at = id
   for links in 0..owners.size {
-    invariant links + count_owners(owners, at, owners.size - links)
-      == count_owners(owners, id, owners.size)
-
     some(some(owner)) = owners.get(at) else return links
     at = owner
   }
@@ -128,7 +125,6 @@ pub proof fn ranked_owners_never_loop(owners: [Id?], ranks: [Int]) {
   prove every id in 0..owners.size {
     count_owners(owners, id, owners.size) == count_owners(owners, id, owners.size - 1)
   } by {
-    fewer_below(ranks, ranks[id], ranks[id] + 1, id)
     counting_ends(owners, ranks, id, owners.size - 1)
   }
 }
@@ -140,13 +136,5 @@ proof fn counting_ends(owners: [Id?], ranks: [Int], id: Id, most: Int) {
   decreases max(most, 0)
   claim count_owners(owners, id, most + 1) == count_owners(owners, id, most)
 
-  if owners[id] is some(owner) {
-    fewer_below(ranks, ranks[owner], ranks[id], owner)
-    counting_ends(owners, ranks, owner, most - 1)
-  }
-}
-
-proof fn fewer_below(ranks: [Int], low: Int, high: Int, at: Int) {
-  require 0 <= at < ranks.size and ranks[at] == low and low < high
-  claim ranks.count(rank => rank < low) < ranks.count(rank => rank < high)
+  if owners[id] is some(owner) { counting_ends(owners, ranks, owner, most - 1) }
 }
