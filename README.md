@@ -76,7 +76,7 @@ A *tie* is a link to a parent. A *fact* is anything else that's been said of two
   - The word is "mother" or "father" with no name, they're a parent of that sex, and any other parent is drawn with the other sex.
 - Proved: a link reaches a guessed parent without a question only if both parents are drawn, and the word doesn't fit the other one.
 - Only tested, of merges: that each button gives its own answer and names the right person; that the other merges are just of parents, and are spelled out; and that the true way of pairing the parents is on offer.
-- Only tested, of words: which sex a word fits; finding who fits, and whom to offer; that the page does go without a question where it may; and where a chain that begins with a name starts.
+- Only tested, of words: which sex a word fits; finding who fits, and whom to offer; and that the page does go without a question where it may.
 
 **Nobody is removed unless you press their button** (`family.stet`, `removal.stet`, `interview.stet`, `person_editor.stet`, `app.stet`).
 - Proved: only **Remove this person** makes a removal. No word or answer takes anyone away, apart from the merges above. **Undo**, **Redo**, **Start over** and a change in another tab replace the whole family, and aren't covered by this.
@@ -90,6 +90,10 @@ A *tie* is a link to a parent. A *fact* is anything else that's been said of two
 - Proved, of the step that reaches them: everyone's parents stay as they were, and so does every other card. Their card keeps its name, and gains the typed one unless that matches it.
 - Proved, of that step too: each person whom you declined for that word or link gets a "No, someone else". No other kind of fact is added, and none at all if you declined nobody.
 - Only tested: keeping track of the typed name and of whom you declined; that nothing happens besides that step; and that the person takes the word's sex.
+
+**A chain that begins with a card's name never starts from someone who doesn't answer to it** (`phrase.stet`, `interview.stet`, `prompts.stet`).
+- Proved: a name is read at the start of a chain only if someone answers to it. If the chain goes on without a question, that's from someone who does, and "Which … do you mean?" offers nobody who doesn't.
+- Only tested: that the name which is read is the one that you wrote, with all its punctuation; which names match; and that the chain goes on from the one whom you pick.
 
 **A refused chain changes nothing** (`link_picker.stet`, `phrase.stet`).
 - Proved: nothing that you type as a chain is followed unless all of it was read without a refusal.

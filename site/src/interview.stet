@@ -184,6 +184,10 @@ pub fn Interview.say(edit self, chain: [Word]) {
 
 // Starts a new chain from whoever has that name, or else asks which of them is meant.
 pub fn Interview.start_from(edit self, name: Str, chain: [Word]) {
+  claim before Interview.say(start, _) {
+    names.answers_to(start.family.people[start.current()].name, name)
+  }
+
   if @family.called(name) is [only] {
     @go_to(only)
     @say(chain)

@@ -4,6 +4,7 @@ import ./doubts { Match }
 import ./family { Fact, Family, Merge, you }
 import ./interview { Answer, Interview }
 import ./merging { ends_by_joining }
+import ./names
 import ./words { Link, Word, spoken_links }
 import ./wording { both, capitalized, describe, pronoun, whose }
 
@@ -46,6 +47,9 @@ spec fn points_to_whom_it_picks(prompt: Prompt, choice: Choice) -> Bool {
 
 fn which_namesake(family: Family, name: Str) -> Prompt {
   claim every choice in result.choices { points_to_whom_it_picks(result, choice) }
+  claim every choice in result.choices {
+    choice.answer is :namesake(id) and names.answers_to(family.people[id].name, name)
+  }
 
   Prompt {
     title: "Which {name} do you mean?",
