@@ -8,10 +8,10 @@ A page that tells you what to call a relative whom you can only describe the lon
 - **Who's who** lists everyone whom you've mentioned, with the terms both ways, and can be printed.
 - Pick any card to see that person's term, or to go on from them. **Seen from** gives everyone's term from someone else's side.
 - **Edit** names a person, or says that two cards are one person, even if you had answered "No, someone else". It reminds you of each such answer first, and the merge withdraws just those.
-- **Remove this person**, under **Edit**, takes out that one card with its ties and the answers about it, and the chain goes back to you. It doesn't ask first, since one **Undo** brings it all back. Your own card has no such button.
+- **Remove this person**, under **Edit**, takes out that one card with its ties and the answers about it, and the chain goes back to you. It doesn't ask first, since one **Undo** brings it all back. Your own card has no such button. If the person is someone else's only link to you, the button is disabled, and a note says whom to remove first.
 - The family is kept in your browser and sent nowhere.
 - **Undo** and **Redo** outlast a reload, for the latest 50 steps and any that you've undone, whichever tab made them. When another tab takes a step, an open tab can't undo or redo until it's reloaded or takes a step of its own.
-- **Start over** leaves nothing of the family in the browser's storage. It can be undone until the page is reloaded. On an empty page, it's on offer whenever anything of a family is still stored, such as its steps or a damaged save, and clearing those can't be undone.
+- **Start over** leaves nothing of the family in the browser's storage. It can be undone until the page is reloaded. On an empty page, it's on offer whenever anything of a family is still stored, such as its steps or a damaged save. Clearing a damaged save can't be undone.
 
 It's written in Stet, whose pages are experimental. This one has only been tried in Chromium.
 
@@ -20,19 +20,27 @@ It's written in Stet, whose pages are experimental. This one has only been tried
     stet test           # runs the tests
     stet release        # writes the site to site/dist
 
-## Open question
-
-What should removing someone do when they're another person's only link to you, as Lizz is for her son? Nobody else may be removed, and everyone in a family has to be linked to you, or they'd have no term and the save wouldn't load. So for now the button is disabled, and **Edit** says who has to be removed first. That may be a parent who was only drawn for two siblings to share. The page could instead leave a blank card in the gap.
-
 ## Limits
 
 - "Is this the same person?" isn't asked across generations, about two people whose names differ, or where a yes would marry blood relatives. So "my cousin's husband" is never asked to be you. Those merges can be made under **Edit**.
-- Only the question about a word's side has "I'm not sure", and once both parents are drawn you have to pick one.
+- Only the question about a word's side has "I'm not sure", and it's no help once even one parent is drawn. After "my mother", "my grandmother" then asks whether that parent is your mother or someone else.
 - There's no divorce or adoption. Your father's former wife is your stepmother, and an adoptive parent counts as blood and takes one of the two places for parents.
 - "My cousin Tom" always means the cousin Tom whom you've mentioned. To add a second, go by his parent, as in "Dan's son Tom", or leave the name off and give it under **Edit**.
 - A name that's typed after a word can't include, as a separate word, a relative in lower case, or "removed" in any case. So "my sister Rosas son" and "my cousin Tom once removed" are refused, while "my father Son Minh" is followed.
 - Nor can it have a comma, a semicolon, a colon, or a dash between spaces. So "my aunt Rosa, Tom's mother" is refused, and the page says which mark it was. A comma may come before the name, as in "my aunt, Rosa", or just before "Jr" or "Sr". **Edit** takes any name, and a chain can then begin with it.
-- No size is set for a family, but a large one is slow. In the built page, a click takes about a quarter of a second with 60 people, and two seconds with 145.
+- Some links still pass as names, and get a term. "My Cousin In Law" is a cousin called "In Law", and "My Sister Rosas Son" and "my sister Liz and her ex-husband" are sisters.
+- A pasted chain is cut at 200 characters, with no message, so the term may be for someone partway along.
+- A name that a chain gave you can't be seen or corrected. A merged name of over 40 characters can't be corrected without cutting it to 40.
+- A wrong "Only your mother", or a wrong "No" to a marriage, can't be corrected in place. You have to undo back to it, or remove people and enter them again.
+- A mistaken card with a branch can't be removed until the branch has been, which may include a parent who was only drawn for siblings to share. If it's a second card for someone, **Edit** may be able to merge the two.
+- Removing a parent of full siblings makes them read as half-siblings until the question about them is answered.
+- Under **Edit**, **Save** drops a merge that's been picked, with no message.
+- **Seen from** goes back to you when you save a name or answer a question, and picking a card can raise one.
+- Picking a card counts as a step. So it erases what **Redo** could bring back, and 50 picks and a reload put a removal beyond **Undo**.
+- With the storage full, a removal may be saved without its step, and with no warning.
+- A browser has no lock on its storage, so if one tab takes a step at the very moment that another is saving, steps can be lost.
+- A large family can't be read on a phone, even at the greatest zoom. When zoomed in, Tab also moves to cards that are out of sight.
+- No size is set for a family, but a large or deep one is slow. In the built page, a step takes up to two seconds with four generations of unnamed ancestors for you and your wife, which is 62 people. With named descendants, it takes about a tenth of a second for 60 and a second for 145.
 
 ## The rules that it keeps
 
@@ -42,7 +50,7 @@ The proofs cover how each answer is worked out, and how the family changes. Thes
 - that nothing crashes or hangs;
 - reading what you type, matching names, which questions are asked, the layout, and storing the family.
 
-Proofs about what a button or a form can do also rest on Stet's experimental model of pages. REVIEWS.md lists the bugs that are known.
+Proofs about what a button or a form can do also rest on Stet's experimental model of pages.
 
 A *tie* is a link to a parent. A *fact* is anything else that's been said of two people, such as that they married, or that they're different people. A *guessed* parent is one who was drawn only for siblings to share. Anyone counts as *mentioned* once a word has reached them, a chain has gone on from them or their details have been saved, and stays so through any merge.
 
@@ -124,6 +132,8 @@ A *tie* is a link to a parent. A *fact* is anything else that's been said of two
 - Terms by blood, the step-cousins and cousins-in-law that are shown, the arithmetic and the gold cards are compared with a plain model in random, intermarried families. There are plain models too for whom the page offers, and whom a removal would cut off.
 - The choice between two links by marriage is tested for each pair with up to four generations a side. The other terms by marriage are tested by examples, and for agreeing from both sides. Chained terms and the highlighted lines are tested by examples.
 - Random chains check that "James'" is read just as "James's" is, and that a relative in lower case, "removed", or a second name after a comma is never taken into a name.
+- Random names that are full of punctuation have to begin a chain as they're written, and a chain has to read the same whatever marks end it.
+- Two tabs take random steps, undo, redo, start over and reload, and what's saved is compared with one plain timeline (`tabs.tests`).
 - The questions are put to a simulated user who knows her real family, in which no couple are blood relatives (`honest.tests`). She goes by parents, children, spouses and siblings, and may use names, except one that two such relatives share. She must always have a true answer, reach whom she meant, and see nobody whom she has mentioned drawn twice.
 
 ## What it decides where the brief is silent
@@ -134,6 +144,7 @@ A *tie* is a link to a parent. A *fact* is anything else that's been said of two
 - **A merge takes parents with it** where there would otherwise be more than two. If they could pair up in more than one way, you choose which.
 - **Only "No, someone else" can be taken back by a merge.** A loop of ancestors, two stated sexes, two people who were entered as one child's parents, a married couple, someone who was entered as the other's sibling, and any other answer still refuse it. Two cards that became a child's parents only through a merge can be one person, so a No about them can be taken back. So can the "Someone else" that added a second parent, until another link or answer makes the two a couple. If one pairing of the parents needs no answer withdrawn and another does, both are offered.
 - **An older save** doesn't say which of its facts came from that answer. It's taken to be all those that no pair of parents or siblings could explain. A removal doesn't change which those are.
+- **A removal never cuts anyone off** from you, and leaves no blank card in the gap.
 - **After a removal,** anyone whose words no longer lead to them gets new ones, by way of a parent, a sibling, a child or a spouse. So without Tom, "Tom's sister" is "Rosa's daughter". What was said about the others stands, so a removed child's parents are still two people.
 - **Removing a parent** can reopen a question about their children, such as who the other parent is. Siblings who are left with one parent are asked whether they share one or both, and either answer draws a new, unnamed parent.
 - **The family matters more than its steps.** Saved steps that are damaged, or that belong to another interview, are all dropped with no message. If they don't fit in the storage, the farther half is left out until they do. So if there's no room for even one, a removal can be undone only until the page is reloaded.

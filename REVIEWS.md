@@ -1,5 +1,7 @@
 # Reviews
 
+Bugs 1 to 3 below have been fixed since, and so have three of the gaps: "A damaged save can't be cleared at once", "A comma doesn't end a name" and "A stop makes a second person". The owner has left the other gaps as they are, and README.md's limits give them.
+
 ## 2027-01-08, of e2b3e8c
 
 I drove the built page in Chromium. I tried the ticket's six cases, removing parents and guessed cards, merges and loops, odd names, double clicks and taps, two tabs, reloads, a damaged save, a full storage, and families of up to 97 people. I also ran 8,931 random interviews with many removals, in a test that isn't committed. In those, every answer on offer could be given, every save loaded, and nothing panicked. Once the questions were answered, I saw no wrong term for what had been entered, and nobody was merged or removed unasked.
