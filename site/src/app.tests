@@ -1,5 +1,7 @@
 import test_tabs { css, open_blank_tab, open_tab, wait }
-import ./visitor { cards, choices, choose, follow, opened_with, pick_card, question, text_of }
+import ./visitor {
+  cards, choices, choose, follow, headline, opened_with, pick_card, question, text_of,
+}
 
 with test_tabs
 
@@ -65,7 +67,7 @@ test "a word waits for the visitor to pick among those who fit" {
   expect question(tab) == "Who is your father’s son?"
   expect choices(tab) == "You | Your brother | Someone else"
   choose(tab, "Your brother")
-  expect text_of(tab, ".verdict h2") == "He is your brother"
+  expect headline(tab) == "He is your brother"
   expect cards(tab) == "mother | father | brother"
 }
 
@@ -106,7 +108,7 @@ test "typed words carry on the chain, unless they begin with 'my'" {
 test "'my' starts a new chain even with a pause after it" {
   tab = opened_with("my wife", [])
   follow(tab, "my... mother", [])
-  expect text_of(tab, ".verdict h2") == "She is your mother"
+  expect headline(tab) == "She is your mother"
 }
 
 test "on a phone, the page fits and a card can be tapped" {
@@ -119,7 +121,7 @@ test "on a phone, the page fits and a card can be tapped" {
   expect not tab.overflows_horizontally(css("html"))
   expect not tab.overflows_horizontally(css(".interview"))
   tab.tap(css(".person .term", text: "aunt"))
-  expect text_of(tab, ".verdict h2") == "She is your aunt"
+  expect headline(tab) == "She is your aunt"
 }
 
 test "clicking and typing at random never breaks the page" {

@@ -1,13 +1,10 @@
 import test_tabs { BrowserTab, css, open_tab, wait }
-import ./visitor { cards, follow, give_name, opened_with, pick_card, question, text_of }
+import ./visitor {
+  card_names, cards, follow, give_name, headline, opened_with, pick_card, pick_name, propose_merge,
+  question, text_of,
+}
 
 with test_tabs
-
-fn propose_merge(tab: BrowserTab, other: Str) -> Text {
-  tab.click("Edit")
-  tab.type("The same person as", other)
-  text_of(tab, ".merge-form [role=status]")
-}
 
 test "a name shows on the card, in the answer and in later questions" {
   tab = opened_with("parent", [])
@@ -15,8 +12,8 @@ test "a name shows on the card, in the answer and in later questions" {
   tab.type("Name", " Ines ")
   tab.type("Words to use", "she, sister, aunt")
   tab.click("Save")
-  expect text_of(tab, ".verdict h2") == "Ines is your mother"
-  expect text_of(tab, ".person strong") == "You | Ines"
+  expect headline(tab) == "Ines is your mother"
+  expect card_names(tab) == "You | Ines"
   tab.click("brother")
   expect question(tab) == "Do Ines and her brother share one parent or both?"
 }
@@ -26,7 +23,7 @@ test "canceling keeps neither a name nor a merge" {
   expect propose_merge(tab, "you") == "" and not tab.is_disabled("Make them one person")
   tab.type("Name", "Bea")
   tab.click("Cancel")
-  expect text_of(tab, ".verdict h2") == "She is your sister-in-law"
+  expect headline(tab) == "She is your sister-in-law"
   tab.click("Edit")
   expect tab.value("Name") == "" and tab.is_disabled("Make them one person")
 }
@@ -37,7 +34,7 @@ test "picking someone and saving a name merges nobody" {
   wait(1m)
   tab.type("Name", "Bea")
   if each(true, false) { tab.click("Save") } else { tab.press_in("Name", "enter") }
-  expect text_of(tab, ".verdict h2") == "Bea is your sister-in-law"
+  expect headline(tab) == "Bea is your sister-in-law"
 }
 
 test "you can't be your own grandfather" {
@@ -57,7 +54,7 @@ test "a wife can turn out to be a second cousin" {
   follow(tab, "second cousin", ["I’m not sure", "Both parents"])
   expect propose_merge(tab, "your wife") == ""
   tab.click("Make them one person")
-  expect text_of(tab, ".verdict h2") == "She is your wife"
+  expect headline(tab) == "She is your wife"
   expect tab.has_text(css(".reasons"), "A second tie gives the term “second cousin” as well.")
   expect text_of(tab, ".ancestor .term") == "great-grandmother | great-grandfather"
 }
@@ -71,13 +68,13 @@ test "a cousin on two sides has one term, whichever side was entered first" {
   expect propose_merge(tab, "your {first}") == ""
   tab.click("Make them one person")
   reason = "The nearest shared ancestors are your father’s father and your father’s mother."
-  expect text_of(tab, ".verdict h2") == "She is your first cousin twice removed"
+  expect headline(tab) == "She is your first cousin twice removed"
   expect text_of(tab, "dd") == "2 generations | 4 generations | first cousins | twice removed"
   expect text_of(tab, ".ancestor .term") == "grandfather | grandmother"
   expect text_of(tab, ".reasons") == reason
 
   tab.type("Seen from", "your {first}")
-  tab.click(css(".person strong", text: "You"))
+  pick_name(tab, "You")
   expect text_of(tab, ".verdict h2 strong") == "first cousin twice removed"
   expect text_of(tab, "dd") == "4 generations | 2 generations | first cousins | twice removed"
   expect text_of(tab, ".ancestor .term") == "great-great-grandfather | great-great-grandmother"
@@ -136,7 +133,7 @@ test "a merge keeps both cards' names" {
   give_name(tab, "Margaret Hale")
   expect propose_merge(tab, "Peggy") == ""
   tab.click("Make them one person")
-  expect text_of(tab, ".verdict h2") == "Peggy / Margaret Hale is your wife"
+  expect headline(tab) == "Peggy / Margaret Hale is your wife"
 }
 
 test "a merge keeps the details that were just entered above it" {
@@ -146,7 +143,7 @@ test "a merge keeps the details that were just entered above it" {
   tab.type("Name", "Peggy")
   tab.type("Words to use", "she, sister, aunt")
   tab.click("Make them one person")
-  expect text_of(tab, ".verdict h2") == "Peggy is your wife"
+  expect headline(tab) == "Peggy is your wife"
 }
 
 const no = "No, someone else"
@@ -187,7 +184,7 @@ test "your father's son can be you after all, but your father can't" {
   expect propose_merge(tab, "you")
     == "You said earlier that you and your father’s son are different people."
   tab.click("Make them one person")
-  expect cards(tab) == "father | mother" and text_of(tab, ".verdict h2") == "That’s you"
+  expect cards(tab) == "father | mother" and headline(tab) == "That’s you"
   pick_card(tab, "father")
   expect propose_merge(tab, "you") == "That would make someone their own ancestor."
 }

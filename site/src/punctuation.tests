@@ -1,22 +1,22 @@
 // Punctuation in names and chains, as a visitor types it.
 import test_tabs { BrowserTab, open_tab }
-import ./visitor { cards, follow, give_name, opened_with, text_of }
+import ./visitor {
+  card_names, cards, complaint, follow, give_name, headline, opened_with, save_and_steps,
+}
 
 with test_tabs
 
 const both = "Both parents"
 
-fn verdict(tab: BrowserTab) -> Text { text_of(tab, ".verdict h2") }
-
 fn verdict_on(tab: BrowserTab, chain: Str, answers: [Str] = []) -> Text {
   follow(tab, chain, answers)
-  expect text_of(tab, ".phrase [role=alert]") == ""
-  verdict(tab)
+  expect complaint(tab) == ""
+  headline(tab)
 }
 
 test "a chain that describes someone twice, or several people, is refused" {
   tab = opened_with("my aunt Rosa's son Tom", ["Your mother’s sister", both])
-  before = (tab.stored(:local, "interview"), tab.stored(:local, "steps"))
+  before = save_and_steps(tab)
   for (chain, mark) in [
     ("my aunt Rosa, Tom's mother", "comma"),
     ("my aunt Rosa - Tom's mother", "dash"),
@@ -25,9 +25,9 @@ test "a chain that describes someone twice, or several people, is refused" {
     ("my aunt Rosa: Tom's mother", "colon"),
   ] {
     follow(tab, chain, [])
-    expect text_of(tab, ".phrase [role=alert]")
+    expect complaint(tab)
       == "A {mark} can’t be part of a name. Describe one person in one way, as in “my aunt Rosa”."
-    expect (tab.stored(:local, "interview"), tab.stored(:local, "steps")) == before
+    expect save_and_steps(tab) == before
   }
 
   expect verdict_on(tab, "my aunt, Rosa") == "Rosa is your aunt"
@@ -36,7 +36,7 @@ test "a chain that describes someone twice, or several people, is refused" {
 
 test "the marks that end a chain aren't part of a name" {
   tab = opened_with("my sister Liz!", [both])
-  expect verdict(tab) == "Liz is your sister"
+  expect headline(tab) == "Liz is your sister"
   expect verdict_on(tab, "Liz's son!") == "He is your nephew"
   for chain in ["my sister Liz?!", "my sister Liz…", "Liz;"] {
     tab.click("New chain")
@@ -105,5 +105,5 @@ test "an older save keeps its names and its steps" {
   expect verdict_on(tab, "Rosa, Ann") == "Rosa, Ann is your daughter"
   expect verdict_on(tab, "Liz!") == "Liz! is your granddaughter"
   for _ in 0..3 { tab.click("Undo") }
-  expect text_of(tab, ".person strong") == "You | Rosa, Ann | Tom | Liz!"
+  expect card_names(tab) == "You | Rosa, Ann | Tom | Liz!"
 }

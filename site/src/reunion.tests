@@ -1,30 +1,27 @@
 // A family that's entered by name, on the page.
 import test_tabs { BrowserTab, css, open_tab }
 import ./saving
-import ./visitor { cards, choices, choose, follow, give_name, opened_with, question, text_of }
+import ./visitor {
+  card_names, cards, choices, choose, complaint, follow, give_name, headline, opened_with,
+  propose_merge, question, save_and_steps, text_of,
+}
 
 with test_tabs
-
-fn verdict(tab: BrowserTab) -> Text { text_of(tab, ".verdict h2") }
-
-fn names(tab: BrowserTab) -> Text { text_of(tab, ".person strong") }
 
 test "a name goes to the brother who's picked, or else to a new one" {
   tab = opened_with("my brother", ["Both parents"])
   follow(tab, "my brother Ben", [])
   expect question(tab) == "Who is your brother?" and text_of(tab, ".waiting") == "brother Ben"
   choose(tab, "Your brother")
-  expect verdict(tab) == "Ben is your brother" and cards(tab) == "mother | father | brother"
+  expect headline(tab) == "Ben is your brother" and cards(tab) == "mother | father | brother"
   tab.click("Undo")
   for answer in ["Someone else", "Both parents"] {
     tab.reload()
     choose(tab, answer)
   }
 
-  expect cards(tab) == "mother | father | brother | brother" and names(tab) == "You | Ben"
-  tab.click("Edit")
-  tab.type("The same person as", "your brother")
-  expect text_of(tab, ".merge-form [role=status]")
+  expect cards(tab) == "mother | father | brother | brother" and card_names(tab) == "You | Ben"
+  expect propose_merge(tab, "your brother")
     == "You said earlier that your brother and Ben are different people."
   expect tab.is_enabled("Make them one person")
 }
@@ -34,23 +31,23 @@ test "a shared name merges nobody" {
   follow(tab, "my mother's husband Carl", [])
   expect question(tab) == "Is Carl (your mother’s husband) the same person as Carl (your father)?"
   choose(tab, "Yes, that’s Carl (your father)")
-  expect verdict(tab) == "Carl is your father" and names(tab) == "You | Carl"
+  expect headline(tab) == "Carl is your father" and card_names(tab) == "You | Carl"
   tab.click("Undo")
   choose(tab, "No, someone else")
-  expect cards(tab) == "father | mother | stepfather" and names(tab) == "You | Carl | Carl"
+  expect cards(tab) == "father | mother | stepfather" and card_names(tab) == "You | Carl | Carl"
 }
 
 test "a mother is offered whatever her name, and keeps both" {
   tab = opened_with("my mother Margaret", [])
   follow(tab, "my mother", [])
-  expect verdict(tab) == "Margaret is your mother" and cards(tab) == "mother"
+  expect headline(tab) == "Margaret is your mother" and cards(tab) == "mother"
   follow(tab, "my mother Peggy", [])
   expect choices(tab) == "Margaret | Someone else"
   if each(true, false) {
     choose(tab, "Margaret")
-    expect names(tab) == "You | Margaret / Peggy"
+    expect card_names(tab) == "You | Margaret / Peggy"
     follow(tab, "Peggy's father", [])
-    expect verdict(tab) == "He is your grandfather"
+    expect headline(tab) == "He is your grandfather"
   } else {
     choose(tab, "Someone else")
     expect cards(tab) == "mother | mother"
@@ -64,7 +61,7 @@ test "two who fit and share the name are offered, with those who have none" {
   follow(tab, "my wife Bea", [])
   follow(tab, "my wife", ["Someone else"])
   follow(tab, "my wife ANN", [])
-  expect verdict(tab) == "Ann is your wife" and tab.count(css(".person")) == 4
+  expect headline(tab) == "Ann is your wife" and tab.count(css(".person")) == 4
   follow(tab, "my wife", ["Someone else"])
   give_name(tab, "Ann")
   follow(tab, "my wife Ann", [])
@@ -86,11 +83,11 @@ test "a chain that's refused changes nothing" {
 
 test "a word with a capital is a name only where a name can stand" {
   tab = opened_with("My Mother's Sister", ["Both parents"])
-  expect verdict(tab) == "She is your aunt" and names(tab) == "You"
+  expect headline(tab) == "She is your aunt" and card_names(tab) == "You"
   follow(tab, "my aunt Nan", ["Your mother’s sister"])
-  expect verdict(tab) == "Nan is your aunt"
+  expect headline(tab) == "Nan is your aunt"
   follow(tab, "Nan's son", [])
-  expect verdict(tab) == "He is your first cousin"
+  expect headline(tab) == "He is your first cousin"
 }
 
 fn with_ten_chains() -> BrowserTab {
@@ -110,7 +107,7 @@ fn with_ten_chains() -> BrowserTab {
   tab = open_tab("/")
   for (chain, answers, expected) in chains {
     follow(tab, chain, answers)
-    expect verdict(tab) == expected
+    expect headline(tab) == expected
   }
 
   tab
@@ -125,11 +122,11 @@ test "ten chains take seven questions, and coming back to anyone changes nothing
   before = saving.read(tab.stored(:local, "interview") else "") else panic("it's been saved")
 
   follow(tab, "my aunt ROSA's son Tom", [])
-  expect verdict(tab) == "Tom is your first cousin"
+  expect headline(tab) == "Tom is your first cousin"
   follow(tab, "Tom's cousin Liz", [])
-  expect verdict(tab) == "Liz is your sister"
+  expect headline(tab) == "Liz is your sister"
   tab.click("Undo")
-  expect verdict(tab) == "Tom is your first cousin"
+  expect headline(tab) == "Tom is your first cousin"
 
   for (chain, title, offered, picked) in [
     ("my mother's sister", "Who is Ines’s sister?", "Rosa", "Rosa"),
@@ -139,7 +136,7 @@ test "ten chains take seven questions, and coming back to anyone changes nothing
     follow(tab, chain, [])
     expect question(tab) == title and choices(tab) == "{offered} | Someone else"
     choose(tab, picked)
-    expect verdict(tab).starts_with("{picked} is your ")
+    expect headline(tab).starts_with("{picked} is your ")
   }
 
   expect saving.read(tab.stored(:local, "interview") else "")?.family == before.family
@@ -147,7 +144,7 @@ test "ten chains take seven questions, and coming back to anyone changes nothing
 
 test "a chain that begins with a shared name asks who is meant" {
   tab = opened_with("my father John's father John", [])
-  expect question(tab) == "" and names(tab) == "You | John | John"
+  expect question(tab) == "" and card_names(tab) == "You | John | John"
   follow(tab, "John's sister Mary Ann O'Neil", [])
   tab.reload()
   expect text_of(tab, ".chain p") == "John’s sister Mary Ann O'Neil"
@@ -155,43 +152,43 @@ test "a chain that begins with a shared name asks who is meant" {
   expect choices(tab) == "John (your father) | John (your father’s father)"
   choose(tab, "John (your father’s father)")
   choose(tab, "Both parents")
-  expect verdict(tab) == "Mary Ann O'Neil is your great-aunt"
+  expect headline(tab) == "Mary Ann O'Neil is your great-aunt"
   for _ in 0..3 { tab.click("Undo") }
-  expect verdict(tab) == "John is your grandfather"
+  expect headline(tab) == "John is your grandfather"
 }
 
 test "an apostrophe after a name's s goes on to the next link" {
   name = each("James", "JAMES")
   tab = opened_with("my brother {name}{each("'", "’")} son", ["Both parents"])
-  expect verdict(tab) == "He is your nephew" and names(tab) == "You | {name}"
+  expect headline(tab) == "He is your nephew" and card_names(tab) == "You | {name}"
 }
 
 test "an apostrophe after the s of a name that's on a card leads to that card" {
   tab = opened_with("my mother Ines", [])
   follow(tab, "Ines' sister Rosa", ["Both parents"])
-  expect verdict(tab) == "Rosa is your aunt"
+  expect headline(tab) == "Rosa is your aunt"
   drawn = cards(tab)
   follow(tab, "my mother Ines’ sister Rosa", [])
-  expect verdict(tab) == "Rosa is your aunt"
-  expect cards(tab) == drawn and names(tab) == "You | Ines | Rosa"
+  expect headline(tab) == "Rosa is your aunt"
+  expect cards(tab) == drawn and card_names(tab) == "You | Ines | Rosa"
   follow(tab, "Carlos' son", [])
-  expect text_of(tab, ".phrase [role=alert]") == "Nobody is called Carlos yet."
+  expect complaint(tab) == "Nobody is called Carlos yet."
 }
 
 test "several names in one chain can end with an apostrophe" {
   tab = opened_with("my father Charles' mother Agnes' brother Otto", ["Both parents"])
-  expect verdict(tab) == "Otto is your great-uncle"
-  expect names(tab) == "You | Charles | Agnes | Otto"
+  expect headline(tab) == "Otto is your great-uncle"
+  expect card_names(tab) == "You | Charles | Agnes | Otto"
 }
 
 test "a shared name that ends with an apostrophe asks who is meant" {
   tab = opened_with("my father James' father James", [])
-  expect question(tab) == "" and names(tab) == "You | James | James"
+  expect question(tab) == "" and card_names(tab) == "You | James | James"
   follow(tab, "James' sister", [])
   expect question(tab) == "Which James do you mean?"
   choose(tab, "James (your father’s father)")
   choose(tab, "Both parents")
-  expect verdict(tab) == "She is your great-aunt"
+  expect headline(tab) == "She is your great-aunt"
 }
 
 test "a name keeps its other apostrophes, and its words that only look like relatives" {
@@ -199,19 +196,19 @@ test "a name keeps its other apostrophes, and its words that only look like rela
     "my wife Maria de la Cruz's father Son Minh's father Lil' Joe's mother Bess O'Shea",
     [],
   )
-  expect verdict(tab) == "Bess O'Shea is your great-grandmother-in-law"
-  expect names(tab) == "You | Maria de la Cruz | Son Minh | Lil' Joe | Bess O'Shea"
+  expect headline(tab) == "Bess O'Shea is your great-grandmother-in-law"
+  expect card_names(tab) == "You | Maria de la Cruz | Son Minh | Lil' Joe | Bess O'Shea"
   follow(tab, "my son Jason Anderson", ["Maria de la Cruz"])
-  expect verdict(tab) == "Jason Anderson is your son"
+  expect headline(tab) == "Jason Anderson is your son"
 }
 
 test "Edit takes a name that reads like a chain, and a chain can begin with it" {
   tab = opened_with("my brother", ["Both parents"])
   give_name(tab, "James' son")
   tab.reload()
-  expect names(tab) == "You | James' son"
+  expect card_names(tab) == "You | James' son"
   follow(tab, "James' son's wife", [])
-  expect verdict(tab) == "She is your sister-in-law"
+  expect headline(tab) == "She is your sister-in-law"
 }
 
 test "a name with a relative or 'removed' in it is refused" {
@@ -225,7 +222,7 @@ test "a name with a relative or 'removed' in it is refused" {
     ("My Cousin Once Removed", "“Removed” can’t be part of a name."),
   ] {
     follow(tab, chain, [])
-    expect text_of(tab, ".phrase [role=alert]") == message
+    expect complaint(tab) == message
   }
 
   expect tab.is_visible("So what does that make her?") and tab.is_disabled("Undo")
@@ -235,9 +232,9 @@ test "a chain that's refused at its last link leaves the family and its steps as
   tab = opened_with("my mother Ines", [])
   follow(tab, "my father Carl", [])
   tab.click("Undo")
-  before = (tab.stored(:local, "interview"), tab.stored(:local, "steps"))
+  before = save_and_steps(tab)
   follow(tab, "{each("my mother Peggy's", "Ines'", "husband's")} sister Rosas son", [])
   expect tab.has_text(css(".phrase [role=alert]"), "“son” can’t be part of a name.")
-  expect (tab.stored(:local, "interview"), tab.stored(:local, "steps")) == before
-  expect verdict(tab) == "Ines is your mother" and tab.is_enabled("Redo")
+  expect save_and_steps(tab) == before
+  expect headline(tab) == "Ines is your mother" and tab.is_enabled("Redo")
 }

@@ -1,6 +1,7 @@
 import test_tabs { css, open_tab }
 import ./visitor {
-  cards, choose, clear_family, follow, give_name, is_stored, opened_with, question, text_of,
+  cards, choose, clear_family, follow, give_name, headline, is_stored, opened_with, question,
+  text_of,
 }
 
 with test_tabs
@@ -21,7 +22,7 @@ test "a reload in the middle of a chain loses nothing" {
   tab = opened_with("aunt's son", ["Your father’s sister"])
   tab.reload()
   choose(tab, "Both parents")
-  expect text_of(tab, ".verdict h2") == "He is your first cousin"
+  expect headline(tab) == "He is your first cousin"
 }
 
 test "starting over asks first, and can be undone" {
@@ -111,7 +112,7 @@ test "undo and redo outlast a reload" {
   tab.reload()
   expect tab.is_enabled("Redo")
   choose(tab, "Both parents")
-  expect text_of(tab, ".verdict h2") == "He is your brother" and tab.is_disabled("Redo")
+  expect headline(tab) == "He is your brother" and tab.is_disabled("Redo")
 }
 
 test "a later visit can undo the latest 50 steps, and another can redo them" {
@@ -122,7 +123,7 @@ test "a later visit can undo the latest 50 steps, and another can redo them" {
   for (button, name) in [("Undo", "No. 0"), ("Redo", "No. 50")] {
     tab = open_tab("/")
     for _ in 0..50 { tab.click(button) }
-    expect text_of(tab, ".verdict h2") == "{name} is your mother"
+    expect headline(tab) == "{name} is your mother"
     tab.close()
   }
 }
@@ -277,7 +278,7 @@ test "an older save keeps its steps, and goes on past a question that's no longe
   expect cards(tab) == "mother" and tab.is_enabled("Undo")
   tab.reload()
   tab.click("Redo")
-  expect text_of(tab, ".verdict h2") == "He is your grandfather"
+  expect headline(tab) == "He is your grandfather"
 }
 
 test "a word gives its term from your side, even if it changes nothing" {
@@ -285,5 +286,5 @@ test "a word gives its term from your side, even if it changes nothing" {
   tab.click("New chain")
   tab.type("Seen from", "your mother’s father")
   follow(tab, "mother", [])
-  expect text_of(tab, ".verdict h2") == "She is your mother"
+  expect headline(tab) == "She is your mother"
 }

@@ -3,14 +3,11 @@ import test_tabs { BrowserTab, css, open_tab }
 import ./interview { Interview }
 import ./saving
 import ./visitor {
-  choose, clear_family, follow, give_name, is_stored, opened_with, question, text_of,
+  card_names, choose, clear_family, follow, give_name, headline, is_stored, opened_with, pick_name,
+  question, remove_current, remove_named,
 }
 
 with test_tabs
-
-fn verdict(tab: BrowserTab) -> Text { text_of(tab, ".verdict h2") }
-
-fn names(tab: BrowserTab) -> Text { text_of(tab, ".person strong") }
 
 test "a removal can be undone after a reload, though another tab has picked a card since" {
   (first, second) = (open_tab("/"), open_tab("/"))
@@ -18,13 +15,12 @@ test "a removal can be undone after a reload, though another tab has picked a ca
     follow(first, chain, ["Both parents"])
   }
 
-  first.click(css(".person strong", text: "Lizz"))
-  for button in ["Edit", "Remove this person"] { first.click(button) }
-  second.click(css(".person strong", text: "Liz"))
+  remove_named(first, "Lizz")
+  pick_name(second, "Liz")
   first.reload()
   for expected in ["That’s you", "Lizz is your sister"] {
     first.click("Undo")
-    expect verdict(first) == expected
+    expect headline(first) == expected
   }
 }
 
@@ -36,7 +32,7 @@ test "after a reload, steps are undone in order, whichever tab made them" {
   second.reload()
   for left in ["You | Ines | Carl", "You | Ines"] {
     second.click("Undo")
-    expect names(second) == left
+    expect card_names(second) == left
   }
 
   second.click("Undo")
@@ -74,11 +70,9 @@ fn make(move: Move, tab: BrowserTab, edit timeline: Timeline) {
   match move {
     :add if not question(tab).is_empty() => choose(tab, tab.texts(css(".choice-label"))[0])
     :add => follow(tab, "my son Kid{timeline.at}", [])
-    :pick if not verdict(tab).is_empty() =>
+    :pick if not headline(tab).is_empty() =>
       tab.press_in(css(".person button", text: "You"), "enter")
-    :remove if verdict(tab).starts_with("Kid") => for button in ["Edit", "Remove this person"] {
-      tab.click(button)
-    }
+    :remove if headline(tab).starts_with("Kid") => remove_current(tab)
     :undo if tab.is_enabled("Undo") => timeline.press(tab, "Undo")
     :redo if tab.is_enabled("Redo") => timeline.press(tab, "Redo")
     :start_over if tab.is_enabled("Start over") => {
@@ -141,5 +135,5 @@ test "when two tabs take turns, a reload can undo the latest 50 steps" {
 
   first.reload()
   for _ in 0..50 { first.click("Undo") }
-  expect verdict(first) == "Second 0 is your mother"
+  expect headline(first) == "Second 0 is your mother"
 }

@@ -1,5 +1,5 @@
 import test_tabs { css }
-import ./visitor { cards, choose, follow, opened_with, text_of }
+import ./visitor { cards, choose, follow, headline, opened_with, pick_name, text_of }
 
 with test_tabs
 
@@ -7,7 +7,7 @@ test "a grandmother's brother's stepdaughter" {
   tab = opened_with("my grandmother's brother's stepdaughter", ["I’m not sure", "Both parents"])
   expect tab.count(css(".verdict")) == 0
   choose(tab, "Your grandmother’s brother’s wife’s daughter")
-  expect text_of(tab, ".verdict h2") == "She is your step-first cousin once removed"
+  expect headline(tab) == "She is your step-first cousin once removed"
   expect tab.is_focused(css(".verdict h2"))
   expect text_of(tab, ".in-return") == "You are her step-first cousin once removed."
   expect text_of(tab, ".reasons").starts_with(
@@ -21,7 +21,7 @@ test "the arithmetic for a mother's second cousin's great-grandson" {
   tab = opened_with("mother's second cousin's great-grandson", [
     "I’m not sure", "Both parents", "I’m not sure",
   ])
-  expect text_of(tab, ".verdict h2") == "He is your third cousin twice removed"
+  expect headline(tab) == "He is your third cousin twice removed"
   expect text_of(tab, "dt")
     == "Up from you | Down to him | Fewer, less one: 4 − 1 | Difference: 6 − 4"
   expect text_of(tab, "dd") == "4 generations | 6 generations | third cousins | twice removed"
@@ -30,7 +30,7 @@ test "the arithmetic for a mother's second cousin's great-grandson" {
 
 test "a half-aunt shares one ancestor, and has no cousin arithmetic" {
   tab = opened_with("father's half-sister", ["Only your father’s mother"])
-  expect text_of(tab, ".verdict h2") == "She is your half-aunt" and text_of(tab, "dd") == ""
+  expect headline(tab) == "She is your half-aunt" and text_of(tab, "dd") == ""
   expect text_of(tab, ".in-return") == "You are her half-niece or nephew."
   expect text_of(tab, ".reasons")
     .starts_with("The nearest shared ancestor is your father’s mother. It’s “half”")
@@ -38,7 +38,7 @@ test "a half-aunt shares one ancestor, and has no cousin arithmetic" {
 
 test "where English has no word, the page says so" {
   tab = opened_with("brother's wife's mother", ["Both parents"])
-  expect text_of(tab, ".verdict h2") == "She is your sister-in-law’s mother"
+  expect headline(tab) == "She is your sister-in-law’s mother"
   expect text_of(tab, ".reasons")
     == "English has no everyday word for this. No blood tie has come up."
 }
@@ -47,7 +47,7 @@ test "from someone else's side, a term may wait on a marriage that hasn't come u
   tab = opened_with("father", [])
   follow(tab, "my mother's brother", ["Both parents"])
   tab.type("Seen from", "your father")
-  expect text_of(tab, ".verdict h2") == "He is your father’s child’s uncle"
+  expect headline(tab) == "He is your father’s child’s uncle"
   expect text_of(tab, ".reasons")
     == "There’s a word for this if your father and your mother married, which hasn’t come up. "
       + "No blood tie has come up."
@@ -55,7 +55,7 @@ test "from someone else's side, a term may wait on a marriage that hasn't come u
 
 test "a chain can lead back to you" {
   tab = opened_with("my father's daughter", ["You"])
-  expect text_of(tab, ".verdict h2") == "That’s you"
+  expect headline(tab) == "That’s you"
   follow(tab, "son", [])
   expect text_of(tab, ".in-return") == "You are his mother."
   expect text_of(tab, ".reasons") == "It’s a direct line of 1 generation."
@@ -65,7 +65,7 @@ test "a cousin counts the same degree and removal from her side" {
   tab = opened_with("mother's mother's brother's daughter", ["Both parents"])
   expect text_of(tab, "dd") == "3 generations | 2 generations | first cousins | once removed"
   tab.type("Seen from", "your mother’s mother’s brother’s daughter")
-  tab.click(css(".person strong", text: "You"))
+  pick_name(tab, "You")
   expect text_of(tab, "dd") == "2 generations | 3 generations | first cousins | once removed"
   expect cards(tab)
     == "first cousin once removed | first cousin | aunt | grandmother | grandfather | father | seen from here"
@@ -77,7 +77,7 @@ test "undoing the person that the family is seen from goes back to you" {
   tab.type("Seen from", "your mother’s father")
   expect cards(tab) == "grandchild | daughter | seen from here"
   tab.click("Undo")
-  expect text_of(tab, ".verdict h2") == "She is your mother"
+  expect headline(tab) == "She is your mother"
 }
 
 test "double cousins share four grandparents, and no marriage is on their route" {
@@ -86,7 +86,7 @@ test "double cousins share four grandparents, and no marriage is on their route"
     "Both parents",
     "Yes, that’s your mother’s sister’s son",
   ])
-  expect text_of(tab, ".verdict h2") == "He is your double first cousin"
+  expect headline(tab) == "He is your double first cousin"
   expect text_of(tab, ".reasons")
     == "The nearest shared ancestors are your mother’s mother, "
       + "your mother’s father, your father’s mother and your father’s father. "

@@ -23,6 +23,31 @@ pub fn give_name(tab: BrowserTab, name: Str) {
 
 pub fn pick_card(tab: BrowserTab, term: Str) { tab.click(css(".person .term", text: term)) }
 
+pub fn pick_name(tab: BrowserTab, name: Str) { tab.click(css(".person strong", text: name)) }
+
+pub fn edit_named(tab: BrowserTab, name: Str) {
+  pick_name(tab, name)
+  tab.click("Edit")
+}
+
+// Removes the person at the end of the chain.
+pub fn remove_current(tab: BrowserTab) {
+  tab.click("Edit")
+  tab.click("Remove this person")
+}
+
+pub fn remove_named(tab: BrowserTab, name: Str) {
+  pick_name(tab, name)
+  remove_current(tab)
+}
+
+// Opens Edit and picks someone under "The same person as". Returns the note by each button.
+pub fn propose_merge(tab: BrowserTab, other: Str) -> Text {
+  tab.click("Edit")
+  tab.type("The same person as", other)
+  text_of(tab, ".merge-form [role=status]")
+}
+
 pub fn clear_family(tab: BrowserTab) {
   tab.click("Start over")
   tab.click("Clear it")
@@ -34,6 +59,10 @@ pub fn is_stored(tab: BrowserTab, word: Str) -> Bool {
   )
 }
 
+pub fn save_and_steps(tab: BrowserTab) -> (Text?, Text?) {
+  (tab.stored(:local, "interview"), tab.stored(:local, "steps"))
+}
+
 pub fn text_of(tab: BrowserTab, selector: Str) -> Text { tab.texts(css(selector)).join(" | ") }
 
 pub fn question(tab: BrowserTab) -> Text { text_of(tab, ".question h2") }
@@ -41,3 +70,11 @@ pub fn question(tab: BrowserTab) -> Text { text_of(tab, ".question h2") }
 pub fn cards(tab: BrowserTab) -> Text { text_of(tab, ".person .term") }
 
 pub fn choices(tab: BrowserTab) -> Text { text_of(tab, ".choice-label") }
+
+pub fn card_names(tab: BrowserTab) -> Text { text_of(tab, ".person strong") }
+
+// The sentence that gives the term, such as "Rosa is your aunt".
+pub fn headline(tab: BrowserTab) -> Text { text_of(tab, ".verdict h2") }
+
+// Why the typed chain wasn't followed.
+pub fn complaint(tab: BrowserTab) -> Text { text_of(tab, ".phrase [role=alert]") }
