@@ -1,6 +1,6 @@
 import test_tabs { css, open_blank_tab, open_tab, wait }
 import ./visitor {
-  cards, choices, choose, follow, headline, opened_with, pick_card, question, text_of,
+  cards, choices, choose, complaint, follow, headline, opened_with, pick_card, question, text_of,
 }
 
 with test_tabs
@@ -109,6 +109,20 @@ test "'my' starts a new chain even with a pause after it" {
   tab = opened_with("my wife", [])
   follow(tab, "my... mother", [])
   expect headline(tab) == "She is your mother"
+}
+
+test "a chain with no relative is refused, and marks in front don't change where one starts" {
+  tab = opened_with("my wife", [])
+  for chain in ["my", "my!", "?!"] {
+    follow(tab, chain, [])
+    expect complaint(tab) == "Type at least one relative, such as “husband’s niece”."
+    expect text_of(tab, ".chain p") == "My wife"
+  }
+
+  follow(tab, "... father?", [])
+  expect headline(tab) == "He is your father-in-law"
+  follow(tab, "... my father?", [])
+  expect headline(tab) == "He is your father"
 }
 
 test "on a phone, the page fits and a card can be tapped" {

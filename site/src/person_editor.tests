@@ -1,7 +1,7 @@
 import test_tabs { BrowserTab, css, open_tab, wait }
 import ./visitor {
-  card_names, cards, follow, give_name, headline, opened_with, pick_card, pick_name, propose_merge,
-  question, text_of,
+  card_names, cards, complaint, edit_named, follow, give_name, headline, opened_with, pick_card,
+  pick_name, pick_same_person, propose_merge, question, remove_current, text_of,
 }
 
 with test_tabs
@@ -16,6 +16,17 @@ test "a name shows on the card, in the answer and in later questions" {
   expect card_names(tab) == "You | Ines"
   tab.click("brother")
   expect question(tab) == "Do Ines and her brother share one parent or both?"
+}
+
+test "your own card takes the words to use, but no name" {
+  tab = opened_with("my mother Ines's sister Rosa", ["Both parents"])
+  expect text_of(tab, ".in-return") == "You are her niece or nephew."
+  edit_named(tab, "You")
+  expect tab.count(css("dialog input")) == 0
+  tab.type("Words to use", "he, brother, uncle")
+  tab.click("Save")
+  follow(tab, "Rosa", [])
+  expect text_of(tab, ".in-return") == "You are her nephew."
 }
 
 test "canceling keeps neither a name nor a merge" {
@@ -151,6 +162,29 @@ const refused = "That goes against something you’ve already said."
 
 const about_brothers =
   "You said earlier that your brother and your mother’s son are different people."
+
+test "the button is enabled only for a possible merge, and a removal takes both names" {
+  tab = opened_with("my sister Liz", ["Both parents"])
+  follow(tab, "my sister Lizz", ["Both parents"])
+  tab.click("Edit")
+  for (other, note, is_possible) in [
+    ("your mother", "That would make someone their own ancestor.", false),
+    ("you", refused, false),
+    ("nobody else in the drawing", "", false),
+    ("Liz", "", true),
+  ] {
+    expect pick_same_person(tab, other) == note
+    expect tab.is_enabled("Make them one person") == is_possible
+  }
+
+  tab.click("Make them one person")
+  expect headline(tab) == "Liz / Lizz is your sister"
+  remove_current(tab)
+  follow(tab, "Lizz", [])
+  expect complaint(tab) == "Nobody is called Lizz yet."
+  tab.click("Undo")
+  expect headline(tab) == "Liz / Lizz is your sister"
+}
 
 fn with_brother_drawn_twice() -> BrowserTab {
   tab = opened_with("my brother", ["Both parents"])

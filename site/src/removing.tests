@@ -2,7 +2,7 @@
 import test_tabs { BrowserTab, css, open_tab }
 import ./visitor {
   choices, choose, clear_family, complaint, edit_named, follow, headline, opened_with, pick_card,
-  question, remove_named, text_of,
+  question, remove_current, remove_named, text_of,
 }
 
 with test_tabs
@@ -153,4 +153,11 @@ test "another tab's editor closes when its person is removed" {
   first.click("Edit")
   remove_named(open_tab("/"), "Eva")
   expect first.is_visible(welcome) and not first.is_visible(button)
+}
+
+test "a removed namesake isn't asked about" {
+  tab = opened_with("my father John's father John", [])
+  remove_current(tab)
+  follow(tab, "John's sister", [both])
+  expect headline(tab) == "She is your aunt"
 }

@@ -26,6 +26,19 @@ test "a name goes to the brother who's picked, or else to a new one" {
   expect tab.is_enabled("Make them one person")
 }
 
+test "a Someone else for a whole word outlasts each reload on the way to the new cousin" {
+  tab = opened_with("my mother's sister Rosa's son Tom", ["Both parents"])
+  follow(tab, "my cousin", ["Someone else"])
+  tab.reload()
+  for answer in ["Your mother’s sibling’s child", "Someone else"] { choose(tab, answer) }
+  tab.reload()
+  choose(tab, "Both parents")
+  expect headline(tab) == "They are your first cousin"
+  expect propose_merge(tab, "Tom")
+    == "You said earlier that Tom and your cousin are different people."
+  expect tab.is_enabled("Make them one person")
+}
+
 test "a shared name merges nobody" {
   tab = opened_with("my father Carl", [])
   follow(tab, "my mother's husband Carl", [])

@@ -235,6 +235,18 @@ test "a damaged save can be cleared at once" {
   expect tab.is_visible("So what does that make her?") and text_of(tab, ".alert") == ""
 }
 
+test "undoing Start over brings back the family, but not a damaged save from before it" {
+  tab = opened_with("my sister Liz", ["Both parents"])
+  text = tab.stored(:local, "interview") else ""
+  tab.store(:local, "interview", text[..text.size - 5])
+  tab.reload()
+  follow(tab, "my son Tom", [])
+  clear_family(tab)
+  expect not is_stored(tab, "Liz") and not is_stored(tab, "Tom")
+  tab.click("Undo")
+  expect headline(tab) == "Tom is your son" and not is_stored(tab, "Liz")
+}
+
 test "wherever a name is left in the storage, Start over is on offer in any tab, and clears it" {
   (first, second) = (opened_with("my mother Ines", []), open_tab("/"))
   text = first.stored(:local, "interview") else ""

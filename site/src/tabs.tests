@@ -2,10 +2,7 @@
 import test_tabs { BrowserTab, css, open_tab }
 import ./interview { Interview }
 import ./saving
-import ./visitor {
-  card_names, choose, clear_family, follow, give_name, headline, is_stored, opened_with, pick_name,
-  question, remove_current, remove_named,
-}
+import ./visitor { card_names, choose, clear_family, follow, give_name, headline, is_stored, opened_with, pick_name, question, remove_current, remove_named }
 
 with test_tabs
 
@@ -136,4 +133,16 @@ test "when two tabs take turns, a reload can undo the latest 50 steps" {
   first.reload()
   for _ in 0..50 { first.click("Undo") }
   expect headline(first) == "Second 0 is your mother"
+}
+
+test "after a step of its own, a tab that had fallen behind can undo the other's too" {
+  (first, second) = (open_tab("/"), open_tab("/"))
+  follow(first, "my mother Ines", [])
+  expect second.is_disabled("Undo")
+  follow(second, "my father Carl", [])
+  second.click("Undo")
+  expect card_names(second) == "You | Ines"
+  second.click("Undo")
+  for tab in [first, second] { expect tab.is_visible("So what does that make her?") }
+  expect first.is_disabled("Redo") and second.is_enabled("Redo")
 }

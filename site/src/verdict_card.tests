@@ -1,4 +1,4 @@
-import test_tabs { css }
+import test_tabs { css, open_tab }
 import ./visitor { cards, choose, follow, headline, opened_with, pick_name, text_of }
 
 with test_tabs
@@ -93,4 +93,13 @@ test "double cousins share four grandparents, and no marriage is on their route"
       + "The tie runs through 2 pairs of siblings."
   expect tab.count(css(".ancestor")) == 4
   expect tab.count(css(".marriage")) == 1 and tab.count(css(".marriage.on-route")) == 0
+}
+
+test "a suggestion is followed as a typed chain is" {
+  tab = open_tab("/")
+  tab.click("my mother’s cousin’s granddaughter")
+  for answer in ["I’m not sure", "Both parents", "I’m not sure"] { choose(tab, answer) }
+  expect headline(tab) == "She is your second cousin once removed"
+  expect text_of(tab, "dd") == "3 generations | 4 generations | second cousins | once removed"
+  expect text_of(tab, ".ancestor .term") == "great-grandmother | great-grandfather"
 }

@@ -41,11 +41,15 @@ pub fn remove_named(tab: BrowserTab, name: Str) {
   remove_current(tab)
 }
 
-// Opens Edit and picks someone under "The same person as". Returns the note by each button.
-pub fn propose_merge(tab: BrowserTab, other: Str) -> Text {
-  tab.click("Edit")
+// Returns the note by each button of the merge form, once Edit is open.
+pub fn pick_same_person(tab: BrowserTab, other: Str) -> Text {
   tab.type("The same person as", other)
   text_of(tab, ".merge-form [role=status]")
+}
+
+pub fn propose_merge(tab: BrowserTab, other: Str) -> Text {
+  tab.click("Edit")
+  pick_same_person(tab, other)
 }
 
 pub fn clear_family(tab: BrowserTab) {
