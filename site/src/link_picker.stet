@@ -1,6 +1,6 @@
 // Asks for the next link, by a button or in words.
 import ./family { you }
-import ./phrase { Refusal, max_name_length }
+import ./phrase
 import ./session
 import ./words { Kin, Sex, Word }
 
@@ -60,7 +60,7 @@ view PhraseForm(example: Str) {
 
   fn follow() {
     (opening_name, chain) = phrase.read_in(session.state.family, @typed) catch refusal {
-      @problem = explained(refusal)
+      @problem = refusal.explained()
       return
     }
 
@@ -93,18 +93,4 @@ view PhraseForm(example: Str) {
     <button class="primary">"Follow"</button>
     if not @problem.is_empty() { <p class="danger" role="alert">{@problem}</p> }
   </form>
-}
-
-fn explained(refusal: Refusal) -> Text {
-  match refusal {
-    :unknown_word(text) => "I don’t know “{text}”. Try words like mother, cousin or stepson. "
-      + "Names need a capital, as in “my aunt Rosa”."
-    :unknown_name(name) => "Nobody is called {name} yet."
-    :long_name => "A name can have {max_name_length} characters at most."
-    :mark_in_name(mark) => "A {mark.name} can’t be part of a name. "
-      + "Describe one person in one way, as in “my aunt Rosa”."
-    :relative_in_name(text) =>
-      "“{text}” can’t be part of a name. Use ’s between links, as in “my aunt Rosa’s son”."
-    :removed_in_name(text) => "“{text}” can’t be part of a name."
-  }
 }

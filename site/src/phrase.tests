@@ -1,3 +1,4 @@
+import unicode
 import ./family { Person }
 import ./wording { capitalized }
 import ./words { spoken }
@@ -73,7 +74,7 @@ test "a name is kept as it was typed, in the middle of a chain or at its end" {
 
 expect with_names("my gran D. Ma") == "grandmother=D. Ma"
 expect read("my sister S -son") fails Refusal.relative_in_name("son")
-expect read("my sister S - son") fails Refusal.mark_in_name(:dash)
+expect read("my sister S - son") fails Refusal.separator_in_name(:dash)
 
 test "a name can begin with any initial, whatever comes before and after it" {
   for word in ["gran", "aunt", "sister", "kid", "mam", "son"] {
@@ -82,7 +83,7 @@ test "a name can begin with any initial, whatever comes before and after it" {
         expect read("my {word} {letter}{rest}").map(link => link.name) == ["{letter}{rest}"]
       }
 
-      expect read("my {word} {letter} - Chen") fails Refusal.mark_in_name(:dash)
+      expect read("my {word} {letter} - Chen") fails Refusal.separator_in_name(:dash)
     }
   }
 }
@@ -240,10 +241,10 @@ test "two people's names are never read as one" (
   }
 }
 
-expect read("my aunt Rosa; Tom, Al") fails Refusal.mark_in_name(:semicolon)
-expect read("my aunt Rosa, my mother's sister") fails Refusal.mark_in_name(:comma)
-expect read("my son Al{each(", Sri", ",, Jr", ", Jr, Bo")}") fails Refusal.mark_in_name(:comma)
-expect with_card("Rosa", "Rosa's son Tom: Al") fails Refusal.mark_in_name(:colon)
+expect read("my aunt Rosa; Tom, Al") fails Refusal.separator_in_name(:semicolon)
+expect read("my aunt Rosa, my mother's sister") fails Refusal.separator_in_name(:comma)
+expect read("my son Al{each(", Sri", ",, Jr", ", Jr, Bo")}") fails Refusal.separator_in_name(:comma)
+expect with_card("Rosa", "Rosa's son Tom: Al") fails Refusal.separator_in_name(:colon)
 
 test "a name may have a comma before it, a comma before Jr or Sr, or a hyphen" (first: NamePart) {
   for rest in [", Jr.", ",Jr", ", SR.", ", jr", "-Lee", "–Lee", " Jr."] {

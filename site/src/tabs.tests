@@ -2,7 +2,10 @@
 import test_tabs { BrowserTab, css, open_tab }
 import ./interview { Interview }
 import ./saving
-import ./visitor { card_names, choose, clear_family, follow, give_name, headline, is_stored, opened_with, pick_name, question, remove_current, remove_named }
+import ./visitor {
+  card_names, choose, clear_family, follow, give_name, headline, is_stored, opened_with, pick_name,
+  question, remove_current, remove_named,
+}
 
 with test_tabs
 

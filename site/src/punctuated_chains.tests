@@ -1,6 +1,8 @@
 // Punctuation in names and chains, as a visitor types it.
 import test_tabs { BrowserTab, open_tab }
-import ./visitor { card_names, cards, complaint, follow, give_name, headline, opened_with, save_and_steps }
+import ./visitor {
+  card_names, cards, complaint, follow, give_name, headline, opened_with, save_and_steps,
+}
 
 with test_tabs
 
