@@ -10,12 +10,12 @@ import ./words { Kin, Sex, Word }
 
 // Starts a new chain, and picks each of the answers by its label.
 pub fn tell(edit interview: Interview, chain: Str, labels: [Str]) {
-  (opening_name, words) = phrase.read_in(interview.family, chain)
-  if opening_name is some(name) {
-    interview.start_from(name, words)
+  typed = phrase.read_in(interview.family, chain)
+  if typed.start is :name(name) {
+    interview.start_from(name, typed.words)
   } else {
     interview.go_to(you)
-    interview.say(words)
+    interview.say(typed.words)
   }
 
   pick(edit interview, labels)

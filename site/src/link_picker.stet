@@ -59,20 +59,20 @@ view PhraseForm(example: Str) {
   claim before session.change(_) { phrase.read_in returned _ }
 
   fn follow() {
-    (opening_name, chain) = phrase.read_in(session.state.family, @typed) catch refusal {
+    chain = phrase.read_in(session.state.family, @typed) catch refusal {
       @problem = refusal.explained()
       return
     }
 
-    if opening_name is none and chain.is_empty() {
+    if chain.start is not :name(_) and chain.words.is_empty() {
       @problem = "Type at least one relative, such as “{example}”."
       return
     }
 
-    match opening_name {
-      some(name) => session.start_from(name, chain)
-      none if phrase.starts_from_me(@typed) => session.start_chain(chain)
-      none => session.say(chain)
+    match chain.start {
+      :name(name) => session.start_from(name, chain.words)
+      :you => session.start_chain(chain.words)
+      :current => session.say(chain.words)
     }
 
     @typed = ""

@@ -7,32 +7,35 @@ import ./typed_name
 import ./vocabulary { is_possessive_word, longest_word }
 import ./words { Word }
 
-// A chain that begins with "my" starts from the user, wherever the last one had got to.
-pub fn starts_from_me(phrase: Str) -> Bool { pieces_of(phrase).first()?.plain == "my" }
+// A chain starts from a name that's on a card, from you if it begins with "my", and otherwise from
+// wherever the last one had got to.
+pub type Start = name(Text) | you | current
 
-pub fn read(phrase: Str) -> List<Word> {
-  words_in(phrase, pieces_of(phrase)[if starts_from_me(phrase) { 1 } else { 0 }..])
-}
+pub data Chain { start: Start, words: List<Word> = [] }
 
-// The name that the phrase begins with, if any, and then its words. A name that's on a card comes
-// before any other reading.
-pub fn read_in(family: Family, phrase: Str) -> (Text?, List<Word>) {
-  claim if succeeds and result.0 is some(name) { not family.called(name).is_empty() }
+// A name that's on a card comes before any other reading.
+pub fn read_in(family: Family, phrase: Str) -> Chain {
+  claim if succeeds and result.start is :name(name) { not family.called(name).is_empty() }
 
   if card_name.at_start(family, phrase) is some((name, rest)) {
-    return (name, words_in(phrase, rest))
+    return Chain { start: :name(name), words: words_in(phrase, rest) }
   }
 
   pieces = pieces_of(phrase)
-  if pieces.first() is some(first)
-      and typed_name.can_begin_with(first)
-      and not starts_from_me(phrase)
-      and longest_word(pieces) is none {
+  first = pieces.first() else return Chain { start: :current }
+  if first.plain == "my" {
+    return Chain { start: :you, words: words_in(phrase, pieces[1..]) }
+  }
+
+  if typed_name.can_begin_with(first) and longest_word(pieces) is none {
     fail Refusal.unknown_name(typed_name.read(phrase, pieces).0)
   }
 
-  (none, read(phrase))
+  Chain { start: :current, words: words_in(phrase, pieces) }
 }
+
+// The words of a chain on an empty page, where there's only you to start from.
+pub fn read(phrase: Str) -> List<Word> { read_in(Family(), phrase).words }
 
 fn words_in(phrase: Str, pieces: [Piece]) -> List<Word> {
   var found = List<Word>()

@@ -21,7 +21,8 @@ test "however it's punctuated, a phrase starts from me just if it begins with 'm
   (lead, pause) = (each("", " ", "...", "? "), each(" ", ", ", ",", "... ", ".", "? "))
   for owner in ["", "my", "My"] {
     typed = "{lead}{owner}{pause}{word.text()}"
-    expect spoken(read(typed)) == word.text() and starts_from_me(typed) == (owner != "")
+    expect spoken(read(typed)) == word.text()
+    expect read_in(Family(), typed).start == if owner == "" { :current } else { :you }
   }
 }
 
@@ -115,9 +116,11 @@ test "whatever is typed after a word, a name is only ever a part of it" (text: T
 fn with_card(card: Str, phrase: Str) -> Text {
   var family = Family()
   _ = family.add(Person { name: card })
-  (name, chain) = read_in(family, phrase)
-  "{name else "-"}: {spoken(chain)}"
+  chain = read_in(family, phrase)
+  "{if chain.start is :name(name) { name } else { "-" }}: {spoken(chain.words)}"
 }
+
+fn from_name(name: Str, chain: [Word]) -> Chain { Chain { start: :name(name), words: chain } }
 
 expect with_card("Rosa", each("rosa", "rosa's?")) == "rosa: "
 expect with_card("Rosa", "Nan's son") == "-: grandmother’s son"
@@ -187,8 +190,8 @@ test "a card's whole name comes before any possessive that's in it" {
   card = "James{each("'", "’", "'s")}{each("", " son", " son Otis'")}"
   var family = Family()
   for name in ["James", card] { _ = family.add(Person { name }) }
-  expect read_in(family, card) == (card, [])
-  expect read_in(family, "{card}'s wife") == (card, [Word { kin: :spouse, sex: :female }])
+  expect read_in(family, card) == from_name(card, [])
+  expect read_in(family, "{card}'s wife") == from_name(card, [Word { kin: :spouse, sex: :female }])
 }
 
 // Ways to go on from a name that aren't a possessive.
@@ -274,7 +277,7 @@ test "whatever marks end a chain, it's read as it would be without them" (
     expect read_in(family, phrase + marks_of(closing)) == read_in(family, phrase + stop)
   }
 
-  expect read_in(family, "Rosa{marks_of(closing)}") == ("Rosa", [])
+  expect read_in(family, "Rosa{marks_of(closing)}") == from_name("Rosa", [])
 }
 
 test "an abbreviation keeps its stop, whatever marks follow it" (closing: Closing) {
@@ -303,8 +306,10 @@ test "any card's name, as it's written, begins a chain or is one" (picks: Scraps
 
   son = Word { kin: :child, sex: :male, name: "Tom" }
   for name in family.people.map(card => card.name).filter(name => not name.is_empty()) {
-    expect read_in(family, " {name} ") == (name, [])
-    for owner in possessives(name) { expect read_in(family, "{owner} son Tom!") == (name, [son]) }
+    expect read_in(family, " {name} ") == from_name(name, [])
+    for owner in possessives(name) {
+      expect read_in(family, "{owner} son Tom!") == from_name(name, [son])
+    }
   }
 }
 
