@@ -13,6 +13,8 @@ pub fn History.can_undo(self) -> Bool { not @past.is_empty() }
 
 pub fn History.can_redo(self) -> Bool { not @future.is_empty() }
 
+pub fn History.is_empty(self) -> Bool { @past.is_empty() and @future.is_empty() }
+
 // Adds a step for a change that has been made. `earlier` is what Undo will bring back.
 pub fn History.record(edit self, earlier: Interview) {
   claim @past.last() == earlier and @future.is_empty()
@@ -54,19 +56,20 @@ spec fn is_step_back(from: History, later: Interview, to: History, earlier: Inte
   from.past == to.past + [earlier] and to.future == from.future + [later]
 }
 
-// The steps that outlast a reload. Start over is what leaves an empty interview among them.
+// The steps that outlast a reload.
 pub fn History.lasting(self, current: Interview) -> History {
   spec count = result.past.size
+  spec after_start_over = Interview()
   claim result.future == @future
   claim count <= @past.size and result.past == @past[@past.size - count..]
 
   // Nothing from before a Start over is kept, and nothing else cuts the latest 50 short.
-  claim if current == Interview() { count == 0 }
-  claim every at in 1..count { result.past[at] != Interview() }
-  claim count >= min(50, @past.size) or (result.past.first() else current) == Interview()
+  claim if current == after_start_over { count == 0 }
+  claim every at in 1..count { result.past[at] != after_start_over }
+  claim count >= min(50, @past.size) or (result.past.first() else current) == after_start_over
 
-  if current == Interview() { return History { future: @future } }
-  start = @past.find_last_where(step => step == Interview()) else 0
+  if current.is_cleared() { return History { future: @future } }
+  start = @past.find_last_where(step => step.is_cleared()) else 0
   History { past: @past[max(start, @past.size - max_saved_undos)..], future: @future }
 }
 

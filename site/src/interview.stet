@@ -119,6 +119,10 @@ spec fn is_first_mention(was: Interview, now: Interview, at: Int) -> Bool {
 
 pub fn Interview.new() -> Interview { Interview { family: Family() } }
 
+// Whether it's as Start over leaves it, which is also how a first visit begins. No other change
+// leaves it so, not even removing the last relative.
+pub fn Interview.is_cleared(self) -> Bool { self == Interview() }
+
 // The person whom the chain has reached.
 pub fn Interview.current(self) -> Id { @trail[@trail.size - 1] }
 

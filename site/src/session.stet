@@ -36,7 +36,7 @@ pub live prompt = prompts.next(@state)
 pub live is_fresh = @state.family.everyone().size == 1 and @prompt is none
 
 // An empty page may still have a family in its steps, or in a save that can't be read.
-pub live can_start_over = @state != Interview()
+pub live can_start_over = not @state.is_cleared()
   or @history.can_redo()
   or @stored_steps is not none
   or @is_save_unreadable
@@ -72,7 +72,7 @@ pub fn answer(chosen: Answer) {
 pub fn go_to(person: Id) { change((edit next) => next.go_to(person)) }
 
 pub fn start_over() {
-  if @state == Interview() { @history.future.clear() } else { record_step() }
+  if @state.is_cleared() { @history.future.clear() } else { record_step() }
   step_forward(Interview())
   Window.focus(heading_id)
 }
@@ -151,7 +151,7 @@ fn record_step() {
 // The only step forward to an empty interview is Start over, whether it's new or redone.
 fn step_forward(next: Interview) {
   save(next)
-  if next == Interview() { erase_leftovers() }
+  if next.is_cleared() { erase_leftovers() }
 }
 
 // The slot keeps the old text if a save is refused, or if it couldn't be read and so counts as an
@@ -174,7 +174,7 @@ fn save(next: Interview) {
   _ = Storage.set(:local, steps_key, none)
   @saved.set(next)
   var steps = @history.lasting(next)
-  while steps != History {}
+  while not steps.is_empty()
       and not Storage.set(:local, steps_key, saving.write_steps(steps, next)) {
     steps = steps.halved()
   }
