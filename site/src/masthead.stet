@@ -9,7 +9,7 @@ pub view Masthead() {
     <button
       class="ghost"
       aria-label="Undo"
-      disabled={not session.history.can_undo()}
+      disabled={not session.can_undo}
       on.click={session.undo()}
     >
       <Icon name={icons.undo_2}/><span class="wide-only">"Undo"</span>
@@ -17,7 +17,7 @@ pub view Masthead() {
     <button
       class="ghost"
       aria-label="Redo"
-      disabled={not session.history.can_redo()}
+      disabled={not session.can_redo}
       on.click={session.redo()}
     >
       <Icon name={icons.redo_2}/><span class="wide-only">"Redo"</span>

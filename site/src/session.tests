@@ -149,12 +149,12 @@ test "steps that are damaged, or are another interview's, are dropped without th
 
 test "as the storage fills up, the steps give way to the family" {
   tab = open_tab("/")
-  (room, can_undo) = each((2500, true), (1200, false))
+  (room, keeps_a_step) = each((2500, true), (1200, false))
   tab.store(:local, "filler", "x".repeat(5 * 1024 * 1024 - room))
   for _ in 0..8 { tab.click(css(".words button", text: "mother")) }
   tab.reload()
-  expect tab.count(css(".person")) == 9 and tab.is_enabled("Undo") == can_undo
-  if can_undo {
+  expect tab.count(css(".person")) == 9 and tab.is_enabled("Undo") == keeps_a_step
+  if keeps_a_step {
     tab.click("Undo")
     expect tab.count(css(".person")) == 8 and tab.is_disabled("Undo")
   }
