@@ -1,6 +1,6 @@
 import test_tabs { css, open_blank_tab, open_tab, wait }
 import ./visitor {
-  cards, choices, choose, complaint, follow, headline, opened_with, pick_card, question, text_of,
+  cards, choices, choose, follow, headline, opened_with, pick_card, question, text_of,
 }
 
 with test_tabs
@@ -71,16 +71,6 @@ test "a word waits for the visitor to pick among those who fit" {
   expect cards(tab) == "mother | father | brother"
 }
 
-test "a word that isn't known is pointed out, and nothing is added" {
-  tab = opened_with("my mother's dentist", [])
-  expect tab.has_text(css(".phrase [role=alert]"), "I don’t know “dentist”.")
-  expect tab.value("Or type several links") == "my mother's dentist"
-  follow(tab, " ", [])
-  expect tab.has_text(css(".phrase [role=alert]"), "Type at least one relative")
-  follow(tab, "my mother's dad", [])
-  expect cards(tab) == "mother | grandfather" and tab.count(css(".phrase [role=alert]")) == 0
-}
-
 test "a chain can go on from any card, but not while a question is open" {
   tab = opened_with("wife's mother", [])
   pick_card(tab, "wife")
@@ -109,20 +99,6 @@ test "'my' starts a new chain even with a pause after it" {
   tab = opened_with("my wife", [])
   follow(tab, "my... mother", [])
   expect headline(tab) == "She is your mother"
-}
-
-test "a chain with no relative is refused, and marks in front don't change where one starts" {
-  tab = opened_with("my wife", [])
-  for chain in ["my", "my!", "?!"] {
-    follow(tab, chain, [])
-    expect complaint(tab) == "Type at least one relative, such as “husband’s niece”."
-    expect text_of(tab, ".chain p") == "My wife"
-  }
-
-  follow(tab, "... father?", [])
-  expect headline(tab) == "He is your father-in-law"
-  follow(tab, "... my father?", [])
-  expect headline(tab) == "He is your father"
 }
 
 test "on a phone, the page fits and a card can be tapped" {

@@ -92,14 +92,6 @@ test "a cousin on two sides has one term, whichever side was entered first" {
   expect text_of(tab, ".reasons") == reason
 }
 
-test "the dialog closes when another tab moves on to someone else" {
-  tab = opened_with("mother", [])
-  tab.click("Edit")
-  expect tab.is_visible("Save")
-  open_tab("/").click("father")
-  expect cards(tab) == "mother | grandfather" and not tab.is_visible("Save")
-}
-
 test "a merge by hand says which parents it merges too" {
   tab = opened_with("mother's brother's wife's sister", ["Both parents", "Both parents"])
   note = propose_merge(tab, "your mother")

@@ -1,5 +1,5 @@
 // Removing a person, as a visitor does it.
-import test_tabs { BrowserTab, css, open_tab }
+import test_tabs { BrowserTab, css }
 import ./visitor {
   choices, choose, clear_family, complaint, edit_named, follow, headline, opened_with, pick_card,
   question, remove_current, remove_named, text_of,
@@ -146,13 +146,6 @@ test "Enter in the name saves it, and removes nobody" {
   tab.type("Name", "Eve")
   tab.press_in("Name", "enter")
   expect headline(tab) == "Eve is your daughter"
-}
-
-test "another tab's editor closes when its person is removed" {
-  first = opened_with("my daughter Eva", [])
-  first.click("Edit")
-  remove_named(open_tab("/"), "Eva")
-  expect first.is_visible(welcome) and not first.is_visible(button)
 }
 
 test "a removed namesake isn't asked about" {

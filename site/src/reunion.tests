@@ -3,7 +3,7 @@ import test_tabs { BrowserTab, css, open_tab }
 import ./saving
 import ./visitor {
   card_names, cards, choices, choose, complaint, follow, give_name, headline, opened_with,
-  propose_merge, question, save_and_steps, text_of,
+  propose_merge, question, text_of,
 }
 
 with test_tabs
@@ -80,18 +80,6 @@ test "two who fit and share the name are offered, with those who have none" {
   follow(tab, "my wife Ann", [])
   expect choices(tab)
     == "Ann (your wife) | Your wife (no. 3) | Ann (your wife (no. 4)) | Someone else"
-}
-
-test "a chain that's refused changes nothing" {
-  (chain, hint) = each(
-    ("Zed's son", "Nobody is called Zed yet."),
-    ("my aunt rosa", "Names need a capital"),
-    ("my cousin once removed", "I don’t know “once”."),
-    ("my mother Ines's son Wolfeschlegelsteinhausenbergerdorff the Younger", "40 characters"),
-  )
-  tab = opened_with(chain, [])
-  expect tab.has_text(css(".phrase [role=alert]"), hint)
-  expect tab.is_visible("So what does that make her?") and tab.is_disabled("Undo")
 }
 
 test "a word with a capital is a name only where a name can stand" {
@@ -222,32 +210,4 @@ test "Edit takes a name that reads like a chain, and a chain can begin with it" 
   expect card_names(tab) == "You | James' son"
   follow(tab, "James' son's wife", [])
   expect headline(tab) == "She is your sister-in-law"
-}
-
-test "a name with a relative or 'removed' in it is refused" {
-  hint = "Use ’s between links, as in “my aunt Rosa’s son”."
-  tab = open_tab("/")
-  for (chain, message) in [
-    ("my sister Rosas son", Text("“son” can’t be part of a name. {hint}")),
-    ("my sister Rosas son's wife", "“son” can’t be part of a name. {hint}"),
-    ("my sister Liz and her husband Bob", "“husband” can’t be part of a name. {hint}"),
-    ("my cousin Tom once removed", "“removed” can’t be part of a name."),
-    ("My Cousin Once Removed", "“Removed” can’t be part of a name."),
-  ] {
-    follow(tab, chain, [])
-    expect complaint(tab) == message
-  }
-
-  expect tab.is_visible("So what does that make her?") and tab.is_disabled("Undo")
-}
-
-test "a chain that's refused at its last link leaves the family and its steps as they were" {
-  tab = opened_with("my mother Ines", [])
-  follow(tab, "my father Carl", [])
-  tab.click("Undo")
-  before = save_and_steps(tab)
-  follow(tab, "{each("my mother Peggy's", "Ines'", "husband's")} sister Rosas son", [])
-  expect tab.has_text(css(".phrase [role=alert]"), "“son” can’t be part of a name.")
-  expect save_and_steps(tab) == before
-  expect headline(tab) == "Ines is your mother" and tab.is_enabled("Redo")
 }

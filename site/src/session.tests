@@ -160,26 +160,6 @@ test "as the storage fills up, the steps give way to the family" {
   }
 }
 
-test "a tab can undo what was done before it loaded, but not what another has done since" {
-  first = opened_with("my mother", [])
-  first.click("father")
-  second = open_tab("/")
-  second.click("Undo")
-  expect cards(first) == "mother" and first.is_disabled("Undo") and first.is_disabled("Redo")
-  second.reload()
-  second.click("Redo")
-  expect cards(second) == "mother | grandfather"
-}
-
-test "two tabs build one family, and neither can undo the other's link" {
-  first = opened_with("mother", [])
-  second = open_tab("/")
-  second.click("father")
-  expect cards(first) == "mother | grandfather" and first.is_disabled("Undo")
-  first.click(css(".words button", text: "mother"))
-  expect cards(second) == "mother | grandfather | great-grandmother" and second.is_disabled("Undo")
-}
-
 test "a saved family in which someone is their own ancestor isn't loaded" {
   tab = opened_with("mother", [])
   text = tab.stored(:local, "interview") else ""
@@ -245,23 +225,6 @@ test "undoing Start over brings back the family, but not a damaged save from bef
   expect not is_stored(tab, "Liz") and not is_stored(tab, "Tom")
   tab.click("Undo")
   expect headline(tab) == "Tom is your son" and not is_stored(tab, "Liz")
-}
-
-test "wherever a name is left in the storage, Start over is on offer in any tab, and clears it" {
-  (first, second) = (opened_with("my mother Ines", []), open_tab("/"))
-  text = first.stored(:local, "interview") else ""
-  clear_family(first)
-  expect first.is_disabled("Start over") and second.is_disabled("Start over")
-  key = each("interview", "steps", "interview.unread", "interview.replaced")
-  for tab in [first, second] { tab.store(:local, key, text[..text.size - 5]) }
-  if each(false, true) { first.reload() }
-  expect first.is_enabled("Start over") and second.is_enabled("Start over")
-  first.set_storage_full(each(false, true))
-  clear_family(first)
-  expect not is_stored(first, "Ines")
-  for tab in [first, second] {
-    expect tab.is_disabled("Start over") and text_of(tab, ".interview .alert") == ""
-  }
 }
 
 // What the page saved for "my mother" and then "my mother's father", when it still asked who she

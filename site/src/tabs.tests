@@ -3,8 +3,8 @@ import test_tabs { BrowserTab, css, open_tab }
 import ./interview { Interview }
 import ./saving
 import ./visitor {
-  card_names, choose, clear_family, follow, give_name, headline, is_stored, opened_with, pick_name,
-  question, remove_current, remove_named,
+  card_names, cards, choose, clear_family, follow, give_name, headline, is_stored, opened_with,
+  pick_name, question, remove_current, remove_named, text_of,
 }
 
 with test_tabs
@@ -148,4 +148,57 @@ test "after a step of its own, a tab that had fallen behind can undo the other's
   second.click("Undo")
   for tab in [first, second] { expect tab.is_visible("So what does that make her?") }
   expect first.is_disabled("Redo") and second.is_enabled("Redo")
+}
+
+test "a tab can undo what was done before it loaded, but not what another has done since" {
+  first = opened_with("my mother", [])
+  first.click("father")
+  second = open_tab("/")
+  second.click("Undo")
+  expect cards(first) == "mother" and first.is_disabled("Undo") and first.is_disabled("Redo")
+  second.reload()
+  second.click("Redo")
+  expect cards(second) == "mother | grandfather"
+}
+
+test "two tabs build one family, and each one's link leaves the other with nothing to undo" {
+  first = opened_with("mother", [])
+  second = open_tab("/")
+  second.click("father")
+  expect cards(first) == "mother | grandfather" and first.is_disabled("Undo")
+  first.click(css(".words button", text: "mother"))
+  expect cards(second) == "mother | grandfather | great-grandmother" and second.is_disabled("Undo")
+}
+
+test "wherever a name is left in the storage, Start over is on offer in any tab, and clears it" {
+  (first, second) = (opened_with("my mother Ines", []), open_tab("/"))
+  text = first.stored(:local, "interview") else ""
+  clear_family(first)
+  expect first.is_disabled("Start over") and second.is_disabled("Start over")
+  key = each("interview", "steps", "interview.unread", "interview.replaced")
+  for tab in [first, second] { tab.store(:local, key, text[..text.size - 5]) }
+  if each(false, true) { first.reload() }
+  expect first.is_enabled("Start over") and second.is_enabled("Start over")
+  first.set_storage_full(each(false, true))
+  clear_family(first)
+  expect not is_stored(first, "Ines")
+  for tab in [first, second] {
+    expect tab.is_disabled("Start over") and text_of(tab, ".interview .alert") == ""
+  }
+}
+
+test "the dialog closes when another tab moves on to someone else" {
+  tab = opened_with("mother", [])
+  tab.click("Edit")
+  expect tab.is_visible("Save")
+  open_tab("/").click("father")
+  expect cards(tab) == "mother | grandfather" and not tab.is_visible("Save")
+}
+
+test "another tab's editor closes when its person is removed" {
+  first = opened_with("my daughter Eva", [])
+  first.click("Edit")
+  remove_named(open_tab("/"), "Eva")
+  expect first.is_visible("So what does that make her?")
+    and not first.is_visible("Remove this person")
 }

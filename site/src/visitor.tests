@@ -82,3 +82,10 @@ pub fn headline(tab: BrowserTab) -> Text { text_of(tab, ".verdict h2") }
 
 // Why the typed chain wasn't followed.
 pub fn complaint(tab: BrowserTab) -> Text { text_of(tab, ".phrase [role=alert]") }
+
+// Follows a chain, which mustn't be refused.
+pub fn headline_for(tab: BrowserTab, chain: Str, answers: [Str] = []) -> Text {
+  follow(tab, chain, answers)
+  expect complaint(tab) == ""
+  headline(tab)
+}
