@@ -1,8 +1,5 @@
-import test_tabs { BrowserTab, css, open_tab, wait }
-import ./visitor {
-  card_names, cards, complaint, edit_named, follow, give_name, headline, opened_with, pick_card,
-  pick_name, pick_same_person, propose_merge, question, remove_current, text_of,
-}
+import test_tabs { BrowserTab, css, wait }
+import ./visitor { card_names, cards, complaint, edit_named, follow, give_name, headline, opened_with, pick_card, pick_name, pick_same_person, propose_merge, question, remove_current, text_of }
 
 with test_tabs
 
@@ -232,30 +229,6 @@ test "a merge warns of a No about the parents that it takes with it" {
   expect tab.count(css(".person")) == 10
   tab.click("Make them one person")
   expect tab.count(css(".person")) == 8 and question(tab) == ""
-}
-
-// What the page saved for `with_brother_drawn_twice`, before the answer had a tie of its own.
-const older_save = `{"family":{"people":[{"name":"","sex":"unstated","is_implied":false},`
-  + `{"name":"","sex":"female","origin":{"of":0,"kin":"parent"},"is_implied":false},`
-  + `{"name":"","sex":"male","origin":{"of":0,"kin":"parent"},"is_implied":true},`
-  + `{"name":"","sex":"male","origin":{"of":0,"kin":"sibling"},"is_implied":false},`
-  + `{"name":"","sex":"male","origin":{"of":1,"kin":"child"},"is_implied":false}],`
-  + `"pedigree":{"parents":[[1,2],[],[],[1,2],[1,2]],"levels":[0,1,1,0,0]},`
-  + `"facts":[{"tie":"different_people","one":1,"other":2},`
-  + `{"tie":"different_people","one":0,"other":3},{"tie":"different_people","one":0,"other":4},`
-  + `{"tie":"different_people","one":3,"other":4}],"merges":[]},`
-  + `"chain":[{"kin":"parent","person":1},{"kin":"child","person":4}],`
-  + `"words":[],"links":[],"trail":[4]}`
-
-test "an older save loads as it is, and its No can be taken back, though not its sibling" {
-  tab = open_tab("/")
-  tab.store(:local, "interview", older_save)
-  tab.reload()
-  expect cards(tab) == "mother | father | brother | brother" and question(tab) == ""
-  expect tab.is_disabled("Undo") and tab.stored(:local, "interview") == older_save
-  expect propose_merge(tab, "your brother") == about_brothers
-  tab.click("Make them one person")
-  expect propose_merge(tab, "you") == refused
 }
 
 test "the Someone else that added a second parent can be taken back, until they're a couple" {

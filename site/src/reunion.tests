@@ -1,10 +1,7 @@
 // A family that's entered by name, on the page.
 import test_tabs { BrowserTab, css, open_tab }
 import ./saving
-import ./visitor {
-  card_names, cards, choices, choose, complaint, follow, give_name, headline, opened_with,
-  propose_merge, question, text_of,
-}
+import ./visitor { card_names, cards, choices, choose, complaint, follow, give_name, headline, opened_with, propose_merge, question, text_of }
 
 with test_tabs
 

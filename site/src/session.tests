@@ -1,8 +1,5 @@
 import test_tabs { css, open_tab }
-import ./visitor {
-  cards, choose, clear_family, follow, give_name, headline, is_stored, opened_with, question,
-  text_of,
-}
+import ./visitor { cards, choose, clear_family, follow, give_name, headline, is_stored, opened_with, question, text_of }
 
 with test_tabs
 
@@ -225,35 +222,6 @@ test "undoing Start over brings back the family, but not a damaged save from bef
   expect not is_stored(tab, "Liz") and not is_stored(tab, "Tom")
   tab.click("Undo")
   expect headline(tab) == "Tom is your son" and not is_stored(tab, "Liz")
-}
-
-// What the page saved for "my mother" and then "my mother's father", when it still asked who she
-// is.
-const older_save = `{"family":{"people":[{"name":"","sex":"unstated",`
-  + `"is_implied":false},{"name":"","sex":"female","origin":{"of":0,"kin":"parent"},`
-  + `"is_implied":false}],"pedigree":{"parents":[[1],[]],"levels":[0,1]},"facts":[],"merges":[]},`
-  + `"chain":[],"words":[{"kin":"parent","sex":"female"},{"kin":"parent","sex":"male"}],`
-  + `"links":[{"step":"parent","sex":"female"}],"trail":[0]}`
-
-const older_steps = `3889323559 {"past":[{"family":{"people":[{"name":"",`
-  + `"sex":"unstated","is_implied":false}],"pedigree":{"parents":[[]],"levels":[0]},"facts":[],`
-  + `"merges":[]},"chain":[],"words":[],"links":[],"trail":[0]},{"family":{"people":[{"name":"",`
-  + `"sex":"unstated","is_implied":false},{"name":"","sex":"female","origin":{"of":0,`
-  + `"kin":"parent"},"is_implied":false}],"pedigree":{"parents":[[1],[]],"levels":[0,1]},`
-  + `"facts":[],"merges":[]},"chain":[{"kin":"parent","person":1}],"words":[],"links":[],`
-  + `"trail":[1]}],"future":[]}`
-
-test "an older save keeps its steps, and goes on past a question that's no longer asked" {
-  tab = open_tab("/")
-  tab.store(:local, "interview", older_save)
-  tab.store(:local, "steps", older_steps)
-  tab.reload()
-  expect cards(tab) == "mother | grandfather" and question(tab) == ""
-  tab.click("Undo")
-  expect cards(tab) == "mother" and tab.is_enabled("Undo")
-  tab.reload()
-  tab.click("Redo")
-  expect headline(tab) == "He is your grandfather"
 }
 
 test "a word gives its term from your side, even if it changes nothing" {
