@@ -1,3 +1,4 @@
+// The rules of a removal, without the page. Its button is tested in remove_button.tests.
 import json
 import ./family { Merge, Person }
 import ./interviewee { finished, told }

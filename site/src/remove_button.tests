@@ -1,6 +1,9 @@
-// Removing a person, as a visitor does it.
+// "Remove this person", on the page. The rules behind it are tested in removal.tests.
 import test_tabs { BrowserTab, css }
-import ./visitor { choices, choose, clear_family, complaint, edit_named, follow, headline, opened_with, pick_card, question, remove_current, remove_named, text_of }
+import ./visitor {
+  choices, choose, clear_family, complaint, edit_named, follow, headline, opened_with, pick_card,
+  question, remove_current, remove_named, text_of,
+}
 
 with test_tabs
 

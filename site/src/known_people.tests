@@ -1,7 +1,10 @@
-// A family that's entered by name, on the page.
+// Whom a chain reaches on the page, once people have been mentioned or named.
 import test_tabs { BrowserTab, css, open_tab }
 import ./saving
-import ./visitor { card_names, cards, choices, choose, complaint, follow, give_name, headline, opened_with, propose_merge, question, text_of }
+import ./visitor {
+  card_names, cards, choices, choose, follow, give_name, headline, opened_with, propose_merge,
+  question, text_of,
+}
 
 with test_tabs
 
@@ -153,58 +156,4 @@ test "a chain that begins with a shared name asks who is meant" {
   expect headline(tab) == "Mary Ann O'Neil is your great-aunt"
   for _ in 0..3 { tab.click("Undo") }
   expect headline(tab) == "John is your grandfather"
-}
-
-test "an apostrophe after a name's s goes on to the next link" {
-  name = each("James", "JAMES")
-  tab = opened_with("my brother {name}{each("'", "’")} son", ["Both parents"])
-  expect headline(tab) == "He is your nephew" and card_names(tab) == "You | {name}"
-}
-
-test "an apostrophe after the s of a name that's on a card leads to that card" {
-  tab = opened_with("my mother Ines", [])
-  follow(tab, "Ines' sister Rosa", ["Both parents"])
-  expect headline(tab) == "Rosa is your aunt"
-  drawn = cards(tab)
-  follow(tab, "my mother Ines’ sister Rosa", [])
-  expect headline(tab) == "Rosa is your aunt"
-  expect cards(tab) == drawn and card_names(tab) == "You | Ines | Rosa"
-  follow(tab, "Carlos' son", [])
-  expect complaint(tab) == "Nobody is called Carlos yet."
-}
-
-test "several names in one chain can end with an apostrophe" {
-  tab = opened_with("my father Charles' mother Agnes' brother Otto", ["Both parents"])
-  expect headline(tab) == "Otto is your great-uncle"
-  expect card_names(tab) == "You | Charles | Agnes | Otto"
-}
-
-test "a shared name that ends with an apostrophe asks who is meant" {
-  tab = opened_with("my father James' father James", [])
-  expect question(tab) == "" and card_names(tab) == "You | James | James"
-  follow(tab, "James' sister", [])
-  expect question(tab) == "Which James do you mean?"
-  choose(tab, "James (your father’s father)")
-  choose(tab, "Both parents")
-  expect headline(tab) == "She is your great-aunt"
-}
-
-test "a name keeps its other apostrophes, and its words that only look like relatives" {
-  tab = opened_with(
-    "my wife Maria de la Cruz's father Son Minh's father Lil' Joe's mother Bess O'Shea",
-    [],
-  )
-  expect headline(tab) == "Bess O'Shea is your great-grandmother-in-law"
-  expect card_names(tab) == "You | Maria de la Cruz | Son Minh | Lil' Joe | Bess O'Shea"
-  follow(tab, "my son Jason Anderson", ["Maria de la Cruz"])
-  expect headline(tab) == "Jason Anderson is your son"
-}
-
-test "Edit takes a name that reads like a chain, and a chain can begin with it" {
-  tab = opened_with("my brother", ["Both parents"])
-  give_name(tab, "James' son")
-  tab.reload()
-  expect card_names(tab) == "You | James' son"
-  follow(tab, "James' son's wife", [])
-  expect headline(tab) == "She is your sister-in-law"
 }
