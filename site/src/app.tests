@@ -1,5 +1,7 @@
 import test_tabs { css, open_blank_tab, open_tab, wait }
-import ./visitor { cards, choices, choose, follow, headline, opened_with, pick_card, question, text_of }
+import ./visitor {
+  cards, choices, choose, follow, headline, opened_with, pick_card, question, text_of,
+}
 
 with test_tabs
 

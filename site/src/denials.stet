@@ -1,6 +1,7 @@
 // The answers "No, someone else", which are the only facts that can be taken back.
 import ./ancestry { Id }
-import ./family { Fact, Family, Merge, Origin }
+import ./family { Fact, Family, Merge }
+import ./origins { Origin }
 
 pub fn all(family: Family) -> List<Fact> {
   claim every fact in result {

@@ -2,16 +2,11 @@
 import json { Json }
 import ./ancestry { Id }
 import ./names
-import ./origins
+import ./origins { Origin, owners_of }
 import ./pedigree { Impossible, Pedigree, are_detached, are_handed_over }
-import ./words { Kin, Sex }
+import ./words { Sex }
 
 pub const you: Id = 0
-
-// How someone first came up, as the `kin` of an earlier person. If a removal makes that untrue,
-// they get another, which may be of a later person.
-pub data Origin { of: Id, kin: Kin }
-Origin is Json
 
 pub data Person {
   name: Text = "",
@@ -69,13 +64,16 @@ pub type Family {
     }
   }
   // allow(slow-guard): as above.
-  claim every id, person in @people {
-    if person.origin is some(origin) {
-      remains(origin.of, @people.size, @merges, @removed) and (origin.of < id or @removed.size > 0)
-    }
+  claim every person in @people {
+    if person.origin is some(origin) { remains(origin.of, @people.size, @merges, @removed) }
   }
   // Nobody is described as their own relative, however far round.
   claim origins.never_loop(owners_of(@people))
+  // That allows any order. But only a removal can leave someone described by way of a later card,
+  // so a save that has this with no removal is damaged, and until one a merge replaces no origin.
+  claim @removed.size > 0 or every id, person in @people {
+    if person.origin is some(origin) { origin.of < id }
+  }
   // Only three methods change anyone's parents. This covers any method that's added later.
   claim every method except [add_parent, merge, remove] {
     @people.size >= old @people.size and every id in 0..@people.size {
@@ -103,9 +101,6 @@ pub fn Family.has(self, id: Id) -> Bool { remains(id, @people.size, @merges, @re
 fn remains(id: Id, count: Int, merges: [Merge], removed: [Id]) -> Bool {
   id < count and not merges.any(merge => merge.gone == id) and not removed.has(id)
 }
-
-// Whose relative each person is described as.
-fn owners_of(people: [Person]) -> List<Id?> { people.map(person => person.origin?.of) }
 
 // Whether the user has spoken of someone. That's false of an implied parent, and of an id that's
 // still to be given out.
@@ -244,45 +239,6 @@ pub fn Family.set_details(edit self, id: Id, name: Str, sex: Sex) {
   @people[id] = Person { name, sex, origin: @people[id].origin }
 }
 
-// Replaces everyone's origin. Those who aren't listed are left with none.
-pub fn Family.set_origins(edit self, listed: [(Id, Origin)]) {
-  require @removed.size > 0 and listed.all(((_, origin)) => @has(origin.of))
-  proved require are_in_order(listed)
-
-  places = List.filled_by(@people.size, id => listed.find_where(((person, _)) => person == id))
-  @people = List.filled_by(@people.size, id => Person {
-    ..@people[id],
-    origin: places[id].map(at => listed[at].1),
-  })
-
-  proof origins.ranked_owners_never_loop(owners_of(@people), places.map(at => at else -1))
-}
-
-// Whether each is someone other than you, and a relative of you or of someone before them.
-pub spec fn are_in_order(listed: [(Id, Origin)]) -> Bool {
-  every at, (id, origin) in listed {
-    id != you and (origin.of == you or any earlier in 0..at { listed[earlier].0 == origin.of })
-  }
-}
-
-// Whether the words that lead to `person` pass through `other`.
-pub fn Family.is_described_through(self, person: Id, other: Id) -> Bool {
-  spec owners = owners_of(@people)
-  claim result == origins.passes_through(owners, person, other)
-  claim if result { other != person }
-  claim if result and @removed.is_empty() { other < person }
-
-  var at = person
-  while @people[at].origin is some(origin) {
-    invariant at <= person or @removed.size > 0
-
-    if origin.of == other { return true }
-    at = origin.of
-  }
-
-  false
-}
-
 // Notes that the chain has reached someone, by a word that may give their sex and a name.
 pub fn Family.mention(edit self, id: Id, sex: Sex, name: Str = "") {
   claim @is_mentioned(id)
@@ -322,13 +278,8 @@ pub fn Family.merge(edit self, merge: Merge) {
     }
   }
 
-  // Nobody can be described as their own relative.
-  var people = merged_people(@people, merge)
-  if @is_described_through(merge.kept, merge.gone) {
-    people[merge.kept].origin = people[merge.gone].origin
-  }
-
-  proof origins.merging_makes_no_loop(owners_of(@people), owners_of(people), merge.kept, merge.gone)
+  var people = origins.after_merge(self, merge)
+  people[merge.kept] = combined(people[merge.kept], people[merge.gone])
   self = Family { people, pedigree, facts, merges: @merges + [merge], removed: @removed }
 }
 
@@ -357,6 +308,13 @@ pub fn Family.remove(edit self, gone: Id, answers: [Fact]) {
     .map(fact => if answers.has(fact) { Fact { ..fact, tie: :someone_else } } else { fact })
   proof origins.adding_or_dropping_makes_no_loop(owners_of(@people), owners_of(people))
   self = Family { people, pedigree, facts, merges: @merges, removed: @removed + [gone] }
+}
+
+// Gives new words to those whose own no longer lead to them.
+pub fn Family.redescribe(edit self) {
+  require @removed.size > 0
+
+  @people = origins.after_removal(self)
 }
 
 pub fn Merge.rename(self, id: Id) -> Id {
@@ -417,16 +375,6 @@ fn is_contradicted(fact: Fact, facts: [Fact], pedigree: Pedigree) -> Bool {
     :never_married => facts.has(Fact { ..fact, tie: :married })
     :married | :different_people | :someone_else => fact.one == fact.other
   }
-}
-
-fn merged_people(people: [Person], merge: Merge) -> List<Person> {
-  var merged = people.map(person => Person {
-    ..person,
-    origin: person.origin.map(origin => Origin { ..origin, of: merge.rename(origin.of) }),
-  })
-
-  merged[merge.kept] = combined(merged[merge.kept], merged[merge.gone])
-  merged
 }
 
 // What's known of one person from two mentions. A sex that was stated wins over a guess.

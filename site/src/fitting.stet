@@ -1,8 +1,9 @@
 // Finds the people whom a word could mean, among those who have been mentioned.
 import ./ancestry { Id }
-import ./family { Family, Origin }
+import ./family { Family }
 import ./links { fitting_parents }
 import ./names
+import ./origins { Origin }
 import ./words { Sex, Step, Word, routes }
 
 // Those at the end of any of the ways, in the order that they came up. `trail` has the people

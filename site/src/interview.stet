@@ -2,11 +2,12 @@
 import json { Json }
 import ./ancestry { Id }
 import ./doubts { Doubt }
-import ./family { Fact, Family, Merge, Origin, Person, you }
+import ./family { Fact, Family, Merge, Person, you }
 import ./fitting
 import ./links { add_relative, imply_parent, unmentioned_parent }
 import ./merging { Proposal }
 import ./names
+import ./origins { Origin }
 import ./removal
 import ./words { Kin, Link, Sex, Step, Word, routes }
 

@@ -1,6 +1,7 @@
 // Adds the person at the end of a link. They always start as someone new.
 import ./ancestry { Id }
-import ./family { Family, Origin, Person, Tie }
+import ./family { Family, Person, Tie }
+import ./origins { Origin }
 import ./words { Sex, Step }
 
 // `trail` has the people passed so far, and the step goes on from the last of them. A sibling gets

@@ -1,5 +1,8 @@
 import test_tabs { BrowserTab, css, wait }
-import ./visitor { card_names, cards, complaint, edit_named, follow, give_name, headline, opened_with, pick_card, pick_name, pick_same_person, propose_merge, question, remove_current, text_of }
+import ./visitor {
+  card_names, cards, complaint, edit_named, follow, give_name, headline, opened_with, pick_card,
+  pick_name, pick_same_person, propose_merge, question, remove_current, text_of,
+}
 
 with test_tabs
 

@@ -1,6 +1,8 @@
 // Typed chains that the page won't follow.
 import test_tabs { css, open_tab }
-import ./visitor { cards, complaint, follow, headline, headline_for, opened_with, save_and_steps, text_of }
+import ./visitor {
+  cards, complaint, follow, headline, headline_for, opened_with, save_and_steps, text_of,
+}
 
 with test_tabs
 

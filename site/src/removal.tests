@@ -1,7 +1,8 @@
 // The rules of a removal, without the page. Its button is tested in remove_button.tests.
 import json
-import ./family { Merge, Person }
+import ./family { Merge, Person, you }
 import ./interviewee { finished, told }
+import ./origins { Origin, has_true_origin, is_described_through }
 import ./prompts
 import ./saving
 import ./tangled { ending_at, tangled_family }
@@ -101,7 +102,7 @@ test "a removal is refused just if it would cut someone off, and leaves true wor
     remove(edit family, person)
     expect family.everyone() == linked
     for id in linked[1..] {
-      expect has_true_origin(family, id) and family.is_described_through(id, you)
+      expect has_true_origin(family, id) and is_described_through(family, id, you)
     }
   }
 }

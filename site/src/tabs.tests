@@ -2,7 +2,10 @@
 import test_tabs { BrowserTab, css, open_tab }
 import ./interview { Interview }
 import ./saving
-import ./visitor { card_names, cards, choose, clear_family, follow, give_name, headline, is_stored, opened_with, pick_name, question, remove_current, remove_named, text_of }
+import ./visitor {
+  card_names, cards, choose, clear_family, follow, give_name, headline, is_stored, opened_with,
+  pick_name, question, remove_current, remove_named, text_of,
+}
 
 with test_tabs
 

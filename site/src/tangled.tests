@@ -3,9 +3,10 @@
 import json
 import random
 import ./ancestry { Id }
-import ./family { Family, Origin, Person, you }
+import ./family { Family, Person, you }
 import ./generations
 import ./interview { Interview }
+import ./origins { Origin }
 import ./words { Sex }
 
 const generation_size = 4
