@@ -36,6 +36,9 @@ claim never uses Interview.remove except [session.remove]
 claim never uses Family.remove except [Interview.remove]
 claim never uses Pedigree.detach except [Family.remove]
 
+// An older save's answers are marked by a removal, and by nothing else.
+claim never uses Family.mark_as_answers except [Interview.remove]
+
 // Every word and link ends in one of these ways, and each has a claim about whom it reaches.
 claim never uses Interview.arrive except [
   Interview.pick,

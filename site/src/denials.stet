@@ -1,4 +1,8 @@
 // The answers "No, someone else", which are the only facts that can be taken back.
+//
+// An older save has these answers as `different_people`, so they're found as the facts that no link
+// explains. A removal takes links away, after which that would find too many. So every removal
+// begins with `mark_older_answers`, and a family that has had a removal has none left to find.
 import ./ancestry { Id }
 import ./family { Fact, Family, Merge }
 import ./origins { Origin }
@@ -10,7 +14,7 @@ pub fn all(family: Family) -> List<Fact> {
 
   claim every fact in family.facts { fact.tie != :someone_else or result.has(fact) }
 
-  family.facts.filter(fact => fact.tie == :someone_else or is_from_older_save(family, fact))
+  family.facts.filter(fact => fact.tie == :someone_else or is_older_answer(family, fact))
 }
 
 // The answers about two people whom these merges would make one.
@@ -18,11 +22,16 @@ pub fn overruled_by(family: Family, merges: [Merge]) -> List<Fact> {
   all(family).filter(fact => merged_into(fact.one, merges) == merged_into(fact.other, merges))
 }
 
-// An older save has these answers as `different_people`. They're the ones that no link explains. A
-// removal takes links away, so the first one gives the answers their own tie.
-fn is_from_older_save(family: Family, fact: Fact) -> Bool {
+pub fn mark_older_answers(edit family: Family) {
+  family.mark_as_answers(family.facts.filter(fact => is_older_answer(family, fact)))
+}
+
+// A save has no field that says so, but the first removal has marked them all.
+fn has_marked_older_answers(family: Family) -> Bool { not family.removed.is_empty() }
+
+fn is_older_answer(family: Family, fact: Fact) -> Bool {
   fact.tie == :different_people
-    and family.removed.is_empty()
+    and not has_marked_older_answers(family)
     and not family.pedigree.parents.any(both => both.has(fact.one) and both.has(fact.other))
     and not may_be_entered_as_sibling(family, fact.one, fact.other)
     and not may_be_entered_as_sibling(family, fact.other, fact.one)

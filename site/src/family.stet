@@ -81,7 +81,10 @@ pub type Family {
     }
   }
   // Nothing that's been said is forgotten, unless it's withdrawn or is about someone who's removed.
-  claim every method except [merge, withdraw, remove] { (old @facts).is_prefix_of(@facts) }
+  // Marking an answer keeps every fact too, as its own claim says.
+  claim every method except [merge, withdraw, mark_as_answers, remove] {
+    (old @facts).is_prefix_of(@facts)
+  }
   claim every method except [remove] { @removed == old @removed }
   claim every method { @keeps_mentions(old self) }
 
@@ -207,6 +210,16 @@ pub fn Family.withdraw(edit self, answers: [Fact]) {
   @facts.retain(fact => not answers.has(fact))
 }
 
+// Records that these facts came from "No, someone else". denials.stet says why one may not show it.
+pub fn Family.mark_as_answers(edit self, answers: [Fact]) {
+  proved require every fact in answers { fact.tie == :different_people }
+  claim @facts.size == old @facts.size
+  claim every at, fact in old @facts { stands_for(@facts[at], fact) }
+
+  @facts =
+    @facts.map(fact => if answers.has(fact) { Fact { ..fact, tie: :someone_else } } else { fact })
+}
+
 pub fn Family.add(edit self, take person: Person) -> Id {
   require @has(person.origin?.of else you)
 
@@ -284,11 +297,9 @@ pub fn Family.merge(edit self, merge: Merge) {
 }
 
 // Takes someone out, with their ties and all that's been said about them. Their id isn't given out
-// again. Anyone who came up as their relative is left with no origin. `answers` are the facts that
-// came from "No, someone else", which get that tie if an older save gave them another.
-pub fn Family.remove(edit self, gone: Id, answers: [Fact]) {
+// again. Anyone who came up as their relative is left with no origin.
+pub fn Family.remove(edit self, gone: Id) {
   require @has(gone) and gone != you
-  proved require every fact in answers { fact.tie is :someone_else | :different_people }
   claim @has_lost_only(old self, gone)
 
   var pedigree = copy @pedigree
@@ -303,9 +314,7 @@ pub fn Family.remove(edit self, gone: Id, answers: [Fact]) {
     @people[id]
   })
 
-  facts = @facts
-    .filter(fact => fact.one != gone and fact.other != gone)
-    .map(fact => if answers.has(fact) { Fact { ..fact, tie: :someone_else } } else { fact })
+  facts = @facts.filter(fact => fact.one != gone and fact.other != gone)
   proof origins.adding_or_dropping_makes_no_loop(owners_of(@people), owners_of(people))
   self = Family { people, pedigree, facts, merges: @merges, removed: @removed + [gone] }
 }

@@ -55,7 +55,7 @@ test "a removal takes one person's ties and facts, and leaves the others'" {
   husband = spouse_of(edit family, sister, :male)
   nephew = child_of(edit family, [sister, husband], :male)
 
-  family.remove(sister, [])
+  family.remove(sister)
   expect family.everyone() == [you, mother, wife, husband, nephew]
   expect family.children(mother) == [you] and family.parents(nephew) == [husband]
   expect family.facts == [Fact(:married, you, wife)]
@@ -66,7 +66,7 @@ test "a removal leaves none of the person's names, even on a card that was merge
   var family = Family()
   (one, other) = (family.add(Person { name: "Margaret" }), family.add(Person { name: "Peggy" }))
   family.merge(Merge(one, other))
-  family.remove(one, [])
+  family.remove(one)
   text = json.encode(family)
   expect not text.contains("Margaret") and not text.contains("Peggy")
   expect json.decode<Family>(text) == family and family.everyone() == [you]

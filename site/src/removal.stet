@@ -16,8 +16,10 @@ pub fn cut_off_by(family: Family, person: Id) -> List<Id> {
 // off.
 pub fn remove(edit family: Family, person: Id) {
   claim if fails { identical(family, old family) } else { family.has_lost_only(old family, person) }
+  claim before Family.remove(_, _) { denials.mark_older_answers called }
 
   if not cut_off_by(family, person).is_empty() { fail OnlyLink {} }
-  family.remove(person, denials.all(family))
+  denials.mark_older_answers(edit family)
+  family.remove(person)
   family.redescribe()
 }
