@@ -2,13 +2,11 @@
 import unicode
 import widgets/dialog
 import ./ancestry { Id }
-import ./family { Fact, Family, you }
-import ./merging { Proposal, ends_by_joining }
-import ./pedigree { Impossible }
-import ./prompts
+import ./editing { offers_for, only_link_note, with_details }
+import ./family { Family, you }
 import ./removal
 import ./session
-import ./wording { both, capitalized, describe, listed }
+import ./wording { capitalized, describe }
 import ./words { Sex }
 
 pub view PersonEditor(family: Family, person: Id) {
@@ -21,15 +19,6 @@ pub view PersonEditor(family: Family, person: Id) {
     <MergeForm family={with_details(family, person, unicode.trim(@name), @sex)} person={person}/>
     if person != you { <RemoveButton family={family} person={person}/> }
   </dialog.Dialog>
-}
-
-fn with_details(family: Family, person: Id, name: Str, sex: Sex) -> Family {
-  var edited = copy family
-  if name != family.people[person].name or sex != family.people[person].sex {
-    edited.set_details(person, name, sex)
-  }
-
-  edited
 }
 
 view DetailsForm(person: Id, edit name: Text, edit sex: Sex) {
@@ -65,14 +54,16 @@ view MergeForm(family: Family, person: Id) {
   live offers = offers_for(family, person, @other)
 
   claim before session.answer(given) {
-    any offer in @offers { given == :merge_by_hand(offer.proposal) }
+    any offer in @offers {
+      offer is :merge(proposal, _) and given == :merge_by_hand(proposal)
+    }
   }
 
   fn merge(at: Size) {
-    if @offers[at].proposal.merges.is_empty() { return }
+    :merge(proposal, _) = @offers[at] else return
     details = family.people[person]
     if family != session.state.family { session.set_details(person, details.name, details.sex) }
-    session.answer(:merge_by_hand(@offers[at].proposal))
+    session.answer(:merge_by_hand(proposal))
     session.close_editor()
   }
 
@@ -87,61 +78,17 @@ view MergeForm(family: Family, person: Id) {
       </select>
     </label>
     for at, offer in @offers key at {
+      can_merge = offer is :merge(_, _)
       <form on.submit={merge(at)}>
-        <p id="offer-{at}" role="status" class.danger={offer.proposal.merges.is_empty()}>
-          {offer.note}
-        </p>
+        <p id="offer-{at}" role="status" class.danger={not can_merge}>{offer.note()}</p>
         <footer>
-          <button aria-describedby="offer-{at}" disabled={offer.proposal.merges.is_empty()}>
+          <button aria-describedby="offer-{at}" disabled={not can_merge}>
             if @offers.size > 1 { "Make them one person this way" } else { "Make them one person" }
           </button>
         </footer>
       </form>
     }
   </div>
-}
-
-// The merges that a button would make, if any, and what the user should know first.
-data Offer { proposal: Proposal = Proposal {}, note: Text = "" }
-
-fn offers_for(family: Family, person: Id, chosen: Id?) -> List<Offer> {
-  claim every offer in result {
-    offer.proposal.merges.is_empty()
-      or (chosen is some(other) and ends_by_joining(offer.proposal.merges, person, other))
-  }
-
-  claim every offer in result {
-    every answer in offer.proposal.withdrawn { offer.note.contains(reminder(family, answer)) }
-  }
-
-  other = chosen else return [Offer {}]
-  proposals = merging.by_hand(family, person, other) catch reason {
-    return [Offer { note: refusal(reason) }]
-  }
-
-  proposals.map(proposal => Offer { proposal, note: note_for(family, proposal) })
-}
-
-fn note_for(family: Family, proposal: Proposal) -> Text {
-  claim every answer in proposal.withdrawn { result.contains(reminder(family, answer)) }
-
-  var note = ""
-  for answer in proposal.withdrawn {
-    // Merges can leave one pair with both a new answer and an older save's.
-    if not note.contains(reminder(family, answer)) { note.add("{reminder(family, answer)} ") }
-  }
-
-  note + prompts.consequences(family, proposal.merges)
-}
-
-fn reminder(family: Family, answer: Fact) -> Text {
-  "You said earlier that {both(family, answer.one, answer.other)} are different people."
-}
-
-table refusal(reason: Impossible) -> Str {
-  :own_ancestor  => "That would make someone their own ancestor."
-  :third_parent  => "That would give someone three parents."
-  :contradiction => "That goes against something you’ve already said."
 }
 
 view RemoveButton(family: Family, person: Id) {
@@ -169,13 +116,4 @@ view RemoveButton(family: Family, person: Id) {
       <p id="only-link" class="muted">{only_link_note(family, @cut_off)}</p>
     }
   </div>
-}
-
-const most_named = 4
-
-fn only_link_note(family: Family, cut_off: [Id]) -> Text {
-  shown = if cut_off.size <= most_named { cut_off.size } else { most_named - 1 }
-  var names = cut_off[..shown].map(id => describe(family, id))
-  if shown < cut_off.size { names.push("{cut_off.size - shown} others") }
-  "First remove {listed(names)}, whose only link to you is through this person."
 }
