@@ -34,7 +34,7 @@ pub fn Span.cousins(self) -> Cousins? {
 pub data Nearest { ancestor: Id, span: Span }
 
 // The shared ancestor at the least distance from the two people. In a direct line that's the elder
-// of the two. A tie goes to the lowest id, whichever of them asks.
+// of the two. Among equals it's the lowest id, whichever of them asks.
 pub fn nearest_ancestor(parents: [List<Id>], from: Id, to: Id) -> Nearest? {
   claim if result is some(nearest) {
     is_above(parents, nearest.ancestor, from, nearest.span.up)

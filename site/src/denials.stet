@@ -9,12 +9,12 @@ import ./origins { Origin }
 
 pub fn all(family: Family) -> List<Fact> {
   claim every fact in result {
-    family.facts.has(fact) and fact.tie is :someone_else | :different_people
+    family.facts.has(fact) and fact.kind is :someone_else | :different_people
   }
 
-  claim every fact in family.facts { fact.tie != :someone_else or result.has(fact) }
+  claim every fact in family.facts { fact.kind != :someone_else or result.has(fact) }
 
-  family.facts.filter(fact => fact.tie == :someone_else or is_older_answer(family, fact))
+  family.facts.filter(fact => fact.kind == :someone_else or is_older_answer(family, fact))
 }
 
 // The answers about two people whom these merges would make one.
@@ -30,7 +30,7 @@ pub fn mark_older_answers(edit family: Family) {
 fn has_marked_older_answers(family: Family) -> Bool { not family.removed.is_empty() }
 
 fn is_older_answer(family: Family, fact: Fact) -> Bool {
-  fact.tie == :different_people
+  fact.kind == :different_people
     and not has_marked_older_answers(family)
     and not family.pedigree.parents.any(both => both.has(fact.one) and both.has(fact.other))
     and not may_be_entered_as_sibling(family, fact.one, fact.other)

@@ -26,7 +26,7 @@ test "no reading of a word is taken for an answer" {
 test "in any interview, nothing that a link says is taken for an answer" (seed: u64) {
   set_time_limit(120s)
   family = finished(seed, 40).family
-  expect all(family) == family.facts.filter(fact => fact.tie == :someone_else)
+  expect all(family) == family.facts.filter(fact => fact.kind == :someone_else)
 }
 
 test "an older save's answer is found between two people who are each someone else's sibling" {

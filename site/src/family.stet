@@ -20,15 +20,15 @@ Person is Json
 
 // Only `not_parent` has a direction: `one` isn't a parent of `other`. Two people are
 // `different_people` because of a link, as siblings are, and `someone_else` because of that answer.
-pub type Tie = married | never_married | different_people | not_parent | someone_else
-Tie is Json
+pub type FactKind = married | never_married | different_people | not_parent | someone_else
+FactKind is Json
 
-pub data Fact { tie: Tie, one: Id, other: Id }
-Fact is Json
+pub data Fact { kind: FactKind, one: Id, other: Id }
+Fact is Json { kind as "tie" }
 
-pub fn Fact.new(tie: Tie, one: Id, other: Id) -> Fact {
-  if tie == :not_parent { return Fact { tie, one, other } }
-  Fact { tie, one: min(one, other), other: max(one, other) }
+pub fn Fact.new(kind: FactKind, one: Id, other: Id) -> Fact {
+  if kind == :not_parent { return Fact { kind, one, other } }
+  Fact { kind, one: min(one, other), other: max(one, other) }
 }
 
 // Two people who turned out to be one. The earlier id is kept, so nobody replaces `you`.
@@ -47,7 +47,7 @@ pub type Family {
   pub readonly removed: List<Id> = [],
 }
   claim @people.size == @pedigree.parents.size and @people.size > 0
-  // Every tie and every origin is about people who are still in the family. A saved family is
+  // Every parent, fact and origin is about people who are still in the family. A saved family is
   // tested against these as it's read.
   claim every merge in @merges { merge.gone < @people.size }
   claim every id in @removed { you < id < @people.size }
@@ -119,7 +119,7 @@ pub spec fn Family.keeps_mentions(self, was: Family) -> Bool {
 }
 
 // Whether this is `was` without one person, and with all else that it had. Only the words that
-// describe people may differ, and the tie of an older save's "No, someone else".
+// describe people may differ, and the kind of an older save's "No, someone else".
 pub spec fn Family.has_lost_only(self, was: Family, gone: Id) -> Bool {
   @people.size == was.people.size
     and @merges == was.merges
@@ -140,7 +140,7 @@ pub spec fn Family.has_lost_only(self, was: Family, gone: Id) -> Bool {
 }
 
 spec fn stands_for(now: Fact, fact: Fact) -> Bool {
-  now == fact or (fact.tie == :different_people and now == Fact { ..fact, tie: :someone_else })
+  now == fact or (fact.kind == :different_people and now == Fact { ..fact, kind: :someone_else })
 }
 
 pub fn Family.everyone(self) -> List<Id> {
@@ -161,16 +161,16 @@ pub fn Family.shared_parents(self, one: Id, other: Id) -> List<Id> {
   @parents(one).filter(parent => @parents(other).has(parent))
 }
 
-pub fn Family.marriages(self) -> List<Fact> { @facts.filter(fact => fact.tie == :married) }
+pub fn Family.marriages(self) -> List<Fact> { @facts.filter(fact => fact.kind == :married) }
 
 pub spec fn Family.are_married(self, one: Id, other: Id) -> Bool {
-  @facts.has(Fact { tie: :married, one, other })
-    or @facts.has(Fact { tie: :married, one: other, other: one })
+  @facts.has(Fact { kind: :married, one, other })
+    or @facts.has(Fact { kind: :married, one: other, other: one })
 }
 
 pub fn Family.spouses(self, id: Id) -> List<Id> {
   @facts
-    .filter(fact => fact.tie == :married and (fact.one == id or fact.other == id))
+    .filter(fact => fact.kind == :married and (fact.one == id or fact.other == id))
     .map(fact => if fact.one == id { fact.other } else { fact.one })
 }
 
@@ -192,16 +192,16 @@ pub fn Family.partners(self, id: Id) -> List<Id> {
     .map(((one, other)) => if one == id { other } else { one })
 }
 
-pub fn Family.knows(self, tie: Tie, one: Id, other: Id) -> Bool {
-  @facts.has(Fact(tie, one, other))
+pub fn Family.knows(self, kind: FactKind, one: Id, other: Id) -> Bool {
+  @facts.has(Fact(kind, one, other))
 }
 
-pub fn Family.record(edit self, tie: Tie, one: Id, other: Id) {
+pub fn Family.record(edit self, kind: FactKind, one: Id, other: Id) {
   require @has(one) and @has(other)
-  claim @knows(tie, one, other)
-  claim @facts == old @facts or @facts == old @facts + [Fact(tie, one, other)]
+  claim @knows(kind, one, other)
+  claim @facts == old @facts or @facts == old @facts + [Fact(kind, one, other)]
 
-  if not @knows(tie, one, other) { @facts.push(Fact(tie, one, other)) }
+  if not @knows(kind, one, other) { @facts.push(Fact(kind, one, other)) }
 }
 
 pub fn Family.withdraw(edit self, answers: [Fact]) {
@@ -212,12 +212,12 @@ pub fn Family.withdraw(edit self, answers: [Fact]) {
 
 // Records that these facts came from "No, someone else". denials.stet says why one may not show it.
 pub fn Family.mark_as_answers(edit self, answers: [Fact]) {
-  proved require every fact in answers { fact.tie == :different_people }
+  proved require every fact in answers { fact.kind == :different_people }
   claim @facts.size == old @facts.size
   claim every at, fact in old @facts { stands_for(@facts[at], fact) }
 
   @facts =
-    @facts.map(fact => if answers.has(fact) { Fact { ..fact, tie: :someone_else } } else { fact })
+    @facts.map(fact => if answers.has(fact) { Fact { ..fact, kind: :someone_else } } else { fact })
 }
 
 pub fn Family.add(edit self, take person: Person) -> Id {
@@ -230,7 +230,7 @@ pub fn Family.add(edit self, take person: Person) -> Id {
 }
 
 // `apart` is the fact that says a second parent isn't the first.
-pub fn Family.add_parent(edit self, child: Id, parent: Id, apart: Tie = :different_people) {
+pub fn Family.add_parent(edit self, child: Id, parent: Id, apart: FactKind = :different_people) {
   require @has(child) and @has(parent)
   claim @people.size == old @people.size
   claim if fails { identical(self, old self) }
@@ -270,7 +270,7 @@ pub fn Family.merge(edit self, merge: Merge) {
     keeps_details(@people[merge.kept], (old @people)[merge.kept], (old @people)[merge.gone])
   }
 
-  // Every tie is handed over, by birth or by what's been said, and none is made up.
+  // Every parent, child and fact is handed over, and none is made up.
   claim if succeeds {
     are_handed_over(old @pedigree.parents, @pedigree.parents, merge.kept, merge.gone)
   }
@@ -296,8 +296,8 @@ pub fn Family.merge(edit self, merge: Merge) {
   self = Family { people, pedigree, facts, merges: @merges + [merge], removed: @removed }
 }
 
-// Takes someone out, with their ties and all that's been said about them. Their id isn't given out
-// again. Anyone who came up as their relative is left with no origin.
+// Takes someone out, with their parent links and all that's been said about them. Their id isn't
+// given out again. Anyone who came up as their relative is left with no origin.
 pub fn Family.remove(edit self, gone: Id) {
   require @has(gone) and gone != you
   claim @has_lost_only(old self, gone)
@@ -356,9 +356,9 @@ spec fn are_renamed(was: [Fact], now: [Fact], merge: Merge) -> Bool {
 spec fn becomes(fact: Fact, updated: Fact, merge: Merge) -> Bool {
   one = if fact.one == merge.gone { merge.kept } else { fact.one }
   other = if fact.other == merge.gone { merge.kept } else { fact.other }
-  updated.tie == fact.tie
+  updated.kind == fact.kind
     and ((updated.one == one and updated.other == other)
-      or (fact.tie != :not_parent and updated.one == other and updated.other == one))
+      or (fact.kind != :not_parent and updated.one == other and updated.other == one))
 }
 
 fn renamed_facts(facts: [Fact], merge: Merge) -> List<Fact> {
@@ -367,11 +367,11 @@ fn renamed_facts(facts: [Fact], merge: Merge) -> List<Fact> {
   var renamed = List<Fact>()
   for at, fact in facts {
     invariant every done in facts[..at] {
-      wanted = Fact(done.tie, merge.rename(done.one), merge.rename(done.other))
+      wanted = Fact(done.kind, merge.rename(done.one), merge.rename(done.other))
       renamed.has(wanted) or (wanted != done and facts.has(wanted))
     }
 
-    updated = Fact(fact.tie, merge.rename(fact.one), merge.rename(fact.other))
+    updated = Fact(fact.kind, merge.rename(fact.one), merge.rename(fact.other))
     if updated == fact or not facts.has(updated) { renamed.push(updated) }
   }
 
@@ -379,9 +379,9 @@ fn renamed_facts(facts: [Fact], merge: Merge) -> List<Fact> {
 }
 
 fn is_contradicted(fact: Fact, facts: [Fact], pedigree: Pedigree) -> Bool {
-  match fact.tie {
+  match fact.kind {
     :not_parent => pedigree.parents[fact.other].has(fact.one)
-    :never_married => facts.has(Fact { ..fact, tie: :married })
+    :never_married => facts.has(Fact { ..fact, kind: :married })
     :married | :different_people | :someone_else => fact.one == fact.other
   }
 }

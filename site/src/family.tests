@@ -47,7 +47,7 @@ test "a merge doesn't repeat a name that both cards have" {
   expect family.people[one].name == "Margaret / Peggy"
 }
 
-test "a removal takes one person's ties and facts, and leaves the others'" {
+test "a removal takes one person's parent links and facts, and leaves the others'" {
   var family = Family()
   mother = parent_of(edit family, you, :female)
   wife = spouse_of(edit family, you, :female)

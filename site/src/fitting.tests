@@ -9,7 +9,7 @@ import ./words { Kin, routes }
 
 fn yours(family: Family, kin: Kin, sex: Sex) -> List<Id> { people(family, [you], routes(kin), sex) }
 
-test "full, half and step are told apart by the recorded ties" {
+test "full, half and step are told apart by the recorded parents and marriages" {
   var family = Family()
   (mother, father) = (parent_of(edit family, you, :female), parent_of(edit family, you, :male))
   family.record(:married, mother, father)

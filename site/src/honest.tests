@@ -88,7 +88,7 @@ fn User.is_true(self, answer: Answer, meant: Id) -> Bool {
 
 fn User.holds(self, fact: Fact) -> Bool {
   (one, other) = (@who[fact.one], @who[fact.other])
-  match fact.tie {
+  match fact.kind {
     :married => @real.knows(:married, one, other)
     :never_married => not @real.knows(:married, one, other)
     :different_people | :someone_else => one != other

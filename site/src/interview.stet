@@ -248,7 +248,7 @@ pub fn Interview.answer(edit self, answer: Answer) {
     }
     :other_parent(child, parent) => @family.add_parent(child, parent)
     :siblings(one, other, share_both) => @settle_siblings(one, other, share_both)
-    :facts(facts) => for fact in facts { @family.record(fact.tie, fact.one, fact.other) }
+    :facts(facts) => for fact in facts { @family.record(fact.kind, fact.one, fact.other) }
     :stop => @stand_at(@trail[0])
   }
 
@@ -394,9 +394,10 @@ fn Interview.arrive(edit self, person: Id) {
   require @family.has(person)
   claim @current() == person and @family.is_mentioned(person)
 
-  // It adds nobody and changes no tie. The only facts that it adds are answers of "Someone else".
+  // It adds nobody and changes nobody's parents. The only facts that it adds are answers of
+  // "Someone else".
   claim @family.pedigree == old @family.pedigree and (old @family.facts).is_prefix_of(@family.facts)
-  claim every fact in @family.facts[old @family.facts.size..] { fact.tie == :someone_else }
+  claim every fact in @family.facts[old @family.facts.size..] { fact.kind == :someone_else }
   claim if old @declined is none { @family.facts == old @family.facts }
   claim every other in (old self).ruled_out() { @family.knows(:someone_else, person, other) }
 

@@ -144,7 +144,9 @@ test "nobody is called a half-sibling for want of asking" (seed: u64) {
   }
 }
 
-test "in any interview, a word offers those who fit, and reaching one changes no tie" (seed: u64) {
+test "in any interview, a word offers those who fit, and reaching one changes nobody's parents" (
+  seed: u64,
+) {
   set_time_limit(120s)
   var rng = random.new(seed)
   var start = finished(seed, 20)

@@ -1,4 +1,5 @@
-// Finds the term for two people, by blood or through a marriage.
+// Finds the term for two people. A tie is one way in which they're related, by blood or through a
+// marriage.
 import ./ancestry { Id }
 import ./blood { Blood }
 import ./cousins { Span, nearest_ancestor }
@@ -57,7 +58,7 @@ fn by_marriage(family: Family, from: Id, to: Id) -> Kinship? {
   for marriage in family.marriages() {
     invariant every kinship in found { is_by_marriage(family, from, to, kinship.term) }
 
-    // The two ways across are tried in mirrored orders, so that both people break a tie alike.
+    // The two ways across are tried in mirrored orders, so that both people choose alike.
     var ways = [(marriage.one, marriage.other), (marriage.other, marriage.one)]
     if from > to { ways.reverse() }
     for (near, far) in ways {

@@ -1,6 +1,6 @@
 // Adds the person at the end of a link. They always start as someone new.
 import ./ancestry { Id }
-import ./family { Family, Person, Tie }
+import ./family { Family, Person, FactKind }
 import ./origins { Origin }
 import ./words { Sex, Step }
 
@@ -25,7 +25,7 @@ pub fn add_relative(
     :parent => {
       // If only "Someone else" makes this a second parent, Edit has to be able to take that back.
       is_by_answer = family.parents(from).any(parent => declined.has(parent))
-      apart: Tie = if is_by_answer { :someone_else } else { :different_people }
+      apart: FactKind = if is_by_answer { :someone_else } else { :different_people }
       family.add_parent(from, added, apart)
     }
     :child | :other_child => family.add_parent(added, from)

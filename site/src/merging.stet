@@ -61,7 +61,7 @@ pub fn by_hand(family: Family, one: Id, other: Id) -> List<Proposal> fails Impos
   claim if succeeds {
     every proposal in result {
       ends_by_joining(proposal.merges, one, other)
-        and every fact in proposal.withdrawn { fact.tie is :someone_else | :different_people }
+        and every fact in proposal.withdrawn { fact.kind is :someone_else | :different_people }
     }
   }
 

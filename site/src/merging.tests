@@ -106,7 +106,7 @@ test "in any interview, a merge by hand withdraws just the Noes that it has to" 
   set_time_limit(120s)
   interview = finished(seed, 25)
   family = interview.family
-  for no in family.facts.filter(fact => fact.tie == :someone_else) {
+  for no in family.facts.filter(fact => fact.kind == :someone_else) {
     for proposal in by_hand(family, no.one, no.other) catch _ { [] } {
       expect proposal.withdrawn.has(no)
       var merged = copy interview
@@ -114,10 +114,10 @@ test "in any interview, a merge by hand withdraws just the Noes that it has to" 
       for fact in family.facts {
         var now = fact
         for merge in proposal.merges {
-          now = Fact(now.tie, merge.rename(now.one), merge.rename(now.other))
+          now = Fact(now.kind, merge.rename(now.one), merge.rename(now.other))
         }
 
-        expect proposal.withdrawn.has(fact) == (fact.tie == :someone_else and now.one == now.other)
+        expect proposal.withdrawn.has(fact) == (fact.kind == :someone_else and now.one == now.other)
         expect proposal.withdrawn.has(fact) != merged.family.facts.has(now)
       }
     }

@@ -36,7 +36,7 @@ pub fn Pedigree.add_parent(edit self, child: Id, parent: Id) {
   claim if fails { identical(self, old self) } else { @parents[child].has(parent) }
   claim @parents.size == old @parents.size
 
-  // That's the only tie that's added, and none is dropped.
+  // That's the only parent link that's added, and none is dropped.
   claim every id in 0..@parents.size { id == child or @parents[id] == (old @parents)[id] }
   claim @parents[child] == had or (not had.has(parent) and @parents[child] == had + [parent])
 
@@ -82,7 +82,7 @@ pub fn Pedigree.merge(edit self, kept: Id, gone: Id) {
   }
 }
 
-// Whether `now` has just the ties of `was`, with `kept` in the place of `gone`.
+// Whether `now` has just the parent links of `was`, with `kept` in the place of `gone`.
 pub spec fn are_handed_over(was: [List<Id>], now: [List<Id>], kept: Id, gone: Id) -> Bool {
   require was.size == now.size and gone < was.size
 
@@ -98,7 +98,7 @@ pub spec fn are_handed_over(was: [List<Id>], now: [List<Id>], kept: Id, gone: Id
   }
 }
 
-// Takes away someone's ties to their parents and their children.
+// Takes away someone's links to their parents and their children.
 pub fn Pedigree.detach(edit self, person: Id) {
   require person < @parents.size
   claim @parents.size == old @parents.size
@@ -108,7 +108,7 @@ pub fn Pedigree.detach(edit self, person: Id) {
   for edit parents in @parents { parents.retain(parent => parent != person) }
 }
 
-// Whether `now` has just the ties of `was` that aren't to or from `person`.
+// Whether `now` has just the parent links of `was` that aren't to or from `person`.
 pub spec fn are_detached(was: [List<Id>], now: [List<Id>], person: Id) -> Bool {
   require was.size == now.size
 

@@ -27,7 +27,7 @@ pub view QuestionCard(prompt: Prompt) {
   </section>
 }
 
-// The signs that tie the question and its choices to cards in the drawing.
+// The signs that match the question and its choices to cards in the drawing.
 pub fn marks(prompt: Prompt) -> List<Mark> {
   var found = prompt.about.map(person => Mark { person, sign: "?" })
   for person in prompt.choices.filter_map(choice => choice.person) {

@@ -29,16 +29,16 @@ pub fn arrange(family: Family, row_of: [Int]) -> List<List<Id>> {
 
 // Moves a group to wherever in its row is least tangled, if that's better than where it is.
 fn reseat(edit rows: List<List<Id>>, row: Int, group: [Id], family: Family, couples: [(Id, Id)]) {
-  ties = ties_of(rows, row, family, couples)
+  pairs = pairs_in(rows, row, family, couples)
   others = rows[row].filter(id => not group.has(id))
   var seats = List.filled(family.people.size, 0)
   for people in rows { number_seats(edit seats, people) }
 
-  var least = ties.tangle(seats)
+  var least = pairs.tangle(seats)
   for at in reverse 0..=others.size {
     order = others[..at] + group + others[at..]
     number_seats(edit seats, order)
-    tangle = ties.tangle(seats)
+    tangle = pairs.tangle(seats)
     if tangle < least {
       least = tangle
       rows[row] = order
@@ -51,17 +51,17 @@ fn number_seats(edit seats: List<Int>, row: [Id]) {
 }
 
 // The pairs that one row's order affects. `above` and `below` each pair a parent with a child.
-data Ties {
+data RowPairs {
   couples: List<(Id, Id)>,
   siblings: List<(Id, Id)>,
   above: List<(Id, Id)>,
   below: List<(Id, Id)>,
 }
 
-fn ties_of(rows: [List<Id>], row: Int, family: Family, couples: [(Id, Id)]) -> Ties {
+fn pairs_in(rows: [List<Id>], row: Int, family: Family, couples: [(Id, Id)]) -> RowPairs {
   here = rows[row]
   pairs = here.flat_map(one => here.filter(other => other < one).map(other => (one, other)))
-  Ties {
+  RowPairs {
     couples: couples.filter(((one, other)) => here.has(one) and here.has(other)),
     siblings: pairs.filter(((one, other)) => not family.shared_parents(one, other).is_empty()),
     above: births(family, rows.get(row - 1) else [], here),
@@ -76,7 +76,7 @@ fn births(family: Family, elders: [Id], children: [Id]) -> List<(Id, Id)> {
 }
 
 // Parting a couple is worst, then crossing two lines, and then parting siblings.
-fn Ties.tangle(self, seats: [Int]) -> Int {
+fn RowPairs.tangle(self, seats: [Int]) -> Int {
   100 * spread(@couples, seats)
     + 20 * (crossings(@above, seats) + crossings(@below, seats))
     + spread(@siblings, seats)

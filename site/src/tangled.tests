@@ -20,7 +20,7 @@ pub fn tangled_family(seed: u64) -> Family {
     _ = family.add(Person { name: "P{id}", sex: Sex.all[rng.below(3)], origin })
   }
 
-  // Ties between ancestors go by id, so an id mustn't give away a generation.
+  // Equally near ancestors are chosen by id, so an id mustn't give away a generation.
   var ids = family.everyone()
   rng.shuffle(edit ids)
   for first in generation_size..family_size by generation_size {

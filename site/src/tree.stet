@@ -3,7 +3,7 @@ import ./ancestry { Id }
 import ./drawing { Card, Drawing, Marriage }
 import ./layout { card_height, card_width }
 
-// A letter or a sign on someone's card, which ties it to the open question.
+// A letter or a sign on someone's card, which matches it to the open question.
 pub data Mark { person: Id, sign: Text }
 
 pub view Tree(drawing: Drawing, marks: [Mark] = [], on.pick: Id) {
