@@ -153,11 +153,15 @@ fn Interview.question_about(self, link: Link) -> Question? {
   }
 }
 
+// Whether the next person to be reached is the one whom the word means, and not someone on the way
+// to them. That's so of a word that hasn't been begun, too.
+fn Interview.is_on_last_link(self) -> Bool { @links.size <= 1 }
+
 // Whom the interview is looking for. That's the next word until it's been begun, and then each of
 // its links, the last of which has the name.
 fn Interview.sought(self) -> Word {
   link = @links.first() else return @words[0]
-  Word { ..link.word(), name: if @links.size == 1 { @words[0].name } else { "" } }
+  Word { ..link.word(), name: if @is_on_last_link() { @words[0].name } else { "" } }
 }
 
 fn Interview.fitting(self) -> List<Id> {
@@ -175,7 +179,7 @@ fn Interview.obvious(self) -> Id? { fitting.obvious(@family, @current(), @sought
 // The aunt who wasn't meant may still be on the way to the one who was, who is her wife.
 fn Interview.ruled_out(self) -> List<Id> {
   declined = @declined else return []
-  if @links.size > 1 { declined.for_link } else { declined.for_word }
+  if @is_on_last_link() { declined.for_word } else { declined.for_link }
 }
 
 pub fn Interview.say(edit self, chain: [Word]) {
@@ -261,7 +265,7 @@ pub fn Interview.answer(edit self, answer: Answer) {
   @advance()
 }
 
-// Starts the chain again from someone, by the words that first led to them.
+// Starts the chain again from someone, by the words that describe them.
 pub fn Interview.go_to(edit self, person: Id) {
   @stand_at(person)
   @chain.clear()
@@ -306,10 +310,10 @@ fn Interview.decline(edit self, offered: [Id]) {
   require offered.all(id => @family.has(id))
 
   var declined = @declined else Declined {}
-  if @links.size > 1 {
-    declined.for_link.extend(offered)
-  } else {
+  if @is_on_last_link() {
     declined.for_word.extend(offered)
+  } else {
+    declined.for_link.extend(offered)
   }
 
   @declined = declined
@@ -379,7 +383,7 @@ fn Interview.add_next(edit self, shared_parents: [Id]) {
   claim if succeeds { @current() == old @family.people.size }
 
   link = @links[0]
-  origin = if @links.size == 1 {
+  origin = if @is_on_last_link() {
     Origin { of: @trail[0], kin: @words[0].kin }
   } else {
     Origin { of: @current(), kin: link.step.kin }
@@ -412,15 +416,15 @@ fn Interview.arrive(edit self, person: Id) {
   (word, others) = (@sought(), @ruled_out())
   @family.mention(person, word.sex, word.name)
   for other in others { @family.record(:someone_else, person, other) }
-  if @links.size > 1 {
-    _ = @links.remove(0)
-    @trail.push(person)
-    if edit @declined is some(declined) { declined.for_link.clear() }
-  } else {
+  if @is_on_last_link() {
     @links.clear()
     @chain.push(Mention { kin: @words.remove(0).kin, person })
     @trail = [person]
     @declined = none
+  } else {
+    _ = @links.remove(0)
+    @trail.push(person)
+    if edit @declined is some(declined) { declined.for_link.clear() }
   }
 }
 

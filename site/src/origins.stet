@@ -155,16 +155,16 @@ pub fn never_loop(owners: [Id?]) -> Bool {
 }
 
 // Whether following exactly `steps` owners from `id` leads to `other`.
-spec fn leads_to(owners: [Id?], id: Id, other: Id, steps: Int) -> Bool {
+spec fn is_reached_in(owners: [Id?], id: Id, other: Id, steps: Int) -> Bool {
   decreases max(steps, 0)
 
   if steps <= 0 { return id == other }
-  id < owners.size and owners[id] is some(owner) and leads_to(owners, owner, other, steps - 1)
+  id < owners.size and owners[id] is some(owner) and is_reached_in(owners, owner, other, steps - 1)
 }
 
 pub proof fn nobody_is_their_own_relative(owners: [Id?], id: Id, steps: Int) {
   require never_loop(owners)
-  claim if steps > 0 { not leads_to(owners, id, id, steps) }
+  claim if steps > 0 { not is_reached_in(owners, id, id, steps) }
 
   owners_are_shallower(owners, id, id, steps)
 }
@@ -172,7 +172,7 @@ pub proof fn nobody_is_their_own_relative(owners: [Id?], id: Id, steps: Int) {
 proof fn owners_are_shallower(owners: [Id?], id: Id, other: Id, steps: Int) {
   require never_loop(owners)
   decreases max(steps, 0)
-  claim if steps > 0 and leads_to(owners, id, other, steps) {
+  claim if steps > 0 and is_reached_in(owners, id, other, steps) {
     depth(owners, other) < depth(owners, id)
   }
 

@@ -54,20 +54,20 @@ test "a term that needs two marriages gets a question about each" {
   expect after(chain, answers + ["No"]) == "son’s first cousin’s father"
 }
 
-test "a guessed father gives way to a second mother" {
+test "an implied father gives way to a second mother" {
   interview = told("brother's mother's wife", ["Both parents", "Yes, that’s your other parent"])
   expect outcome(interview) == "mother" and interview.family.everyone().size == 4
 }
 
-test "correcting a guessed mother doesn't make two mothers" {
+test "correcting an implied mother doesn't make two mothers" {
   var interview = told("brother", ["Both parents"])
   interview.set_details(interview.family.parents(you)[0], "Tom", :male)
   tell(edit interview, "mother", [])
-  choice = (next(interview) else panic("she may be the guessed father")).choices[0]
+  choice = (next(interview) else panic("she may be the implied father")).choices[0]
   expect choice.label == "The other parent" and choice.detail == ""
 }
 
-test "overruling a guess speaks of two mothers or fathers just if there would be two" {
+test "overruling an implied parent's sex speaks of two mothers or fathers just if there would be two" {
   var interview = told("brother", ["Both parents"])
   interview.set_details(interview.family.parents(you)[each(0, 1)], "", each(Sex.all))
   word = Word { kin: :parent, sex: each(Sex.all) }

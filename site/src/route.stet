@@ -98,5 +98,5 @@ fn shortest_path(family: Family, from: Id, to: Id) -> List<Id> {
     }
   }
 
-  panic("each person is added with a link to an earlier one")
+  panic("everyone is linked to you, since no removal may cut anyone off")
 }

@@ -1,4 +1,4 @@
-// How to speak of a person: by name, or else by the words that first led to them.
+// How to speak of a person: by name, or else by the words of their origin.
 import unicode
 import ./ancestry { Id }
 import ./family { Family, you }
