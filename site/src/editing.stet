@@ -20,6 +20,8 @@ pub fn with_details(family: Family, person: Id, name: Str, sex: Sex) -> Family {
 // What one button of the merge form stands for. `note` is what the user should know first.
 pub type Offer = nobody_picked | refused(reason: Impossible) | merge(proposal: Proposal, note: Text)
 
+pub fn Offer.can_merge(self) -> Bool { self is :merge(_, _) }
+
 pub fn Offer.note(self) -> Text {
   match self {
     :nobody_picked => ""

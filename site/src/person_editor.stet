@@ -60,10 +60,12 @@ view MergeForm(family: Family, person: Id) {
   }
 
   fn merge(at: Size) {
-    :merge(proposal, _) = @offers[at] else return
+    if not @offers[at].can_merge() { return }
     details = family.people[person]
     if family != session.state.family { session.set_details(person, details.name, details.sex) }
-    session.answer(:merge_by_hand(proposal))
+
+    // The offers follow the family, so the one to take is read once the details are saved.
+    if @offers[at] is :merge(proposal, _) { session.answer(:merge_by_hand(proposal)) }
     session.close_editor()
   }
 
@@ -78,11 +80,10 @@ view MergeForm(family: Family, person: Id) {
       </select>
     </label>
     for at, offer in @offers key at {
-      can_merge = offer is :merge(_, _)
       <form on.submit={merge(at)}>
-        <p id="offer-{at}" role="status" class.danger={not can_merge}>{offer.note()}</p>
+        <p id="offer-{at}" role="status" class.danger={not offer.can_merge()}>{offer.note()}</p>
         <footer>
-          <button aria-describedby="offer-{at}" disabled={not can_merge}>
+          <button aria-describedby="offer-{at}" disabled={not offer.can_merge()}>
             if @offers.size > 1 { "Make them one person this way" } else { "Make them one person" }
           </button>
         </footer>
