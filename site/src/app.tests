@@ -11,6 +11,25 @@ test "the first screen draws a sample family" {
   expect tab.texts(css(".person.ancestor button")) == ["great-grandmother", "great-grandfather"]
 }
 
+test "README.md's example runs as it's shown" {
+  tab = opened_with("my grandmother's brother's stepdaughter", [])
+  for (asked, answer) in [
+    ("Who do you mean by your grandmother?", "Your mother’s mother"),
+    ("Do your grandmother and her brother share one parent or both?", "Both parents"),
+    (
+      "Who do you mean by your grandmother’s brother’s stepdaughter?",
+      "Your grandmother’s brother’s wife’s daughter",
+    ),
+  ] {
+    expect question(tab) == asked
+    choose(tab, answer)
+  }
+
+  expect headline(tab) == "She is your step-first cousin once removed"
+  expect text_of(tab, "dd") == "3 generations | 2 generations | first cousins | once removed"
+  expect text_of(tab, ".ancestor .term") == "great-grandmother | great-grandfather"
+}
+
 test "the family grows one link at a time" {
   tab = open_tab("/")
   tab.click(css("summary"))
