@@ -256,7 +256,10 @@ pub fn Interview.answer(edit self, answer: Answer) {
     :stop => @stand_at(@trail[0])
   }
 
+  // An answer ends one word at most.
   prove answer is :namesake(_) or old @chain.size <= @chain.size <= old @chain.size + 1
+
+  // That word leads to a newcomer, or to the person who was picked.
   prove answer is :namesake(_) or every at in old @chain.size..@chain.size {
     @family.is_mentioned(@chain[at].person)
       and (not (old @family).is_mentioned(@chain[at].person) or answer == :known(@chain[at].person))

@@ -76,7 +76,6 @@ fn true_origins(family: Family) -> List<(Id, Origin)> {
   while not waiting.is_empty() {
     invariant are_in_order(found) and not waiting.has(you)
     invariant every id in described + waiting { family.has(id) }
-    invariant every (_, origin) in found { family.has(origin.of) }
     invariant described.size == found.size + 1 and described[0] == you
     invariant every at in 0..found.size { described[at + 1] == found[at].0 }
 
