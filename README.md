@@ -120,7 +120,7 @@ Limits:
 
 - **Remove this person,** under **Edit**, takes out that one card, with its links to parents and children and the facts about it. No blank card is left in the gap, and the chain goes back to you. It doesn't ask first, since one **Undo** brings it all back. Your own card has no such button.
 - **A removal never cuts anyone off.** If the person is someone else's only link to you, the button is disabled, and a note says whom to remove first.
-- **Anyone whose words no longer lead to them gets new ones,** by way of a parent, a sibling, a child or a spouse. So without Tom, "Tom's sister" is "Rosa's daughter". What was said about the others stands, so a removed child's parents are still two people.
+- **Anyone whose words no longer lead to them gets new ones,** by way of a parent, a sibling, a child or a spouse. So without Tom, "Tom's sister" is "Rosa's daughter". What was said about the others stands, so a removed child's parents are still two people. A term that ran through the removed person can change.
 - **Removing a parent can reopen a question** about their children, such as who the other parent is. Siblings who are left with one parent are asked whether they share one or both, and either answer draws a new, unnamed parent.
 
 Limits:
@@ -165,7 +165,7 @@ Each part here adds to a row of the table above. In all of them, it's only teste
 - Proved: only a choice on the question card or the form under **Edit** merges cards, and each makes exactly its planned merges. Such a choice begins "Yes, that’s", joins the person in question with the one that it points to, and joins no cards whose names were found to differ. The form joins the person being edited with the one who's picked. Either may make other merges first.
 - Proved: a merge hands over all of one person's parents, children and facts, and changes no others. The card keeps any stated sex, and both names unless they match.
 - Proved: a word or a link reaches someone who's been mentioned only if you pick them, or in one of two ways. Either they alone have the typed name, among those who were found to fit and weren't declined. Or the word is a plain "mother" or "father", they're a parent of that sex, and any other parent is drawn with the other. A link reaches an implied parent unasked only if both parents are drawn and the word doesn't fit the other.
-- Proved: the step that reaches someone adds nobody, and changes no parents and no other card. Their card keeps its name, and gains the typed one unless that matches. The only facts added are a "No, someone else" for each person whom you declined.
+- Proved: the step that reaches someone adds nobody, and changes no parents and no other card. Their card keeps its name, and gains the typed one unless that matches. Each person whom you declined gets a "No, someone else". No other kind of fact is added, and none if you declined nobody.
 - Only tested, of merges: that each button gives its own answer; that the other merges are just of parents, and are spelled out; that the true pairing of parents is on offer; and that details which were just entered under **Edit** are kept.
 - Only tested, of words: who fits, and who is offered; that the page goes unasked where it may; keeping track of the typed name and of whom you declined; that nothing happens besides that step; and that the person takes the word's sex.
 
@@ -195,10 +195,10 @@ Each part here adds to a row of the table above. In all of them, it's only teste
 **Undo and Redo** (`history`, `saving`)
 - Proved: neither changes a step. Of the steps that a tab holds, it picks for saving all that can be redone and at least the latest 50 that can be undone, but none from before **Start over**. Each step that's loaded passes the checks on a save.
 - Checked on loading: a checksum of the steps and their interview, which catches damage but not forgery.
-- Only tested: that the steps give way in a full storage, and that **Start over** is on offer when it should be and leaves nothing.
+- Only tested: that no tab erases another's steps; that steps give way in a full storage; and that **Start over** is on offer when it should be and leaves nothing.
 
 **Saves** (`saving`)
-- Proved of every interview, and checked on loading: the rules on ancestors and descriptions, and that nothing refers to someone who has left the family.
+- Proved of every interview, and checked on loading: the rules on ancestors and descriptions, and that the chain, parents, facts and descriptions refer to nobody who has left the family.
 - Only checked on loading: that everyone is linked to you, no marriage is listed twice, someone has any name that's being asked about, and the numbers that order the generations are in range.
 - Only tested: that a save which passes can be shown.
 
