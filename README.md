@@ -144,7 +144,7 @@ Limits:
 ### Large families
 
 No size is set for a family, but a large one has these limits:
-- It's slow. In the built page, a step takes up to two seconds with four generations of unnamed ancestors for you and your wife, which is 62 people. With named descendants, it takes about a tenth of a second for 60 and a second for 145.
+- It's slow. In the built page, a step takes up to two seconds with four generations of unnamed ancestors for you and your wife, which is 62 people. With named descendants, it takes about a tenth of a second for 60 and a second for 145, but about five seconds if 120 of those are in one generation.
 - It can't be read on a phone, even at the greatest zoom. When zoomed in, Tab also moves to cards that are out of sight.
 
 ## The proofs and tests in detail
